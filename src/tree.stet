@@ -1,0 +1,134 @@
+// A snapshot of the surveyed tree, in which paths are looked up as Linux would look them up.
+//
+// It also has the folders from / down to the tree's top, since a path can pass through them, but it
+// doesn't know what else is in those.
+
+// These limits are Linux's.
+pub const max_name_bytes = 255
+const max_path_bytes = 4095
+const max_links = 40
+
+// An entry's position in its Tree.
+pub type Id = Size
+
+const root: Id = 0
+
+pub type Kind =
+  | file                     // also a pipe, a socket or a device
+  | folder(is_listed: Bool)  // If it isn't listed, it may hold more than the snapshot has.
+  | link(target: List<u8>)
+  | unexamined  // only its name is known
+
+pub data Entry { name: List<u8>, parent: Id, kind: Kind, owner: Int? }
+
+pub type Tree {
+  pub readonly entries: List<Entry>,  // Each comes after its parent, and / is its own parent.
+  pub readonly top: Id,
+  contents: List<List<Id>>,  // for each entry, the entries in it, sorted by name
+}
+
+// `unknown` means that the path leads where the snapshot can't see.
+pub type Lookup = found(Id) | missing | unknown
+
+// Returns a tree whose top is an empty folder at this absolute path, which has no links in it.
+pub fn Tree.new(top_path: [u8], owner: Int?) -> Tree {
+  outside = Kind.folder(false)
+  var tree = Tree {
+    entries: [Entry { name: [], parent: root, kind: outside, owner: none }],
+    top: root,
+    contents: [[]],
+  }
+
+  for name in top_path.split('/') {
+    if not name.is_empty() { tree.top = tree.add(tree.top, name, outside, none) }
+  }
+
+  tree.entries[tree.top].kind = :folder(true)
+  tree.entries[tree.top].owner = owner
+  tree
+}
+
+// Adds an entry to a folder that doesn't have its name yet.
+pub fn Tree.add(edit self, parent: Id, name: [u8], take kind: Kind, owner: Int?) -> Id {
+  id = @entries.size
+  @contents[parent].insert(@position_in(parent, name), id)
+  @contents.push([])
+  @entries.push(Entry { name, parent, kind, owner })
+  id
+}
+
+pub fn Tree.mark_unlisted(edit self, folder: Id) { @entries[folder].kind = :folder(false) }
+
+pub fn Tree.children(self, folder: Id) -> [Id] { @contents[folder] }
+
+// The number of names in the folder that sort before this one.
+fn Tree.position_in(self, folder: Id, name: [u8]) -> Size {
+  @contents[folder].partition_point(id => @entries[id].name[..] < name)
+}
+
+fn Tree.child(self, folder: Id, name: [u8]) -> Id? {
+  id = try @contents[folder].get(@position_in(folder, name))
+  if @entries[id].name == name { id } else { none }
+}
+
+// Returns the entry's path from the top, such as a/b. The top is ".", and a folder above it has its
+// absolute path.
+pub fn Tree.path(self, id: Id) -> List<u8> {
+  if id == @top { return ['.'] }
+  if id == root { return ['/'] }
+
+  var names = List<[u8]>(), at = id
+  while at != @top and at != root {
+    names.push(@entries[at].name)
+    at = @entries[at].parent
+  }
+
+  if at != @top { names.push([]) }
+  names.reverse()
+  names.join("/")
+}
+
+// Finds the entry that a path names for a program whose working folder is `start`. A link at the
+// path's end isn't followed, unless a slash comes after it.
+pub fn Tree.look_up(self, start: Id, path: [u8]) -> Lookup { @resolve(start, path, false) }
+
+// Finds what a link finally leads to. Any other entry leads to itself.
+pub fn Tree.follow(self, id: Id) -> Lookup {
+  entry = @entries[id]
+  if entry.kind is :link(_) { @resolve(entry.parent, entry.name, true) } else { :found(id) }
+}
+
+fn Tree.resolve(self, start: Id, path: [u8], follows_last_link: Bool) -> Lookup {
+  if path.is_empty() or path.size > max_path_bytes { return :missing }
+
+  var at = if path[0] == '/' { root } else { start }, links = 0
+  var pending = path.split('/').list().reversed()
+  while pending.pop() is some(name) {
+    next = @step(at, name)
+    :found(id) = next else return next
+    if @entries[id].kind is :link(target) and (follows_last_link or not pending.is_empty()) {
+      links += 1
+      if links > max_links or target.is_empty() { return :missing }
+      if target[0] == '/' { at = root }
+      pending.append(target.split('/').list().reversed())
+    } else {
+      at = id
+    }
+  }
+
+  :found(at)
+}
+
+// Looks up one part of a path. The part before or after a slash may be empty.
+pub fn Tree.step(self, folder: Id, name: [u8]) -> Lookup {
+  is_listed = match @entries[folder].kind {
+    :folder(is_listed) => is_listed
+    :unexamined => return :unknown
+    :file | :link(_) => return :missing
+  }
+
+  if name.is_empty() or name == ".".bytes { return :found(folder) }
+  if name == "..".bytes { return :found(@entries[folder].parent) }
+  if @child(folder, name) is some(id) { return :found(id) }
+  if is_listed or name.size > max_name_bytes { :missing } else { :unknown }
+}
