@@ -1,0 +1,65 @@
+// Reads a tree from the disk. It only lists folders and examines names, and follows no link.
+import file_details
+import file_trees { WalkEntry }
+import io
+import system { FsError }
+import ./tree { Id, Kind, Tree }
+
+// An entry that couldn't be examined, or a folder that couldn't be listed in full.
+pub data Gap { entry: Id, reason: FsError }
+
+pub type Scan {
+  pub tree: Tree,
+  pub gaps: List<Gap> = [],
+  trail: List<Id>,  // the entry that the walk saw last, after the folders from the top down to it
+}
+
+pub fn read(top: Path) -> Scan {
+  folder = io.Folder.open_to_read(top)
+  tree = Tree.new(system.raw_name_bytes(io.real_path(top)), file_details.metadata_of(folder).user)
+  var scan = Scan { trail: [tree.top], tree }
+  file_trees.walk_in(folder, entry => {
+    match entry.event {
+      :found(kind) => scan.add_found(entry, kind) catch e { scan.add_gap(entry, e.reason) }
+      :failed(reason) => scan.add_gap(entry, reason)
+      :leaving(_) => {}
+    }
+
+    :enter
+  })
+
+  scan
+}
+
+fn Scan.add_found(edit self, entry: WalkEntry, listed_as: system.FileKind) {
+  // Only a file can have gone by now, since a folder's metadata is from when it was found.
+  metadata = file_trees.metadata_of(entry) else return
+  kind: Kind = match metadata.kind {
+    :folder if listed_as == :folder => :folder(true)
+    :folder => fail file_trees.error_at(entry, :changed)  // The walk won't enter it.
+    :link => :link(file_trees.link_target_of(entry))
+    :file | :pipe | :socket | :char_device | :block_device | :unknown => :file
+  }
+
+  _ = @add(entry, kind, metadata.user)
+}
+
+// The walk reports a folder that it can't list after it has found it, but one that it can't even
+// examine only once.
+fn Scan.add_gap(edit self, entry: WalkEntry, reason: FsError) {
+  if @trail.get(entry.depth) is some(folder)
+      and (folder == @tree.top or @tree.entries[folder].name == entry.name) {
+    @tree.mark_unlisted(folder)
+    @gaps.push(Gap { entry: folder, reason })
+  } else {
+    id = @add(entry, :unexamined, none)
+    @gaps.push(Gap { entry: id, reason })
+  }
+}
+
+fn Scan.add(edit self, entry: WalkEntry, take kind: Kind, owner: Int?) -> Id {
+  id = @tree.add(@trail[entry.depth - 1], entry.name, kind, owner)
+  @trail.truncate(entry.depth)
+  @trail.push(id)
+  id
+}
