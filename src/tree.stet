@@ -5,7 +5,7 @@
 
 // These limits are Linux's.
 pub const max_name_bytes = 255
-const max_path_bytes = 4095
+pub const max_path_bytes = 4095
 const max_links = 40
 
 // An entry's position in its Tree.
@@ -60,6 +60,11 @@ pub fn Tree.add(edit self, parent: Id, name: [u8], take kind: Kind, owner: Int?)
 pub fn Tree.mark_unlisted(edit self, folder: Id) { @entries[folder].kind = :folder(false) }
 
 pub fn Tree.children(self, folder: Id) -> [Id] { @contents[folder] }
+
+pub fn Tree.children_starting_with(self, folder: Id, prefix: [u8]) -> [Id] {
+  later = @contents[folder][@position_in(folder, prefix)..]
+  later[..later.partition_point(id => @entries[id].name.starts_with(prefix))]
+}
 
 // The number of names in the folder that sort before this one.
 fn Tree.position_in(self, folder: Id, name: [u8]) -> Size {
