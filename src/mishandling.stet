@@ -1,0 +1,190 @@
+// The ways in which a careless script misreads a name or a path. They're all worked out here, and
+// no shell is involved.
+import ./expansion
+
+pub table Mishandling | example: Str {
+  split               | "set -f; rm $f"
+  wildcard            | "IFS=; rm $f"
+  unquoted            | "rm $f"
+  lines               | `ls | while IFS= read -r f; do rm "$f"; done`
+  read                | `ls | while read f; do rm "$f"; done`
+  xargs               | "ls | xargs rm"
+  dash                | `rm "$f"`
+  eval                | `eval "rm $f"`
+}
+
+// What a command gets in place of the name.
+pub type Piece =
+  | literal(List<u8>)
+  | pattern(List<u8>)  // a word whose wildcards are expanded
+  | option(List<u8>)
+  | code(u8)  // this character makes the shell run or expand what follows it
+  | broken    // an open quote, a final backslash or a parenthesis wrecks the command
+
+// Whether the text has only characters that mean nothing to any mishandling.
+pub fn is_plain(text: [u8]) -> Bool {
+  text.size > 0 and text[0] != '-' and text.all(byte => is_plain_byte(byte) or byte == '/')
+}
+
+pub fn is_plain_byte(byte: u8) -> Bool {
+  byte is 'a'..='z' | 'A'..='Z' | '0'..='9' | '.' | '_' | '-' | '+' or byte >= 0x80
+}
+
+pub fn is_intact(pieces: [Piece], text: [u8]) -> Bool {
+  pieces is [:literal(word)] and word == text
+}
+
+pub fn Mishandling.misreads(self, text: [u8]) -> Bool {
+  claim if is_plain(text) { not result }
+
+  not is_intact(@pieces(text), text)
+}
+
+pub fn Mishandling.pieces(self, text: [u8]) -> List<Piece> {
+  claim if is_plain(text) { is_intact(result, text) }
+
+  match self {
+    :split => words(text, " \t\n").map(word => Piece.literal(word))
+    :wildcard => [expanded(text)]
+    :unquoted => words(text, " \t\n").map(word => expanded(word))
+    :lines => words(text, "\n").map(line => Piece.literal(line))
+    :read => read_pieces(text)
+    :xargs => xargs_pieces(text)
+    :dash => [if text.starts_with("-") { :option(text) } else { :literal(text) }]
+    :eval => [evaluated(text)]
+  }
+}
+
+// The parts between the separators, apart from empty ones.
+fn words(text: [u8], separators: [u8]) -> List<List<u8>> {
+  claim if text.size > 0 and text.all(byte => not separators.has(byte)) {
+    result.size == 1 and result[0] == text
+  }
+
+  var found = List<List<u8>>(), start = 0
+  for at, byte in text {
+    if separators.has(byte) {
+      if start < at { found.push(text[start..at]) }
+      start = at + 1
+    }
+  }
+
+  if start < text.size { found.push(text[start..]) }
+  found
+}
+
+fn expanded(word: [u8]) -> Piece {
+  if expansion.has_wildcard(word) { :pattern(word) } else { :literal(word) }
+}
+
+fn evaluated(text: [u8]) -> Piece {
+  if text.starts_with("~") { return :code('~') }
+  if text.find_where(byte => byte is '$' | '`' | ';' | '&' | '|' | '<' | '>' | '\n') is some(at) {
+    return :code(text[at])
+  }
+
+  if text.any(byte => byte is '(' | ')') { :broken } else { :literal(text) }
+}
+
+// `read` takes a line at a time, drops the blanks at its ends and removes backslashes. One before a
+// line break joins the two lines.
+fn read_pieces(text: [u8]) -> List<Piece> {
+  claim if is_plain(text) { is_intact(result, text) }
+
+  var pieces = List<Piece>(), line = Line {}, is_quoted = false
+  for at, byte in text {
+    invariant if is_plain(text) {
+      pieces.is_empty() and not is_quoted and line.bytes == text[..at] and line.first_gap is none
+    }
+
+    if is_quoted {
+      is_quoted = false
+      if byte != '\n' { line.push(byte) }
+    } else if byte == '\\' {
+      is_quoted = true
+    } else if byte == '\n' {
+      replace(edit line, Line {}).finish(edit pieces)
+    } else if byte is ' ' | '\t' {
+      line.push_blank(byte)
+    } else {
+      line.push(byte)
+    }
+  }
+
+  if is_quoted { pieces.push(:broken) } else { line.finish(edit pieces) }
+  pieces
+}
+
+type Line {
+  bytes: List<u8> = [],
+  first_gap: Size? = none,  // where the first blank that isn't quoted is
+  has_second_word: Bool = false,
+}
+
+fn Line.push(edit self, byte: u8) {
+  @has_second_word = @first_gap is not none
+  @bytes.push(byte)
+}
+
+fn Line.push_blank(edit self, blank: u8) {
+  if @bytes.is_empty() { return }
+  @first_gap = @first_gap else @bytes.size
+  @bytes.push(blank)
+}
+
+// A quoted blank at the end is kept only in a line of one word.
+fn Line.finish(take self, edit pieces: List<Piece>) {
+  var end = @first_gap else @bytes.size
+  if @has_second_word {
+    end = (@bytes.find_last_where(byte => byte is not ' ' | '\t') else -1) + 1
+  }
+
+  if end > 0 { pieces.push(:literal(@bytes[..end])) }
+}
+
+// xargs splits at blanks and line breaks, and removes quotes and backslashes. It gives up at a line
+// that ends inside quotes, but still passes on the words before.
+fn xargs_pieces(text: [u8]) -> List<Piece> {
+  claim if is_plain(text) { is_intact(result, text) }
+
+  var pieces = List<Piece>(), word = List<u8>(), state = XargsState.between_words
+  for at, byte in text {
+    invariant if is_plain(text) {
+      pieces.is_empty()
+        and word == text[..at]
+        and if at == 0 { state is :between_words } else { state is :in_word }
+    }
+
+    match state {
+      :between_words if byte is ' ' | '\t'..='\r' => {}
+      :between_words | :in_word => match byte {
+        ' ' | '\t' | '\n' => {
+          pieces.push(:literal(replace(edit word, [])))
+          state = :between_words
+        }
+        '\'' | '"' => state = :in_quotes(byte)
+        '\\' => state = :after_backslash
+        else => {
+          word.push(byte)
+          state = :in_word
+        }
+      }
+      :in_quotes(_) if byte == '\n' => break
+      :in_quotes(quote) => if byte == quote { state = :in_word } else { word.push(byte) }
+      :after_backslash => {
+        word.push(byte)
+        state = :in_word
+      }
+    }
+  }
+
+  match state {
+    :between_words => {}
+    :in_word => pieces.push(:literal(word))
+    :in_quotes(_) | :after_backslash => pieces.push(:broken)
+  }
+
+  pieces
+}
+
+type XargsState = between_words | in_word | in_quotes(u8) | after_backslash

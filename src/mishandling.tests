@@ -1,0 +1,54 @@
+fn shown(mishandling: Mishandling, text: Str) -> Text {
+  mishandling.pieces(text)
+    .map(piece => match piece {
+      :literal(word) => "<{word.utf8_lossy()}>"
+      :pattern(word) => "pattern<{word.utf8_lossy()}>"
+      :option(word) => "option<{word.utf8_lossy()}>"
+      :code(byte) => "code<{Char(byte)}>"
+      :broken => "broken"
+    })
+    .join("")
+}
+
+test "splitting and wildcards" {
+  expect shown(:split, " a  *\tc\nd\re ") == "<a><*><c><d\re>"
+  expect shown(:split, " ") == ""
+  expect shown(:wildcard, "a *") == "pattern<a *>"
+  expect shown(:wildcard, "[a") == "<[a>"
+  expect shown(:unquoted, "a * [b c]") == "<a>pattern<*><[b><c]>"
+}
+
+test "reading by lines" {
+  expect shown(:lines, " a b\n\nc\\") == "< a b><c\\>"
+  expect shown(:read, " a  b\t\n\n c") == "<a  b><c>"
+  expect shown(:read, `a\b\\c`) == `<ab\c>`
+  expect shown(:read, "a\\\n b") == "<a b>"
+  expect shown(:read, `\ a\  `) == "< a >"
+  expect shown(:read, `a \  `) == "<a>"
+  expect shown(:read, "a\nb\\") == "<a>broken"
+}
+
+test "xargs" {
+  expect shown(:xargs, `a 'b c'"d" e\ f '\'`) == `<a><b cd><e f><\>`
+  expect shown(:xargs, "a '' \rb\r") == "<a><><b\r>"
+  expect shown(:xargs, "old Bob's notes") == "<old>broken"
+  expect shown(:xargs, each("'a\nb' c", `a\`)) == "broken"
+}
+
+test "a leading dash" {
+  expect shown(:dash, "-rf") == "option<-rf>"
+  expect shown(:dash, "-") == "option<->"
+  expect shown(:dash, "./-rf") == "<./-rf>"
+}
+
+test "a second shell" {
+  expect shown(:eval, "$(reboot)") == "code<$>"
+  expect shown(:eval, "Q&A") == "code<&>"
+  expect shown(:eval, "~") == "code<~>"
+  expect shown(:eval, "notes(1)") == "broken"
+  expect shown(:eval, "notes~") == "<notes~>"
+}
+
+test "ordinary names pass" {
+  expect not each(Mishandling.all).misreads(each("a-1_b.txt", ".profile", "résumé", "50%", "a,b"))
+}
