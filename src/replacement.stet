@@ -1,0 +1,150 @@
+// Suggests safe names in place of those that a script would misread.
+import ./escape
+import ./mishandling { Mishandling, is_plain, is_plain_byte }
+import ./tree { max_name_bytes }
+
+const max_extension_bytes = 10  // A longer ending is taken for a part of the name.
+const longest_suffix = "-9223372036854775807"
+
+pub fn is_misread(name: [u8]) -> Bool {
+  not is_plain(name) and Mishandling.all.any(mishandling => mishandling.misreads(name))
+}
+
+// Whether the name means nothing to any mishandling, and isn't one that every folder has.
+spec fn is_plain_name(name: [u8]) -> Bool {
+  name.size > 0
+    and name[0] != '-'
+    and every byte in name { is_plain_byte(byte) }
+    and name != ['.']
+    and name != ['.', '.']
+}
+
+spec fn is_safe_name(name: [u8]) -> Bool { is_plain_name(name) and name.size <= 255 }
+
+// Takes all the names in a folder, and returns a replacement for each that's misread. None is a
+// name that's in use, even one that's to be replaced, so the renames can be made in any order.
+pub fn for_folder(names: [List<u8>]) -> List<List<u8>?> {
+  claim result.size == names.size
+  claim every i, name in names { (result[i] is not none) == is_misread(name) }
+  claim every i in 0..names.size {
+    if result[i] is some(suggested) {
+      is_safe_name(suggested)
+        and not names.has(suggested)
+        and every j in 0..i { result[j] != result[i] }
+    }
+  }
+
+  var namer = Namer {}, replacements = List<List<u8>?>()
+  for at, name in names {
+    invariant every i in 0..at { namer.taken.has(names[i].lower_ascii()) }
+
+    _ = namer.taken.add(name.lower_ascii())
+  }
+
+  for at, name in names {
+    invariant replacements.size == at
+    invariant every other in names { namer.taken.has(other.lower_ascii()) }
+    invariant every i in 0..at { (replacements[i] is not none) == is_misread(names[i]) }
+    invariant every i in 0..at {
+      if replacements[i] is some(suggested) {
+        is_safe_name(suggested)
+          and namer.taken.has(suggested.lower_ascii())
+          and not names.has(suggested)
+          and every j in 0..i { replacements[j] != replacements[i] }
+      }
+    }
+
+    replacements.push(if is_misread(name) { namer.take_name(tidied(name)) } else { none })
+  }
+
+  replacements
+}
+
+// A safe name passes through every mishandling unchanged.
+pub proof fn safe_names_pass(name: [u8], mishandling: Mishandling) {
+  require is_safe_name(name)
+
+  claim if mishandling.pieces(name) returns pieces { pieces is [:literal(word)] and word == name }
+}
+
+type Namer {
+  // In lower case, so that a copy of the folder on a disk that ignores case has no clash either.
+  taken: Set<List<u8>> = Set(),
+  // So that a thousand names that tidy alike don't each count up from 2.
+  last_numbers: Map<List<u8>, Int> = Map(),
+}
+
+// Reserves the wanted name, or if that's taken, one with a number before its extension.
+fn Namer.take_name(edit self, wanted: [u8]) -> List<u8> {
+  proved require is_safe_name(wanted)
+  claim is_safe_name(result)
+  claim not (old @taken).has(result.lower_ascii()) and @taken.has(result.lower_ascii())
+  claim every key in old @taken { @taken.has(key) }
+
+  var name = copy wanted
+  while @taken.has(name.lower_ascii()) {
+    invariant is_safe_name(name)
+
+    // Long names that differ only where a number could go share a count.
+    series = fitted(wanted, longest_suffix).lower_ascii()
+    edit number = @last_numbers.get_or_insert(series, 1)
+    number += 1
+    name = fitted(wanted, "-{number}")
+  }
+
+  _ = @taken.add(name.lower_ascii())
+  name
+}
+
+// Puts the suffix before the name's extension, and cuts what's before it so that the whole fits.
+fn fitted(name: [u8], suffix: [u8]) -> List<u8> {
+  proved require is_plain_name(name)
+  proved require suffix.size <= 21 and every byte in suffix { is_plain_byte(byte) }
+  claim is_safe_name(result)
+
+  var dot = name.find_last('.') else name.size
+  if dot == 0 or name.size - dot > max_extension_bytes { dot = name.size }
+  var end = min(dot, max_name_bytes - suffix.size - (name.size - dot))
+  while 3 < end < dot and name[end] is 0x80..=0xbf { end -= 1 }  // It's inside a character.
+  name[..end] + suffix + name[dot..]
+}
+
+// Keeps the plain characters of a name, in any alphabet, and joins its words with underscores.
+fn tidied(name: [u8]) -> List<u8> {
+  claim is_safe_name(result)
+
+  var kept = plain_parts(name)
+  if kept.all(byte => byte == '.') { return copy "unnamed".bytes }
+
+  // Dropping a name's first characters mustn't hide the file.
+  if kept[0] == '.' and name[0] != '.' { kept = "unnamed".bytes + kept }
+  fitted(kept, "")
+}
+
+fn plain_parts(name: [u8]) -> List<u8> {
+  claim result.all(byte => is_plain_byte(byte)) and (result.is_empty() or result[0] != '-')
+
+  var kept = List<u8>(), at = 0, has_gap = false
+  while at < name.size {
+    (c, size) = name.decode_char(at) else (' ', 1)
+    if is_plain_byte(name[at])
+        and escape.is_visible(c)
+        and c != ' '
+        and not (c == '-' and kept.is_empty()) {
+      if has_gap and kept.last() is some(last) and not is_joiner(last) and not is_joiner(name[at]) {
+        kept.push('_')
+      }
+
+      kept.extend(name[at..at + size])
+      has_gap = false
+    } else if c != '\'' {
+      has_gap = true
+    }
+
+    at += size
+  }
+
+  kept
+}
+
+fn is_joiner(byte: u8) -> Bool { byte is '.' | '_' | '-' }
