@@ -53,6 +53,7 @@ pub spec fn is_sound(tree: Tree, meant: Id, effect: Effect) -> Bool {
 // harmless.
 pub fn effects_of(tree: Tree, meant: Id, start: Id, pieces: [Piece], first: Size) -> List<Effect> {
   claim every effect in result { is_sound(tree, meant, effect) }
+  claim every effect in result { Int(effect.rank) <= Int(result[0].rank) }
 
   var effects = List<Effect>(), seen = Set<Outcome>()
   for piece in first..pieces.size {

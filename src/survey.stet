@@ -1,0 +1,147 @@
+// Takes each name in a tree through the mishandlings, and gathers a finding for each that's
+// misread.
+import ./effect { Effect, Outcome, Rank, effects_of, is_sound }
+import ./mishandling { Mishandling, Piece, is_intact }
+import ./replacement
+import ./tree { Id, Tree }
+
+// Where the script runs, which decides what it's handed.
+pub type Place =
+  | in_folder  // in the entry's folder, with its name, as from `ls`
+  | at_top     // in the top folder, with its path, as from `find .`
+
+// One way to misread an entry, which several mishandlings may share.
+pub data Reading {
+  meant: Id,
+  place: Place,
+  mishandlings: List<Mishandling>,
+  pieces: List<Piece>,
+  effects: List<Effect>,  // worst first
+}
+
+pub data Finding {
+  entry: Id,
+  replacement: List<u8>,
+  rank: Rank,
+  // Worst first. A folder's name also spoils the paths below it, so some may be meant for those.
+  readings: List<Reading>,
+}
+
+// Findings are passed on one at a time, since together they can be far larger than the tree: each
+// of n names may hit all the others.
+pub fn each_finding(tree: Tree, handle: fn(Finding)) {
+  for folder in tree.top..tree.entries.size {
+    children = tree.children(folder)
+    for index, suggested in replacement.for_folder(children.map(id => tree.entries[id].name)) {
+      if suggested is some(name) { handle(examine(tree, children[index], name)) }
+    }
+  }
+}
+
+// The name or the path that a script is handed.
+pub fn handed(tree: Tree, id: Id, place: Place) -> List<u8> {
+  match place {
+    :in_folder => tree.entries[id].name
+    :at_top => if id == tree.top { ['.'] } else { concat(["./", tree.path(id)]) }
+  }
+}
+
+fn examine(tree: Tree, entry: Id, replacement: [u8]) -> Finding {
+  claim every reading in result.readings {
+    every effect in reading.effects {
+      is_sound(tree, reading.meant, effect) and Int(effect.rank) <= Int(result.rank)
+    }
+  }
+
+  var readings = readings_of(tree, entry, :in_folder, Mishandling.all)
+  add_path_readings(edit readings, tree, entry)
+  readings.sort_by_int(reading => -Int(reading.rank()))
+  Finding { entry, replacement, rank: readings.first()?.rank() else :harmless, readings }
+}
+
+spec fn all_sound(tree: Tree, readings: [Reading]) -> Bool {
+  every reading in readings {
+    every effect in reading.effects {
+      is_sound(tree, reading.meant, effect) and Int(effect.rank) <= Int(reading.effects[0].rank)
+    }
+  }
+}
+
+fn Reading.rank(self) -> Rank { @effects.first()?.rank else :harmless }
+
+// Adds the readings of the entry's path, and of the paths below it. Most of them only repeat one
+// another, so one is kept only if it does some harm that none before it does.
+//
+// A path below is left to the finding of the last name in it that the mishandling spoils.
+fn add_path_readings(edit readings: List<Reading>, tree: Tree, entry: Id) {
+  proved require all_sound(tree, readings)
+  claim all_sound(tree, readings)
+
+  var harms = Set<(Outcome, Rank)>()
+  for reading in readings { _ = add_harms(edit harms, reading) }
+
+  var pending: List<(Id, List<Mishandling>)> = [
+    (entry, Mishandling.all.filter(way => spoils_path(way, tree, entry))),
+  ]
+  while pending.pop() is some((id, mishandlings)) {
+    if mishandlings.is_empty() { continue }
+    for reading in readings_of(tree, id, :at_top, mishandlings) {
+      if add_harms(edit harms, reading) { readings.push(reading) }
+    }
+
+    for child in reverse tree.children(id) {
+      pending.push((child, mishandlings.filter(way => not spoils_path(way, tree, child))))
+    }
+  }
+}
+
+// A leading dash or blank, for one, is harmless inside a path.
+fn spoils_path(mishandling: Mishandling, tree: Tree, id: Id) -> Bool {
+  mishandling.misreads(concat(["./", tree.entries[id].name]))
+}
+
+// Returns whether any of the reading's effects is new.
+fn add_harms(edit harms: Set<(Outcome, Rank)>, reading: Reading) -> Bool {
+  before = harms.size
+  for effect in reading.effects { harms.add((effect.outcome, effect.rank)) }
+  harms.size > before
+}
+
+fn readings_of(tree: Tree, meant: Id, place: Place, mishandlings: [Mishandling]) -> List<Reading> {
+  claim all_sound(tree, result)
+
+  parent = tree.entries[meant].parent
+  text = handed(tree, meant, place)
+  var readings = List<Reading>()
+  for mishandling in mishandlings {
+    pieces = mishandling.pieces(text)
+    if is_intact(pieces, text) { continue }
+    if readings.find_where(reading => reading.pieces == pieces) is some(same) {
+      readings[same].mishandlings.push(mishandling)
+      continue
+    }
+
+    effects = match place {
+      :in_folder => effects_of(tree, meant, parent, pieces, 0)
+      :at_top => {
+        // The pieces that the folder's own path begins with are reported for the folder.
+        inherited = common_start(pieces, mishandling.pieces(handed(tree, parent, place)))
+        effects_of(tree, meant, tree.top, pieces, inherited)
+      }
+    }
+
+    readings.push(Reading { meant, place, mishandlings: [mishandling], pieces, effects })
+  }
+
+  readings
+}
+
+// It stops at a pattern, which may match the folder itself, and that's no harm on the folder's
+// path.
+fn common_start(pieces: [Piece], folder_pieces: [Piece]) -> Size {
+  for at, piece in pieces {
+    if piece is :pattern(_) or folder_pieces.get(at) != piece { return at }
+  }
+
+  pieces.size
+}
