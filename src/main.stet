@@ -4,32 +4,33 @@
 import cli
 import io
 import system
+import ./effect { Rank }
 import ./escape
+import ./report { Report }
 import ./scan
-import ./tree { Tree }
 
 claim never uses programs
 claim never uses files except [files.read]
 
 // Shows how careless scripts would misread the names below FOLDER, and what they would hit instead.
 // It changes nothing.
-data Options { folder: cli.File }
+data Options {
+  folder: cli.File,
+  at_least: Rank = :harmless,  // list only the findings of this rank or worse
+  all: Bool,                   // list all that each name hits, and not just the worst few
+}
 
-Options is cli.Cli { folder as "FOLDER" }
+Options is cli.Cli { folder as "FOLDER", at_least as "--at-least" }
 
 table Exit   | code: u8 {
   clean      | 0
+  findings   | 1
   failed     | 2
   incomplete | 3
 }
 
 fn complain(path: [u8], reason: system.FsError) {
   io.print_error("misread: can't read {escape.quoted(path)}: {reason}")
-}
-
-fn print_report(tree: Tree) {
-  names = tree.entries.size - tree.top - 1
-  io.with_stdout(add => add("{names.with_noun("name", "names")} surveyed.\n"))
 }
 
 fn run(options: Options) -> Exit {
@@ -39,12 +40,19 @@ fn run(options: Options) -> Exit {
   }
 
   for gap in scanned.gaps { complain(scanned.tree.path(gap.entry), gap.reason) }
-  print_report(scanned.tree) catch e {
+  report = Report(scanned.tree, options.at_least, is_short: not options.all)
+  io.with_stdout(add => report.write(add)) catch e {
     io.print_error("misread: the report is incomplete: {e.reason}")
     return :failed
   }
 
-  if scanned.gaps.is_empty() { :clean } else { :incomplete }
+  if not scanned.gaps.is_empty() {
+    :incomplete
+  } else if report.has_findings() {
+    :findings
+  } else {
+    :clean
+  }
 }
 
 fn main() -> u8 {

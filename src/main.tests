@@ -8,7 +8,41 @@ fn with_files(paths: [Str], scene: fn()) {
 
 test "a tree of safe names" with scenarios {
   with_files(["t/ann/notes.txt"], () => {
-    expect run_command("t") == CommandResult { stdout: "2 names surveyed.\n" }
+    expect run_command("t") == CommandResult { stdout: "2 names surveyed, none misread.\n" }
+  })
+}
+
+test "a name that would hit another student's folder" with scenarios {
+  with_files(["t/ann/notes for bob", "t/bob/thesis"], () => {
+    summary = "4 names surveyed, 1 misread: 1 folder.\n"
+    expect run_command("t") == CommandResult {
+      exit_code: 1,
+      stdout: """
+        [folder] "ann/notes for bob"
+          rename to "notes_for_bob"
+          split, unquoted, xargs: from the top, "./ann/notes for bob" becomes "./ann/notes" "for" "bob"
+            "bob" hits the whole folder "bob" of user 0
+          split, unquoted, xargs: in its folder, "notes for bob" becomes "notes" "for" "bob"
+            no other entry is hit
+
+        {summary}
+        """,
+    }
+  })
+}
+
+test "only the findings that are listed set the exit code" with scenarios {
+  with_files(["t/-rf"], () => {
+    expect run_command("t --at-least option").exit_code == 1
+    expect run_command("t --at-least other")
+      == CommandResult { stdout: "1 name surveyed, 1 misread: 1 option.\n" }
+  })
+}
+
+test "a wrong argument isn't printed raw" with scenarios {
+  with_files([], () => {
+    result = run_command(each("t 'a\u{1b}b'", "t '--a\u{1b}b'", "t --at-least 'a\u{1b}b'"))
+    expect result.exit_code == 2 and not result.stderr.contains("\u{1b}")
   })
 }
 
@@ -29,7 +63,7 @@ test "a part that can't be read makes the survey incomplete" with scenarios {
     main_host().edit_disk(disk => { disk.denied = ["t/locked"] })
     expect run_command("t") == CommandResult {
       exit_code: 3,
-      stdout: "2 names surveyed.\n",
+      stdout: "2 names surveyed, none misread.\n",
       stderr: "misread: can't read \"locked\": access is denied\n",
     }
   })

@@ -26,6 +26,15 @@ ln -s tree link
 expect_exit 0 "$PROGRAM" link
 expect_text out '4 names surveyed'
 
+# A name that's code isn't run, and bytes that aren't text are neither lost nor printed raw.
+touch 'tree/$(touch ran)' "tree/$(printf 'a\033\377')" "tree/$(printf 'a\033\377 b')"
+expect_exit 1 "$PROGRAM" tree
+expect_text out '[code] "$(touch ran)"'
+expect_text out '"a\x1b\xff" hits the file "a\x1b\xff"'
+test ! -e ran
+test ! -e tree/ran
+test "$(LC_ALL=C tr -d '\n -~' < out | wc -c)" = 0
+
 expect_exit 2 "$PROGRAM" missing
 expect_text err 'no such file or folder'
 

@@ -1,0 +1,143 @@
+// Puts the findings into words, worst first.
+import io
+import ./effect { Effect, Rank }
+import ./escape { quoted }
+import ./mishandling { Piece }
+import ./survey { Finding, Reading }
+import ./tree { Id, Tree }
+
+// How many of a finding's readings, and of a reading's effects, a short report shows.
+const short_list_size = 5
+
+// Only Lines are printed, so a name that wasn't quoted can't get a control character past this.
+type Line = Text where it.chars.all(c => not c.is_unsafe_to_print())
+
+data Section { rank: Rank, lines: List<Line> }
+
+pub type Report { sections: List<Section>, summary: Line }
+  claim every i in 1..@sections.size { Int(@sections[i - 1].rank) >= Int(@sections[i].rank) }
+
+// Surveys the tree. Findings below `lowest` are only counted.
+pub fn Report.new(tree: Tree, lowest: Rank, is_short: Bool) -> Report {
+  var sections = List<Section>(), counts = Map<Rank, Int>()
+  survey.each_finding(tree, finding => {
+    counts.increment(finding.rank)
+    if Int(finding.rank) >= Int(lowest) {
+      sections.push(Section { rank: finding.rank, lines: finding_lines(tree, finding, is_short) })
+    }
+  })
+
+  sections.sort_by_int(section => -Int(section.rank))
+  Report { sections, summary: summary(tree.entries.size - tree.top - 1, counts) }
+}
+
+pub fn Report.has_findings(self) -> Bool { not @sections.is_empty() }
+
+pub fn Report.write(self, add: fn([u8]) fails io.Error) {
+  for section in @sections {
+    for line in section.lines { add("{line}\n") }
+    add("\n")
+  }
+
+  add("{@summary}\n")
+}
+
+fn summary(names: Int, counts: Map<Rank, Int>) -> Line {
+  surveyed = "{names.with_noun("name", "names")} surveyed"
+  if counts.is_empty() { return "{surveyed}, none misread." }
+  by_rank =
+    Rank.all.reversed().filter_map(rank => "{(try counts.get(rank)).with_commas()} {rank.name}")
+  "{surveyed}, {counts.values().sum().with_commas()} misread: {by_rank.join(", ")}."
+}
+
+fn finding_lines(tree: Tree, finding: Finding, is_short: Bool) -> List<Line> {
+  var lines = List<Line>()
+  lines.push("[{finding.rank.name}] {quoted(tree.path(finding.entry))}")
+  lines.push("  rename to {quoted(finding.replacement)}")
+  readings = if is_short {
+    finding.readings.first_items(short_list_size)
+  } else {
+    finding.readings[..]
+  }
+
+  for reading in readings {
+    lines.push("  {reading_text(tree, reading)}")
+    effects = if is_short {
+      reading.effects.first_items(short_list_size)
+    } else {
+      reading.effects[..]
+    }
+
+    for effect in effects { lines.push("    {effect_text(tree, reading, effect)}") }
+    if effects.is_empty() { lines.push("    no other entry is hit") }
+    if effects.size < reading.effects.size {
+      lines.push("    {more(reading.effects.size - effects.size)}")
+    }
+  }
+
+  if readings.size < finding.readings.size {
+    lines.push("  {more(finding.readings.size - readings.size)}")
+  }
+
+  lines
+}
+
+fn more(count: Int) -> Text { "and {count.with_commas()} more, which --all lists" }
+
+fn reading_text(tree: Tree, reading: Reading) -> Text {
+  names = reading.mishandlings.map(mishandling => mishandling.name).join(", ")
+  place = match reading.place {
+    :in_folder => "in its folder"
+    :at_top => "from the top"
+  }
+
+  pieces = if reading.pieces.is_empty() {
+    "nothing"
+  } else {
+    reading.pieces.map(piece_text).join(" ")
+  }
+
+  "{names}: {place}, {quoted(survey.handed(tree, reading.meant, reading.place))} becomes {pieces}"
+}
+
+fn piece_text(piece: Piece) -> Text {
+  match piece {
+    :literal(word) => quoted(word)
+    :pattern(word) => "pattern {quoted(word)}"
+    :option(word) => "option {quoted(word)}"
+    :code(byte) => "shell syntax {quoted([byte])}"
+    :broken => "(a broken command)"
+  }
+}
+
+fn effect_text(tree: Tree, reading: Reading, effect: Effect) -> Text {
+  piece = match reading.pieces[effect.piece] {
+    :literal(word) | :pattern(word) | :option(word) => quoted(word)
+    :code(byte) => quoted([byte])
+    :broken => panic("a broken command has no effect")
+  }
+
+  match effect.outcome {
+    :hit(victim) => "{piece} hits {victim_text(tree, victim)}"
+    :hit_through(link, victim) =>
+      "{piece} hits {victim_text(tree, victim)}, through the link {quoted(tree.path(link))}"
+    :option => "{piece} is taken for an option"
+    :expands_to_option(id) =>
+      "{piece} expands to {quoted(tree.entries[id].name)}, which is taken for an option"
+    :code => "{piece} may make the shell run or expand what follows"
+    :unchecked => "{piece} leads outside what was surveyed, so it may hit anything there"
+  }
+}
+
+fn victim_text(tree: Tree, id: Id) -> Text {
+  entry = tree.entries[id]
+  kind = match entry.kind {
+    :file => "file"
+    :folder(_) => "whole folder"
+    :link(_) => "link"
+    :unexamined => "entry"
+  }
+
+  owner = if entry.owner is some(user) { " of user {user}" } else { "" }
+  "the {kind} {quoted(tree.path(id))}{owner}"
+}

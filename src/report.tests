@@ -1,0 +1,59 @@
+import ./samples { tree_of }
+
+fn text_of(sample: Tree, lowest: Rank = :harmless, is_short: Bool = true) -> Text {
+  var out = List<u8>()
+  Report(sample, lowest, is_short).write(bytes => out.extend(bytes))
+  out.into_text() else panic("a report is UTF-8")
+}
+
+test "findings are ranked, and say what's hit and how" {
+  sample = tree_of(["bob/", "bob/thesis", "a\u{1b}'", "-rf", "copy -> bob/thesis", "my copy"])
+  expect text_of(sample) == """
+    [other] "my copy"
+      rename to "my_copy"
+      split, unquoted, xargs: in its folder, "my copy" becomes "my" "copy"
+        "copy" hits the file "bob/thesis" of user 2, through the link "copy"
+        "copy" hits the link "copy" of user 1
+
+    [option] "-rf"
+      rename to "rf"
+      dash: in its folder, "-rf" becomes option "-rf"
+        "-rf" is taken for an option
+
+    [harmless] "a\\x1b'"
+      rename to "a"
+      xargs: in its folder, "a\\x1b'" becomes (a broken command)
+        no other entry is hit
+
+    6 names surveyed, 3 misread: 1 other, 1 option, 1 harmless.
+
+    """
+}
+
+test "milder findings can be left out, and are still counted" {
+  expect text_of(tree_of(["a b", "-c"]), :code)
+    == "2 names surveyed, 2 misread: 1 option, 1 harmless.\n"
+}
+
+test "a short report keeps the worst hits, and counts the rest" {
+  sample = tree_of(["*", "a", "b", "c", "d", "e", "f", "z/"])
+  short = text_of(sample)
+  expect short.contains(`"*" hits the whole folder "z" of user 1`)
+  expect short.count(" hits ") == 5 and short.contains("and 2 more, which --all lists")
+  expect text_of(sample, is_short: false).count(" hits ") == 7
+}
+
+test "whatever the names, only line ends are control characters" (
+  names: List<List<u8>>,
+  ending: Text,
+) {
+  var sample = Tree.new("/top", 1), folder = sample.top
+  for index, bytes in names.first_items(6) {
+    name = concat([bytes.first_items(100), " {index}", ending.first_bytes(100)])
+      .filter(byte => byte != '/')
+    _ = sample.add(folder, concat([name, "*"]), :link(name), 1)
+    folder = sample.add(folder, name, :folder(true), 2)
+  }
+
+  expect text_of(sample, is_short: false).chars.all(c => c == '\n' or not c.is_unsafe_to_print())
+}
