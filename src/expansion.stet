@@ -18,7 +18,8 @@ pub fn expand(tree: Tree, start: Id, word: [u8]) -> Expansion {
   var reached = Expansion {}
   if word.size > max_path_bytes { return reached }
 
-  reached.add(tree.look_up(start, if word.starts_with("/") { "/" } else { "." }))
+  is_absolute = word.starts_with("/") or word.starts_with(`\/`)
+  reached.add(tree.look_up(start, if is_absolute { "/" } else { "." }))
   parts = word.split('/').list()
   for index, part in parts {
     pattern = Pattern(if index + 1 < parts.size { without_slash_quote(part) } else { part })

@@ -41,7 +41,7 @@ test "across folders and links" {
 test "where the snapshot can't see" {
   expect expanded("friend/*/*") == "(partial)"
   expect expanded("/etc/*") == "(partial)"
-  expect expanded("/*") == "/srv (partial)"
+  expect expanded(each("/*", `\/*`)) == "/srv (partial)"
 }
 
 test "links that lead back don't multiply the work" {

@@ -181,7 +181,8 @@ fn xargs_pieces(text: [u8]) -> List<Piece> {
   match state {
     :between_words => {}
     :in_word => pieces.push(:literal(word))
-    :in_quotes(_) | :after_backslash => pieces.push(:broken)
+    :in_quotes(_) => pieces.push(:broken)
+    :after_backslash => pieces.push(:literal(concat([word, "\n"])))  // It quotes the line's end.
   }
 
   pieces

@@ -32,7 +32,8 @@ test "xargs" {
   expect shown(:xargs, `a 'b c'"d" e\ f '\'`) == `<a><b cd><e f><\>`
   expect shown(:xargs, "a '' \rb\r") == "<a><><b\r>"
   expect shown(:xargs, "old Bob's notes") == "<old>broken"
-  expect shown(:xargs, each("'a\nb' c", `a\`)) == "broken"
+  expect shown(:xargs, "'a\nb' c") == "broken"
+  expect shown(:xargs, `a\`) == "<a\n>"
 }
 
 test "a leading dash" {

@@ -1,0 +1,166 @@
+#!/usr/bin/env python3
+"""Compares the survey of random trees with what real shells, xargs and Linux do with their names.
+
+The shells only print the words that they get. `eval` isn't tried, since it would run the names.
+An argument sets the number of trees.
+"""
+import os
+import random
+import re
+import shutil
+import subprocess
+import sys
+
+PARTS = [b"a", b"b", b"a", b"b", b" ", b" ", b"\t", b"\n", b"\r", b"*", b"?", b"[ab]", b"[!a]",
+         b"[", b"]", b"\\", b"'", b'"', b"-", b".", b"..", "é".encode(), b"\xff"]
+LINK_TARGETS = [b".", b"..", b"a", b"../b", b"b/a", b"gone"]
+
+# Each prints the words that a command would get for $f.
+SCRIPTS = {
+    "split": "set -f; show $f; set +f",
+    "wildcard": "IFS=; show $f; unset IFS",
+    "unquoted": "show $f",
+    "lines": """printf '%s\\n' "$f" | while IFS= read -r w; do show "$w"; done""",
+    "read": """printf '%s\\n' "$f" | while read w; do show "$w"; done""",
+    "xargs": """printf '%s\\n' "$f" | xargs -r printf '%s\\0' 2> /dev/null""",
+}
+SHELLS = [("dash", "C"), ("bash", "C"), ("bash", "C.UTF-8")]
+QUOTED = r'"(?:[^"\\]|\\.)*"'
+
+
+def make_tree(rng, folder, depth):
+    names = {b"".join(rng.choices(PARTS, k=rng.randint(1, 4))) for _ in range(14 >> depth)}
+    for name in sorted((names | {b"a", b"b"}) - {b".", b".."}):
+        path, roll = os.path.join(folder, name), rng.random()
+        if roll < 0.4 and depth < 2:
+            os.mkdir(path)
+            make_tree(rng, path, depth + 1)
+        elif roll < 0.5:
+            os.symlink(rng.choice(LINK_TARGETS), path)
+        else:
+            open(path, "w").close()
+
+
+def entries(top):
+    return sorted(os.path.join(folder, name)
+                  for folder, folders, files in os.walk(top) for name in folders + files)
+
+
+def real_words(shell, locale, script, jobs):
+    """Returns the words for each job, which is a working folder and the text in $f."""
+    program = f"""
+        shopt -u globskipdots 2> /dev/null
+        show() {{ for word; do printf '%s\\0' "$word"; done; }}
+        while [ $# -gt 0 ]; do cd "$1"; f=$2; shift 2; {script}; printf 'END\\0'; done"""
+    out = subprocess.run([shell, "-c", program, shell, *(part for job in jobs for part in job)],
+                         env={**os.environ, "LC_ALL": locale}, stdout=subprocess.PIPE, check=True)
+    return [[word for word in words.split(b"\0") if word]
+            for words in out.stdout.split(b"END\0")[:-1]]
+
+
+def real_victims(top, meant, folder, words):
+    """The entries that Linux finds for the words, of those in the tree or above it."""
+    found = set()
+    for word in words:
+        path = os.path.join(folder, word)
+        if not os.path.lexists(path):
+            continue
+        entry = os.path.realpath(path)
+        if os.path.islink(path):
+            entry = os.path.join(os.path.realpath(os.path.dirname(path)), os.path.basename(path))
+        if entry != meant:
+            found |= {entry, os.path.realpath(entry)} if os.path.exists(entry) else {entry}
+    return {entry for entry in found - {meant} if os.path.commonpath([entry, top]) in (entry, top)}
+
+
+def unquote(text):
+    return text[1:-1].encode().decode("unicode_escape").encode("latin-1")
+
+
+def survey(top):
+    """Returns each finding's new name, and its readings by (mishandling, folder, text)."""
+    out = subprocess.run([os.environ["PROGRAM"], "--all", top], stdout=subprocess.PIPE)
+    assert out.returncode in (0, 1), out
+    renames, readings = {}, {}
+    for line in out.stdout.decode().split("\n"):
+        if match := re.fullmatch(rf"\[\w+\] ({QUOTED})", line):
+            entry = os.path.join(top, unquote(match[1]))
+        elif match := re.fullmatch(rf"  rename to ({QUOTED})", line):
+            renames[entry] = unquote(match[1])
+        elif match := re.fullmatch(rf"  ([a-z, ]+): (.+?), ({QUOTED}) becomes (.*)", line):
+            folder = top if match[2] == "from the top" else os.path.dirname(entry)
+            words = [unquote(word) for word in re.findall(QUOTED, match[4]) if word != '""']
+            reading = {"entry": entry, "words": words, "victims": set()}
+            for name in match[1].split(", "):
+                readings[name, folder, unquote(match[3])] = reading
+        elif match := re.match(rf"    {QUOTED} hits the [a-z ]+ ({QUOTED})", line):
+            victim = os.path.normpath(os.path.join(top, unquote(match[1])))
+            assert os.path.lexists(victim), line
+            reading["victims"].add(victim)
+    return renames, readings
+
+
+def jobs_for(top):
+    return [(entry, folder, text) for entry in entries(top) for folder, text in
+            [os.path.split(entry), (top, b"." + entry[len(top):])]]
+
+
+def check_readings(top, readings):
+    jobs = jobs_for(top)
+    for name, script in SCRIPTS.items():
+        # Only wildcards are modeled for a UTF-8 locale, and xargs is the same under any shell.
+        shells = SHELLS[:{"wildcard": 3, "unquoted": 3, "xargs": 1}.get(name, 2)]
+        answers = [real_words(*shell, script, [job[1:] for job in jobs]) for shell in shells]
+        for (meant, folder, text), *words in zip(jobs, *answers, strict=True):
+            reading = readings.get((name, folder, text))
+            victims = [real_victims(top, meant, folder, each) for each in words]
+            context = (name, folder, text, words, reading)
+
+            # Where the shells disagree, the survey may side with any of them.
+            certain, possible = set.intersection(*victims), set.union(*victims)
+            if reading:
+                assert reading["victims"] <= possible, context
+                assert name in ("wildcard", "unquoted") or reading["words"] in words, context
+            if text.startswith(b"./"):
+                for other in readings.values():
+                    if (meant + b"/").startswith(other["entry"] + b"/"):
+                        certain -= other["victims"]
+                assert not certain, (certain, context)
+            elif reading:
+                assert certain <= reading["victims"], context
+            else:
+                assert [text] in words, context
+
+
+def check_renames(top, renames):
+    count = len(entries(top))
+    for entry in sorted(renames, reverse=True):  # A folder comes after what's in it.
+        new_path = os.path.join(os.path.dirname(entry), renames[entry])
+        assert not os.path.lexists(new_path), new_path
+        os.rename(entry, new_path)
+    assert len(entries(top)) == count and survey(top) == ({}, {})
+
+    new_names = sorted(set(renames.values()))
+    for shell in SHELLS[:2]:
+        for script in SCRIPTS.values():
+            words = real_words(*shell, script, [(top, name) for name in new_names])
+            assert words == [[name] for name in new_names], (shell, script)
+
+
+def main():
+    if not all(shutil.which(program) for program in ["bash", "dash", "xargs"]):
+        with open(os.environ["SKIP_FILE"], "w") as file:
+            file.write("bash, dash or xargs is missing")
+        return
+
+    for seed in range(int(sys.argv[1]) if len(sys.argv) > 1 else 8):
+        # The folders above the top are empty, so that `..` leads nowhere that changes.
+        top = os.path.realpath(f"{seed}/up/up/up/up/up/up/top").encode()
+        os.makedirs(top)
+        make_tree(random.Random(seed), top, 0)
+        renames, readings = survey(top)
+        check_readings(top, readings)
+        check_renames(top, renames)
+
+
+main()
