@@ -13,6 +13,7 @@ pub type Pattern {
   // The bytes before the first wildcard, without their backslashes. Every match begins with them.
   pub readonly prefix: List<u8>,
   pub readonly has_wildcard: Bool,
+  suffix: List<u8>,  // the bytes after the last wildcard, which rule most names out quickly
   by_byte: List<Token>,
   by_character: List<Token>?,  // none if the pattern isn't UTF-8
   is_ascii: Bool,
@@ -37,24 +38,30 @@ table Class | ranges: Str {
 // Reads a pattern for one name, so it has no slash.
 pub fn Pattern.new(text: [u8]) -> Pattern {
   by_byte = tokens_of(text, :byte)
-  var prefix = List<u8>()
-  for token in by_byte {
-    :exactly(code) = token else break
-    prefix.push(u8(code))
-  }
-
+  prefix = leading_bytes(by_byte)
   Pattern {
     has_wildcard: prefix.size < by_byte.size,
     prefix,
+    suffix: leading_bytes(by_byte.reversed()).reversed(),
     by_byte,
     by_character: if text.utf8() is none { none } else { tokens_of(text, :character) },
     is_ascii: text.is_ascii(),
   }
 }
 
+fn leading_bytes(tokens: [Token]) -> List<u8> {
+  var bytes = List<u8>()
+  for token in tokens {
+    :exactly(code) = token else break
+    bytes.push(u8(code))
+  }
+
+  bytes
+}
+
 pub fn Pattern.matches(self, name: [u8]) -> Bool {
   if name.starts_with(".") and not @prefix.starts_with(".") { return false }
-  if tokens_match(@by_byte, name, :byte) { return true }
+  if name.ends_with(@suffix) and tokens_match(@by_byte, name, :byte) { return true }
   if @is_ascii and name.is_ascii() { return false }
   @by_character is some(tokens)
     and name.utf8() is not none

@@ -1,0 +1,49 @@
+#!/usr/bin/env python3
+"""Surveys a large ordinary tree, and trees that a student could make to slow the survey down."""
+import os
+import subprocess
+
+
+def touch(path):
+    os.close(os.open(path, os.O_CREAT | os.O_WRONLY))
+
+
+def expect_summary(top, summary):
+    out = subprocess.run([os.environ["PROGRAM"], top], stdout=subprocess.PIPE, timeout=50)
+    last_line = out.stdout.decode().splitlines()[-1]
+    assert (out.returncode, last_line) == (1, summary), (top, out.returncode, last_line)
+
+
+def flat(top, names):
+    os.mkdir(top)
+    for name in names:
+        touch(f"{top}/{name}")
+
+
+for student in range(500):
+    os.makedirs(f"campus/s{student}/My Work")
+    for i in range(49):
+        touch(f"campus/s{student}/notes{i}.txt")
+        touch(f"campus/s{student}/My Work/essay {i} (final).doc")
+expect_summary("campus", "50,000 names surveyed, 25,000 misread: 25,000 harmless.")
+
+# Every name hits all the others.
+flat("stars", (f"* {i}" for i in range(2000)))
+expect_summary("stars", "2,000 names surveyed, 2,000 misread: 2,000 own.")
+
+# Every name is a pattern that has to be tried on all the others.
+flat("sets", (f"[2024]song{i}.mp3" for i in range(5000)))
+expect_summary("sets", "5,000 names surveyed, 5,000 misread: 5,000 harmless.")
+
+# Every name has the greatest length, and wants the same replacement.
+flat("alike", ("a" * 240 + f"{i:015b}".replace("0", " ").replace("1", "\t") for i in range(20000)))
+expect_summary("alike", "20,000 names surveyed, 20,000 misread: 20,000 harmless.")
+
+# The paths are far longer than Linux takes in one call.
+start = os.getcwd()
+for name in ["deep"] + ["a long name with spaces"] * 500:
+    os.mkdir(name)
+    os.chdir(name)
+os.chdir(start)
+expect_summary("deep", "500 names surveyed, 500 misread: 500 harmless.")
+subprocess.run(["rm", "-r", "deep"], check=True)
