@@ -16,3 +16,25 @@
 6. The worst findings come first, and a hit on somebody else's file or on a whole folder is never
    ranked as anything less.
 7. What it couldn't look at is never passed off as harmless.
+
+## Other rules
+- The report describes the tree as it was read. An entry that's removed later may still be named.
+- The script is taken to run as root, on a disk where case matters. FOLDER's own name isn't surveyed.
+- Nothing outside FOLDER is read. The folders above it are known to exist, so `..` can hit one, and
+  an absolute path can lead back in.
+- A piece that names a link hits both the link and what it leads to, since commands differ.
+- A piece with a leading dash counts as an option and is also looked up, since it may follow `--`.
+  A lone `-` is an option only when it's the whole name.
+- Wildcards match what they would in old shells: `.*` matches `.` and `..`, and `?` matches a byte
+  or a whole character. `[^a]` negates, as in bash, and classes such as `[[:alpha:]]` are ASCII.
+- Each name is tried alone, so a final backslash doesn't join it to the next name in a listing.
+- `eval` only reports a leading `~`, a line break, a parenthesis or one of ``$`;&|<>``. It doesn't
+  work out what the code would do, or expand braces.
+- Harm that a folder's name does to the paths below it is listed under that folder.
+- A reading from the top is listed only if it does some harm that the finding doesn't have yet.
+- A name that no mishandling changes isn't a finding, even if it has a control character in it.
+- A replacement keeps ASCII letters and digits, `._-+` and visible characters beyond ASCII. Words are
+  joined with `_`, a clash gets `-2` before the extension, and a name with nothing left is `unnamed`.
+  Names that differ only in ASCII case count as a clash.
+- In a folder that could be listed only in part, a replacement avoids only the names that were seen.
+- The summary counts all findings, including those that `--at-least` leaves out.
