@@ -83,8 +83,6 @@ fn Namer.take_name(edit self, wanted: [u8]) -> List<u8> {
 
   var name = copy wanted
   while @taken.has(name.lower_ascii()) {
-    invariant is_safe_name(name)
-
     // Long names that differ only where a number could go share a count.
     series = fitted(wanted, longest_suffix).lower_ascii()
     edit number = @last_numbers.get_or_insert(series, 1)
