@@ -27,6 +27,9 @@ pub fn is_plain(text: [u8]) -> Bool {
 }
 
 pub fn is_plain_byte(byte: u8) -> Bool {
+  // A name made of these is legal, and has no blank or ASCII control character.
+  claim if result { byte != '/' and byte > ' ' and byte != 0x7f }
+
   byte is 'a'..='z' | 'A'..='Z' | '0'..='9' | '.' | '_' | '-' | '+' or byte >= 0x80
 }
 

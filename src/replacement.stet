@@ -7,6 +7,8 @@ const max_extension_bytes = 10  // A longer ending is taken for a part of the na
 const longest_suffix = "-9223372036854775807"
 
 pub fn is_misread(name: [u8]) -> Bool {
+  claim result == Mishandling.all.any(mishandling => mishandling.misreads(name))
+
   not is_plain(name) and Mishandling.all.any(mishandling => mishandling.misreads(name))
 }
 
