@@ -31,6 +31,8 @@
 - `eval` only reports a leading `~`, a line break, a parenthesis or one of ``$`;&|<>``. It doesn't
   work out what the code would do, or expand braces.
 - Harm that a folder's name does to the paths below it is listed under that folder.
+- A name that spoils paths ranks at least `unchecked` if some of those paths couldn't be listed. An
+  entry that couldn't be examined is taken for a folder that couldn't be listed.
 - A reading from the top is listed only if it does some harm that the finding doesn't have yet.
 - A name that no mishandling changes isn't a finding, even if it has a control character in it.
 - A replacement keeps ASCII letters and digits, `._-+` and visible characters beyond ASCII. Words are

@@ -55,7 +55,7 @@ fn Expansion.add(edit self, lookup: Lookup) {
 
 fn Expansion.add_matches(edit self, tree: Tree, folder: Id, pattern: Pattern) {
   if not pattern.has_wildcard { return @add(tree.step(folder, pattern.prefix)) }
-  if tree.entries[folder].kind is :folder(false) | :unexamined { @is_partial = true }
+  if tree.entries[folder].may_hide_names() { @is_partial = true }
 
   // In dash, and in bash before 5.2, `.*` matches these too.
   for dots in [".", ".."] {

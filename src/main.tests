@@ -76,3 +76,25 @@ test "a reader that goes away ends the tool with 141" with scenarios {
     expect process.wait_for_exit(1m) == 141
   })
 }
+
+test "a misread folder that can't be listed ranks as it does when it can" with scenarios {
+  with_files(["t/ann/x /etc"], () => {
+    expect run_command("t --at-least own").stdout.starts_with(`[unchecked] "ann/x "`)
+
+    main_host().edit_disk(disk => { disk.denied = ["t/ann/x "] })
+    expect run_command("t --at-least own") == CommandResult {
+      exit_code: 3,
+      stdout: """
+        [unchecked] "ann/x "
+          rename to "x"
+          any paths below "ann/x " are misread too, and weren't all read, so they may hit anything
+          split, unquoted, read, xargs: in its folder, "x " becomes "x"
+            no other entry is hit
+
+        2 names surveyed, 1 misread: 1 unchecked.
+
+        """,
+      stderr: "misread: can't read \"ann/x \": access is denied\n",
+    }
+  })
+}

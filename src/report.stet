@@ -6,7 +6,7 @@ import ./mishandling { Piece }
 import ./survey { Finding, Reading }
 import ./tree { Id, Tree }
 
-// How many of a finding's readings, and of a reading's effects, a short report shows.
+// How many items of each of a finding's lists a short report shows.
 const short_list_size = 5
 
 // Only Lines are printed, so a name that wasn't quoted can't get a control character past this.
@@ -54,32 +54,29 @@ fn finding_lines(tree: Tree, finding: Finding, is_short: Bool) -> List<Line> {
   var lines = List<Line>()
   lines.push("[{finding.rank.name}] {quoted(tree.path(finding.entry))}")
   lines.push("  rename to {quoted(finding.replacement)}")
-  readings = if is_short {
-    finding.readings.first_items(short_list_size)
-  } else {
-    finding.readings[..]
-  }
 
-  for reading in readings {
+  limit = if is_short { short_list_size } else { Size.max_items() }
+  for id in finding.unread.first_items(limit) { lines.push("  {unread_text(tree, id)}") }
+  if finding.unread.size > limit { lines.push("  {more(finding.unread.size - limit)}") }
+
+  for reading in finding.readings.first_items(limit) {
     lines.push("  {reading_text(tree, reading)}")
-    effects = if is_short {
-      reading.effects.first_items(short_list_size)
-    } else {
-      reading.effects[..]
+    for effect in reading.effects.first_items(limit) {
+      lines.push("    {effect_text(tree, reading, effect)}")
     }
 
-    for effect in effects { lines.push("    {effect_text(tree, reading, effect)}") }
-    if effects.is_empty() { lines.push("    no other entry is hit") }
-    if effects.size < reading.effects.size {
-      lines.push("    {more(reading.effects.size - effects.size)}")
-    }
+    if reading.effects.is_empty() { lines.push("    no other entry is hit") }
+    if reading.effects.size > limit { lines.push("    {more(reading.effects.size - limit)}") }
   }
 
-  if readings.size < finding.readings.size {
-    lines.push("  {more(finding.readings.size - readings.size)}")
-  }
+  if finding.readings.size > limit { lines.push("  {more(finding.readings.size - limit)}") }
 
   lines
+}
+
+fn unread_text(tree: Tree, id: Id) -> Text {
+  path = quoted(tree.path(id))
+  "any paths below {path} are misread too, and weren't all read, so they may hit anything"
 }
 
 fn more(count: Int) -> Text { "and {count.with_commas()} more, which --all lists" }

@@ -43,6 +43,19 @@ test "a short report keeps the worst hits, and counts the rest" {
   expect text_of(sample, is_short: false).count(" hits ") == 7
 }
 
+test "a short report counts the readings and the unread folders that it leaves out" {
+  var lines: List<Text> = ["a /"]
+  for i in 0..7 { lines += ["a /{i}/", "a /{i}/locked/"] }
+  for i in 0..7 { lines += ["c d/", "d/", "d/{i}", "c d/{i}"] }
+  sample = tree_of(Set.of(lines).keys().map(line => line[..]))
+  short = text_of(sample)
+  all = text_of(sample, is_short: false)
+  expect short.count("any paths below") == 5 and all.count("any paths below") == 7
+  expect short.count(`"./c d/`) == 4 and all.count(`"./c d/`) == 7
+  expect short.count("\n  and 2 more") == 1 and short.count("\n  and 3 more") == 1
+  expect not all.contains("more, which")
+}
+
 test "whatever the names, only line ends are control characters" (
   names: List<List<u8>>,
   ending: Text,

@@ -25,7 +25,11 @@ pub data Finding {
   rank: Rank,
   // Worst first. A folder's name also spoils the paths below it, so some may be meant for those.
   readings: List<Reading>,
+  unread: List<Id>,  // the entries below which it spoils paths that the snapshot doesn't have
 }
+
+// An entry whose path is misread in these ways, because of its own name or a folder's above it.
+data Spoiled { id: Id, mishandlings: List<Mishandling> }
 
 // Findings are passed on one at a time, since together they can be far larger than the tree: each
 // of n names may hit all the others.
@@ -53,10 +57,15 @@ fn examine(tree: Tree, entry: Id, replacement: [u8]) -> Finding {
     }
   }
 
+  spoiled = spoiled_by(tree, entry)
   var readings = readings_of(tree, entry, :in_folder, Mishandling.all)
-  add_path_readings(edit readings, tree, entry)
+  add_path_readings(edit readings, tree, spoiled)
   readings.sort_by_int(reading => -Int(reading.rank()))
-  Finding { entry, replacement, rank: readings.first()?.rank() else :harmless, readings }
+
+  unread = spoiled.map(path => path.id).filter(id => tree.entries[id].may_hide_names())
+  var rank = readings.first()?.rank() else :harmless
+  if not unread.is_empty() and Int(rank) < Int(Rank.unchecked) { rank = :unchecked }
+  Finding { entry, replacement, rank, readings, unread }
 }
 
 spec fn all_sound(tree: Tree, readings: [Reading]) -> Bool {
@@ -69,28 +78,41 @@ spec fn all_sound(tree: Tree, readings: [Reading]) -> Bool {
 
 fn Reading.rank(self) -> Rank { @effects.first()?.rank else :harmless }
 
-// Adds the readings of the entry's path, and of the paths below it. Most of them only repeat one
-// another, so one is kept only if it does some harm that none before it does.
-//
-// A path below is left to the finding of the last name in it that the mishandling spoils.
-fn add_path_readings(edit readings: List<Reading>, tree: Tree, entry: Id) {
+// Returns the paths that the entry's name answers for, which are its own and those below it. A path
+// below is left to the finding of the last name in it that the mishandling spoils.
+fn spoiled_by(tree: Tree, entry: Id) -> List<Spoiled> {
+  var spoiled = List<Spoiled>()
+  var pending: List<Spoiled> = [
+    Spoiled {
+      id: entry,
+      mishandlings: Mishandling.all.filter(way => spoils_path(way, tree, entry)),
+    },
+  ]
+  while pending.pop() is some(path) {
+    if path.mishandlings.is_empty() { continue }
+    for child in reverse tree.children(path.id) {
+      mishandlings = path.mishandlings.filter(way => not spoils_path(way, tree, child))
+      pending.push(Spoiled { id: child, mishandlings })
+    }
+
+    spoiled.push(path)
+  }
+
+  spoiled
+}
+
+// Adds the readings of these paths. Most of them only repeat one another, so one is kept only if it
+// does some harm that none before it does.
+fn add_path_readings(edit readings: List<Reading>, tree: Tree, spoiled: [Spoiled]) {
   proved require all_sound(tree, readings)
   claim all_sound(tree, readings)
 
   var harms = Set<(Outcome, Rank)>()
   for reading in readings { _ = add_harms(edit harms, reading) }
 
-  var pending: List<(Id, List<Mishandling>)> = [
-    (entry, Mishandling.all.filter(way => spoils_path(way, tree, entry))),
-  ]
-  while pending.pop() is some((id, mishandlings)) {
-    if mishandlings.is_empty() { continue }
-    for reading in readings_of(tree, id, :at_top, mishandlings) {
+  for path in spoiled {
+    for reading in readings_of(tree, path.id, :at_top, path.mishandlings) {
       if add_harms(edit harms, reading) { readings.push(reading) }
-    }
-
-    for child in reverse tree.children(id) {
-      pending.push((child, mishandlings.filter(way => not spoils_path(way, tree, child))))
     }
   }
 }

@@ -54,6 +54,16 @@ test "a name isn't blamed for its folder's pieces" {
     == ["ann/notes 2: own [ann/notes]", "ann/notes 2/a b: harmless []"]
 }
 
+test "a folder answers for the paths below it that couldn't be listed" {
+  expect findings(["ann/my work/", "ann/my work/locked/"]) == ["ann/my work: unchecked []"]
+  expect findings(["ann/x bob/", "ann/x bob/locked/"]) == ["ann/x bob: folder [bob]"]
+  expect findings(["ann/a b/", "ann/a b/c d/", "ann/a b/c d/locked/"])
+    == ["ann/a b: harmless []", "ann/a b/c d: unchecked []"]
+
+  // A leading dash does nothing to the paths below it.
+  expect findings(["ann/-a/", "ann/-a/locked/"]) == ["ann/-a: option []"]
+}
+
 table Name | text: Str {
   plain    | "a"
   spaced   | "a bob"

@@ -21,6 +21,9 @@ pub type Kind =
 
 pub data Entry { name: List<u8>, parent: Id, kind: Kind, owner: Int? }
 
+// Whether there may be names in it that the snapshot doesn't have.
+pub fn Entry.may_hide_names(self) -> Bool { @kind is :folder(false) | :unexamined }
+
 pub type Tree {
   pub readonly entries: List<Entry>,  // Each comes after its parent, and / is its own parent.
   pub readonly top: Id,
