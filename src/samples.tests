@@ -1,4 +1,5 @@
 // Builds trees for tests.
+import random
 import ./tree { Id, Kind, Lookup, Tree }
 
 // Returns a tree at /srv/top that has these entries, each after its folder. "a/" is a folder,
@@ -41,4 +42,70 @@ pub fn described(sample: Tree, lookup: Lookup) -> Text {
     :missing => "(missing)"
     :unknown => "(unknown)"
   }
+}
+
+// These are few, so that one name's pieces are often another's name.
+const names: List<Text> = [
+  "a",
+  "b",
+  "a b",
+  "b a",
+  "a ",
+  " a",
+  "a x",
+  "x y",
+  "*",
+  "* a",
+  ".*",
+  "?",
+  "b\na",
+  "'a'",
+  "a'",
+  `\a`,
+  "-a",
+  "a -b",
+  "a;b",
+  "a(",
+  "x ..",
+]
+
+const link_targets: List<Text> = [".", "..", "../a", "b/a", "/etc", "/srv/top/a"]
+
+// Returns a tree of files, folders and links that belong to users 1 and 2.
+pub fn random_tree(edit rng: random.Rng) -> Tree {
+  var sample = Tree.new("/srv/top", 1), folders: List<Id> = [sample.top]
+  for _ in 0..2 + rng.below(12) {
+    folder = folders[rng.below(folders.size)]
+    name = names[rng.below(if rng.below(3) == 0 { 2 } else { names.size })]
+    if sample.step(folder, name) is :found(_) { continue }
+
+    siblings = sample.children(folder)
+    kind: Kind = match rng.below(6) {
+      0 => :link(link_targets[rng.below(link_targets.size)].bytes)
+      1 if not siblings.is_empty() => :link(sample.entries[siblings[rng.below(siblings.size)]].name)
+      2 | 3 => :file
+      else => :folder(true)
+    }
+
+    id = sample.add(folder, name, kind, 1 + rng.below(2))
+    if kind is :folder(_) { folders.push(id) }
+  }
+
+  sample
+}
+
+// Returns what a user who's refused at random would see of a tree.
+pub fn partly_seen(whole: Tree, edit rng: random.Rng) -> Tree {
+  var seen = Tree.new("/srv/top", 1), seen_ids = Map.of_pairs([(whole.top, whole.top)])
+  for id in whole.top + 1..whole.entries.size {
+    entry = whole.entries[id]
+    folder = seen_ids.get(entry.parent) else continue
+    match rng.below(8) {
+      0 => seen.mark_unlisted(folder)
+      1 => _ = seen.add(folder, entry.name, :unexamined, none)
+      else => seen_ids[id] = seen.add(folder, entry.name, entry.kind, entry.owner)
+    }
+  }
+
+  seen
 }

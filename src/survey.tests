@@ -1,4 +1,5 @@
-import ./samples { path_of, tree_of }
+import random
+import ./samples { partly_seen, path_of, random_tree, tree_of }
 
 fn victims(sample: Tree, finding: Finding) -> List<Text> {
   var paths = List<Text>()
@@ -124,4 +125,21 @@ test "leaving out repeats loses no victim" (paths: List<List<Name>>) {
   )
 
   expect reported == every_victim(sample)
+}
+
+fn ranks_by_path(sample: Tree) -> Map<Text, Rank> {
+  var ranks = Map<Text, Rank>()
+  each_finding(sample, finding => ranks[path_of(sample, finding.entry)] = finding.rank)
+  ranks
+}
+
+test "seeing less of a tree never lowers a name's rank, except to unchecked" (seed: Int) {
+  var rng = random.new(seed)
+  for _ in 0..20 {
+    whole = random_tree(edit rng)
+    true_ranks = ranks_by_path(whole)
+    for path, rank in ranks_by_path(partly_seen(whole, edit rng)) {
+      expect Int(rank) >= min(Int(true_ranks[path]), Int(Rank.unchecked))
+    }
+  }
 }
