@@ -4,7 +4,7 @@ import ./wildcard { Pattern }
 
 pub type Expansion {
   pub matches: Set<Id> = Set(),
-  pub is_partial: Bool = false,  // It looked where the snapshot can't see, so more may match.
+  pub is_partial: Bool = false,  // It couldn't look everywhere, so more may match.
 }
 
 pub fn has_wildcard(word: [u8]) -> Bool {
@@ -15,9 +15,10 @@ pub fn has_wildcard(word: [u8]) -> Bool {
 // Each step keeps a set of entries and not their paths, so links that lead back to a folder can't
 // make the work grow exponentially.
 pub fn expand(tree: Tree, start: Id, word: [u8]) -> Expansion {
-  var reached = Expansion {}
-  if word.size > max_path_bytes { return reached }
+  // A shell expands even a word that's too long for a path, and its matches may be short enough.
+  if word.size > max_path_bytes { return Expansion { is_partial: true } }
 
+  var reached = Expansion {}
   is_absolute = word.starts_with("/") or word.starts_with(`\/`)
   reached.add(tree.look_up(start, if is_absolute { "/" } else { "." }))
   parts = word.split('/').list()

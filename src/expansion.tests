@@ -42,6 +42,15 @@ test "where the snapshot can't see" {
   expect expanded("friend/*/*") == "(partial)"
   expect expanded("/etc/*") == "(partial)"
   expect expanded(each("/*", `\/*`)) == "/srv (partial)"
+  expect expanded("/e/../*") == "(partial)"
+
+  away = tree_of(["away -> /etc"])
+  expect expand(away, away.top, "aw*/passwd").is_partial
+}
+
+test "a pattern that's too long to try isn't taken to match nothing" {
+  expect expanded("b" + "*".repeat(4094)) == "ann/b ann/broken"
+  expect expanded("b" + "*".repeat(4095)) == "(partial)"
 }
 
 test "links that lead back don't multiply the work" {
