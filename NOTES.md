@@ -31,7 +31,8 @@
 - Each name is tried alone, so a final backslash doesn't join it to the next name in a listing.
 - `eval` only reports a leading `~`, a line break, a parenthesis or one of ``$`;&|<>``. It doesn't
   work out what the code would do, or expand braces.
-- Harm that a folder's name does to the paths below it is listed under that folder.
+- Harm that a folder's name does to the paths below it is listed under that folder. If it may be
+  worse for a path than for the folder's own, and that path has a later misread name, it's listed there.
 - A name that spoils paths ranks at least `unchecked` if some of those paths couldn't be listed. An
   entry that couldn't be examined is taken for a folder that couldn't be listed.
 - A reading from the top is listed only if it does some harm that the finding doesn't have yet.

@@ -1,9 +1,9 @@
 // Takes each name in a tree through the mishandlings, and gathers a finding for each that's
 // misread.
-import ./effect { Effect, Outcome, Rank, effects_of, is_sound }
+import ./effect { Effect, Outcome, Rank, effects_of, is_sound, rank_of_hit }
 import ./mishandling { Mishandling, Piece, is_intact }
 import ./replacement
-import ./tree { Id, Tree }
+import ./tree { Id, Lookup, Tree }
 
 // Where the script runs, which decides what it's handed.
 pub type Place =
@@ -146,8 +146,7 @@ fn readings_of(tree: Tree, meant: Id, place: Place, mishandlings: [Mishandling])
     effects = match place {
       :in_folder => effects_of(tree, meant, parent, pieces, 0)
       :at_top => {
-        // The pieces that the folder's own path begins with are reported for the folder.
-        inherited = common_start(pieces, mishandling.pieces(handed(tree, parent, place)))
+        inherited = inherited_count(tree, meant, mishandling, pieces)
         effects_of(tree, meant, tree.top, pieces, inherited)
       }
     }
@@ -158,12 +157,33 @@ fn readings_of(tree: Tree, meant: Id, place: Place, mishandlings: [Mishandling])
   readings
 }
 
-// It stops at a pattern, which may match the folder itself, and that's no harm on the folder's
-// path.
-fn common_start(pieces: [Piece], folder_pieces: [Piece]) -> Size {
+// The pieces that a path shares with its folder's path are reported for the folder. This counts
+// them, as far as one that may do more harm here.
+fn inherited_count(tree: Tree, meant: Id, mishandling: Mishandling, pieces: [Piece]) -> Size {
+  folder_pieces = mishandling.pieces(handed(tree, tree.entries[meant].parent, :at_top))
   for at, piece in pieces {
-    if piece is :pattern(_) or folder_pieces.get(at) != piece { return at }
+    if folder_pieces.get(at) != piece or may_be_worse_than_for_folder(tree, meant, piece) {
+      return at
+    }
   }
 
   pieces.size
+}
+
+fn may_be_worse_than_for_folder(tree: Tree, meant: Id, piece: Piece) -> Bool {
+  :literal(word) = piece else return piece is :pattern(_)
+  named = tree.look_up(tree.top, word)
+  may_be_worse_hit(tree, meant, named)
+    or (named is :found(id) and may_be_worse_hit(tree, meant, tree.follow(id)))
+}
+
+// On the folder's own path, a hit on the folder is none, and one on its owner's file is mild.
+fn may_be_worse_hit(tree: Tree, meant: Id, lookup: Lookup) -> Bool {
+  :found(id) = lookup else return lookup is :unknown
+  folder = tree.entries[meant].parent
+  victim = tree.entries[id]
+  id == folder
+    or victim.kind is :unexamined
+    or Int(rank_of_hit(tree.entries[meant], victim))
+      > Int(rank_of_hit(tree.entries[folder], victim))
 }

@@ -1,5 +1,6 @@
 import random
-import ./samples { partly_seen, path_of, random_tree, tree_of }
+import ./expansion
+import ./samples { id_of, partly_seen, path_of, random_tree, tree_of }
 
 fn victims(sample: Tree, finding: Finding) -> List<Text> {
   var paths = List<Text>()
@@ -63,6 +64,30 @@ test "a folder answers for the paths below it that couldn't be listed" {
 
   // A leading dash does nothing to the paths below it.
   expect findings(["ann/-a/", "ann/-a/locked/"]) == ["ann/-a: option []"]
+}
+
+test "a folder's piece may be a link to that folder, which harms only the paths below it" {
+  expect findings(["ann/old -> old work", "ann/old work/"]) == ["ann/old work: own [ann/old]"]
+  expect findings(["ann/old -> old work", "ann/old work/", "ann/old work/a"])
+    == ["ann/old work: folder [ann/old work, ann/old]"]
+}
+
+test "a folder's piece may hit a file that's somebody else's only to a path below it" {
+  var sample = tree_of(["notes", "notes 2/"])
+  expect ranks_by_path(sample)["notes 2"] == :own
+  _ = sample.add(id_of(sample, "notes 2"), "thesis", :file, 2)
+  expect ranks_by_path(sample)["notes 2"] == :other
+}
+
+test "a folder's piece that can't be checked may be worse for a path below it" {
+  var sample = tree_of(["old work/", "old work/a'"])
+  expect ranks_by_path(sample)["old work/a'"] == :harmless
+
+  sample.mark_unlisted(sample.top)
+  expect ranks_by_path(sample)["old work/a'"] == :unchecked
+
+  _ = sample.add(sample.top, "old", :unexamined, none)
+  expect Int(ranks_by_path(sample)["old work/a'"]) >= Int(Rank.unchecked)
 }
 
 table Name | text: Str {
@@ -142,4 +167,64 @@ test "seeing less of a tree never lowers a name's rank, except to unchecked" (se
       expect Int(rank) >= min(Int(true_ranks[path]), Int(Rank.unchecked))
     }
   }
+}
+
+// The other entries that a command could touch if it got this piece in place of `meant`.
+fn model_victims(sample: Tree, meant: Id, start: Id, piece: Piece) -> List<Id> {
+  (:literal(word) | :pattern(word)) = piece else return []
+  var named = List<Id>()
+  if piece is :pattern(_) { named = expansion.expand(sample, start, word).matches.keys() }
+  if named.is_empty() and sample.look_up(start, word) is :found(id) { named.push(id) }
+
+  var found = List<Id>()
+  for id in named.filter(id => id != meant) {
+    found.push(id)
+    if sample.follow(id) is :found(target) and target != meant { found.push(target) }
+  }
+
+  found
+}
+
+// The ranks at which a victim is listed in the findings for an entry and the folders above it.
+fn listed_ranks(sample: Tree, all: [Finding], entry: Id, victim: Id) -> List<Rank> {
+  var ranks = List<Rank>()
+  for finding in all {
+    if not "{path_of(sample, entry)}/".starts_with("{path_of(sample, finding.entry)}/") { continue }
+    for effect in finding.readings.flat_map(reading => reading.effects) {
+      if effect.outcome is :hit(id) | :hit_through(_, id) and id == victim {
+        ranks.push(effect.rank)
+      }
+    }
+  }
+
+  ranks
+}
+
+// This takes every name and every path through every mishandling, and leaves out no piece.
+fn expect_no_hit_played_down(sample: Tree) {
+  var all = List<Finding>()
+  each_finding(sample, finding => all.push(finding))
+  for id in sample.top + 1..sample.entries.size {
+    meant = sample.entries[id]
+    for (start, text) in [
+      (meant.parent, copy meant.name),
+      (sample.top, concat(["./", sample.path(id)])),
+    ] {
+      for piece in Mishandling.all.flat_map(mishandling => mishandling.pieces(text)) {
+        for victim in model_victims(sample, id, start, piece) {
+          least: Rank = match sample.entries[victim].kind {
+            :folder(_) => :folder
+            else => if sample.entries[victim].owner == meant.owner { :own } else { :other }
+          }
+
+          expect listed_ranks(sample, all, id, victim).any(rank => Int(rank) >= Int(least))
+        }
+      }
+    }
+  }
+}
+
+test "every hit is listed for the name or a folder above it, and none is played down" (seed: Int) {
+  var rng = random.new(seed)
+  for _ in 0..20 { expect_no_hit_played_down(random_tree(edit rng)) }
 }
