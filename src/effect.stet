@@ -11,7 +11,7 @@ pub type Rank =
   | code       // a piece may be run as shell code
   | unchecked  // a piece leads where the survey can't see
   | other      // somebody else's file is hit
-  | folder     // a whole folder is hit
+  | folder     // a whole folder is hit, or an entry that may be one
 
 pub type Outcome =
   | hit(Id)
@@ -26,14 +26,14 @@ pub data Effect { piece: Size, outcome: Outcome, rank: Rank }
 
 // Ranks a hit on `victim` by a command that was meant for `meant`.
 pub fn rank_of_hit(meant: Entry, victim: Entry) -> Rank {
-  claim (result == :folder) == (victim.kind is :folder(_))
+  claim (result == :folder) == (victim.kind is :folder(_) | :unexamined)
   claim result is :own | :other | :folder
 
   // A hit is only played down when both files are known to have the same owner.
   claim (result == :own)
-    == (victim.kind is not :folder(_) and victim.owner is some(user) and meant.owner == user)
+    == (victim.kind is :file | :link(_) and victim.owner is some(user) and meant.owner == user)
 
-  if victim.kind is :folder(_) { return :folder }
+  if victim.kind is :folder(_) | :unexamined { return :folder }
   if victim.owner is not none and victim.owner == meant.owner { :own } else { :other }
 }
 

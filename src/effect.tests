@@ -51,6 +51,11 @@ test "a piece or a match may be an option" {
 test "a pattern that matches nothing stands for itself" { expect effects("a [z]") == "own ann/[z]" }
 
 test "an owner that isn't known counts as somebody else" {
-  unknown = Entry { name: ['a'], parent: 0, kind: :unexamined, owner: none }
+  unknown = Entry { name: ['a'], parent: 0, kind: :file, owner: none }
   expect rank_of_hit(unknown, unknown) == :other
+}
+
+test "an entry that couldn't be examined counts as a folder" {
+  unknown = Entry { name: ['a'], parent: 0, kind: :unexamined, owner: none }
+  expect rank_of_hit(unknown, unknown) == :folder
 }

@@ -1,4 +1,5 @@
 // These tests run the real main on a simulated machine.
+import file_details
 import server/scenarios { CommandResult, main_host, run_command, start_command }
 
 // Runs a test's commands on a machine that has these empty files.
@@ -96,5 +97,14 @@ test "a misread folder that can't be listed ranks as it does when it can" with s
         """,
       stderr: "misread: can't read \"ann/x \": access is denied\n",
     }
+  })
+}
+
+test "a hit on a folder that can't be examined still ranks as one" with scenarios {
+  with_files(["t/ann/old/a", "t/ann/old notes"], () => {
+    file_details.chmod("t/ann", 0o400)
+    result = run_command("t --at-least folder")
+    expect result.exit_code == 3 and result.stdout.starts_with(`[folder] "ann/old notes"`)
+    expect result.stdout.contains(`"old" hits the possible folder "ann/old"`)
   })
 }

@@ -132,7 +132,7 @@ fn victim_text(tree: Tree, id: Id) -> Text {
     :file => "file"
     :folder(_) => "whole folder"
     :link(_) => "link"
-    :unexamined => "entry"
+    :unexamined => "possible folder"
   }
 
   owner = if entry.owner is some(user) { " of user {user}" } else { "" }

@@ -87,7 +87,7 @@ test "a folder's piece that can't be checked may be worse for a path below it" {
   expect ranks_by_path(sample)["old work/a'"] == :unchecked
 
   _ = sample.add(sample.top, "old", :unexamined, none)
-  expect Int(ranks_by_path(sample)["old work/a'"]) >= Int(Rank.unchecked)
+  expect ranks_by_path(sample)["old work/a'"] == :folder
 }
 
 table Name | text: Str {
