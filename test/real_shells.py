@@ -2,12 +2,13 @@
 """Compares the survey of random trees with what real shells, xargs and Linux do with their names.
 
 The shells only print the words that they get. `eval` isn't tried, since it would run the names.
-An argument sets the number of trees.
+An argument sets the number of trees. They have two owners if this runs as root.
 """
 import os
 import random
 import re
 import shutil
+import stat
 import subprocess
 import sys
 
@@ -25,6 +26,9 @@ SCRIPTS = {
     "xargs": """printf '%s\\n' "$f" | xargs -r printf '%s\\0' 2> /dev/null""",
 }
 SHELLS = [("dash", "C"), ("bash", "C"), ("bash", "C.UTF-8")]
+RANKS = ["harmless", "own", "option", "code", "unchecked", "other", "folder"]
+OTHER_HARMS = {"taken for an option": "option", "may make the shell run": "code",
+               "may hit anything": "unchecked"}
 QUOTED = r'"(?:[^"\\]|\\.)*"'
 
 
@@ -39,6 +43,8 @@ def make_tree(rng, folder, depth):
             os.symlink(rng.choice(LINK_TARGETS), path)
         else:
             open(path, "w").close()
+        if os.geteuid() == 0:
+            os.lchown(path, 1001 + (depth + sum(name)) % 2, -1)
 
 
 def entries(top):
@@ -73,31 +79,53 @@ def real_victims(top, meant, folder, words):
     return {entry for entry in found - {meant} if os.path.commonpath([entry, top]) in (entry, top)}
 
 
+def real_rank(meant, victim):
+    if stat.S_ISDIR(os.lstat(victim).st_mode):
+        return RANKS.index("folder")
+    return RANKS.index("own" if os.lstat(victim).st_uid == os.lstat(meant).st_uid else "other")
+
+
 def unquote(text):
     return text[1:-1].encode().decode("unicode_escape").encode("latin-1")
 
 
 def survey(top):
-    """Returns each finding's new name, and its readings by (mishandling, folder, text)."""
+    """Returns each finding's new name and rank, and its readings by (mishandling, folder, text)."""
     out = subprocess.run([os.environ["PROGRAM"], "--all", top], stdout=subprocess.PIPE)
     assert out.returncode in (0, 1), out
-    renames, readings = {}, {}
+    renames, ranks, readings = {}, {}, {}
     for line in out.stdout.decode().split("\n"):
-        if match := re.fullmatch(rf"\[\w+\] ({QUOTED})", line):
-            entry = os.path.join(top, unquote(match[1]))
+        if match := re.fullmatch(rf"\[(\w+)\] ({QUOTED})", line):
+            entry = os.path.join(top, unquote(match[2]))
+            assert entry not in ranks, line
+            ranks[entry] = RANKS.index(match[1])
         elif match := re.fullmatch(rf"  rename to ({QUOTED})", line):
             renames[entry] = unquote(match[1])
         elif match := re.fullmatch(rf"  ([a-z, ]+): (.+?), ({QUOTED}) becomes (.*)", line):
             folder = top if match[2] == "from the top" else os.path.dirname(entry)
+            meant = os.path.normpath(os.path.join(folder, unquote(match[3])))
             words = [unquote(word) for word in re.findall(QUOTED, match[4]) if word != '""']
-            reading = {"entry": entry, "words": words, "victims": set()}
+            reading = {"entry": entry, "words": words, "victims": set(), "ranks": {0}}
             for name in match[1].split(", "):
                 readings[name, folder, unquote(match[3])] = reading
-        elif match := re.match(rf"    {QUOTED} hits the [a-z ]+ ({QUOTED})", line):
+        elif match := re.match(rf"    {QUOTED} hits the [a-z ]+ ({QUOTED})(?: of user (\d+))?", line):
             victim = os.path.normpath(os.path.join(top, unquote(match[1])))
             assert os.path.lexists(victim), line
+            assert not victim.startswith(top) or int(match[2]) == os.lstat(victim).st_uid, line
             reading["victims"].add(victim)
-    return renames, readings
+            reading["ranks"].add(real_rank(meant, victim))
+        elif line.startswith("    ") and line != "    no other entry is hit":
+            [rank] = [rank for words, rank in OTHER_HARMS.items() if words in line]
+            reading["ranks"].add(RANKS.index(rank))
+    return renames, ranks, readings
+
+
+def check_ranks(ranks, readings):
+    """The worst findings come first, and each ranks as the worst harm that it lists does on disk."""
+    assert list(ranks.values()) == sorted(ranks.values(), reverse=True)
+    for entry, rank in ranks.items():
+        listed = [max(each["ranks"]) for each in readings.values() if each["entry"] == entry]
+        assert listed and rank == max(listed), (entry, rank, listed)
 
 
 def jobs_for(top):
@@ -105,7 +133,7 @@ def jobs_for(top):
             [os.path.split(entry), (top, b"." + entry[len(top):])]]
 
 
-def check_readings(top, readings):
+def check_readings(top, ranks, readings):
     jobs = jobs_for(top)
     for name, script in SCRIPTS.items():
         # Only wildcards are modeled for a UTF-8 locale, and xargs is the same under any shell.
@@ -118,6 +146,9 @@ def check_readings(top, readings):
 
             # Where the shells disagree, the survey may side with any of them.
             certain, possible = set.intersection(*victims), set.union(*victims)
+            worst = max((rank for entry, rank in ranks.items()
+                         if (meant + b"/").startswith(entry + b"/")), default=0)
+            assert all(real_rank(meant, victim) <= worst for victim in certain), context
             if reading:
                 assert reading["victims"] <= possible, context
                 assert name in ("wildcard", "unquoted") or reading["words"] in words, context
@@ -138,7 +169,7 @@ def check_renames(top, renames):
         new_path = os.path.join(os.path.dirname(entry), renames[entry])
         assert not os.path.lexists(new_path), new_path
         os.rename(entry, new_path)
-    assert len(entries(top)) == count and survey(top) == ({}, {})
+    assert len(entries(top)) == count and survey(top) == ({}, {}, {})
 
     new_names = sorted(set(renames.values()))
     for shell in SHELLS[:2]:
@@ -158,8 +189,9 @@ def main():
         top = os.path.realpath(f"{seed}/up/up/up/up/up/up/top").encode()
         os.makedirs(top)
         make_tree(random.Random(seed), top, 0)
-        renames, readings = survey(top)
-        check_readings(top, readings)
+        renames, ranks, readings = survey(top)
+        check_readings(top, ranks, readings)
+        check_ranks(ranks, readings)
         check_renames(top, renames)
 
 
