@@ -20,6 +20,8 @@ pub fn read(top: Path) -> Scan {
   var scan = Scan { trail: [tree.top], tree }
   file_trees.walk_in(folder, entry => {
     match entry.event {
+      // A name that's removed and made again while its folder is read may be listed twice.
+      :found(_) if scan.already_added(entry) is not none => return :skip
       :found(kind) => scan.add_found(entry, kind) catch e { scan.add_gap(entry, e.reason) }
       :failed(reason) => scan.add_gap(entry, reason)
       :leaving(_) => {}
@@ -47,14 +49,19 @@ fn Scan.add_found(edit self, entry: WalkEntry, listed_as: system.FileKind) {
 // The walk reports a folder that it can't list after it has found it, but one that it can't even
 // examine only once.
 fn Scan.add_gap(edit self, entry: WalkEntry, reason: FsError) {
-  if @trail.get(entry.depth) is some(folder)
-      and (folder == @tree.top or @tree.entries[folder].name == entry.name) {
-    @tree.mark_unlisted(folder)
-    @gaps.push(Gap { entry: folder, reason })
+  if @already_added(entry) is some(id) {
+    if @tree.entries[id].kind is :folder(_) { @tree.mark_unlisted(id) }
+    @gaps.push(Gap { entry: id, reason })
   } else {
     id = @add(entry, :unexamined, none)
     @gaps.push(Gap { entry: id, reason })
   }
+}
+
+// The walk visits a folder's names in order, so only the latest can come again.
+fn Scan.already_added(self, entry: WalkEntry) -> Id? {
+  id = try @trail.get(entry.depth)
+  if id == @tree.top or @tree.entries[id].name == entry.name { id } else { none }
 }
 
 fn Scan.add(edit self, entry: WalkEntry, take kind: Kind, owner: Int?) -> Id {

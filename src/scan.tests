@@ -1,4 +1,5 @@
 import system { FakeDisk }
+import unix
 
 fn disk_with(paths: [Str]) -> FakeDisk {
   var disk = FakeDisk.new()
@@ -52,4 +53,10 @@ test "whichever call fails, no entry is made up, and none is left out without a 
   expect found.all(path => whole.has(path))
   expect found == whole or not scan.gaps.is_empty()
   for path in whole { expect scan.tree.look_up(scan.tree.top, path) != :missing }
+}
+
+test "a name that's listed twice is one entry" {
+  listed = unix.Entry { name: "b".bytes, kind: :folder }
+  FileInfo.read_folder.answer_next(:ok([listed, listed]))
+  expect read("t").listing() == ["b/", "b/y"]
 }

@@ -29,6 +29,33 @@ pub type Tree {
   pub readonly top: Id,
   contents: List<List<Id>>,  // for each entry, the entries in it, sorted by name
 }
+  claim @top < @entries.size and @contents.size == @entries.size
+  claim @entries[root].parent == root
+  claim @entries[root].kind is :folder(_) and @entries[@top].kind is :folder(_)
+  claim every id in 1..@entries.size {
+    is_name(@entries[id].name)
+      and @entries[id].parent < id
+      and @entries[@entries[id].parent].kind is :folder(_)
+  }
+
+  // The entries after the top are all below it.
+  claim every id in @top + 1..@entries.size { @entries[id].parent >= @top }
+
+  // A folder's contents are just the entries that are in it, and no two have the same name.
+  claim every id in 1..@entries.size { @contents[@entries[id].parent].has(id) }
+  claim every folder, ids in @contents {
+    every id in ids { 0 < id < @entries.size and @entries[id].parent == folder }
+  }
+
+  claim every ids in @contents {
+    every j in 0..ids.size {
+      every i in 0..j { @entries[ids[i]].name < @entries[ids[j]].name }
+    }
+  }
+
+fn is_name(name: [u8]) -> Bool {
+  not name.is_empty() and not name.has('/') and name != ".".bytes and name != "..".bytes
+}
 
 // `unknown` means that the path leads where the snapshot can't see.
 pub type Lookup = found(Id) | missing | unknown
@@ -43,6 +70,7 @@ pub fn Tree.new(top_path: [u8], owner: Int?) -> Tree {
   }
 
   for name in top_path.split('/') {
+    // allow(slow-guard): It only reads the one name.
     if not name.is_empty() { tree.top = tree.add(tree.top, name, outside, none) }
   }
 
@@ -53,8 +81,14 @@ pub fn Tree.new(top_path: [u8], owner: Int?) -> Tree {
 
 // Adds an entry to a folder that doesn't have its name yet.
 pub fn Tree.add(edit self, parent: Id, name: [u8], take kind: Kind, owner: Int?) -> Id {
+  require @top <= parent < @entries.size and @entries[parent].kind is :folder(_)
+  require is_name(name) and @child(parent, name) is none
+  claim result == old @entries.size and @top == old @top
+  claim @entries == old @entries + [Entry { name, parent, kind: old kind, owner }]
+
   id = @entries.size
-  @contents[parent].insert(@position_in(parent, name), id)
+  position = @position_in(parent, name)
+  @contents[parent].insert(position, id)
   @contents.push([])
   @entries.push(Entry { name, parent, kind, owner })
   id
@@ -62,7 +96,19 @@ pub fn Tree.add(edit self, parent: Id, name: [u8], take kind: Kind, owner: Int?)
 
 pub fn Tree.mark_unlisted(edit self, folder: Id) { @entries[folder].kind = :folder(false) }
 
-pub fn Tree.children(self, folder: Id) -> [Id] { @contents[folder] }
+// Returns each entry in the folder once.
+pub fn Tree.children(self, folder: Id) -> [Id] {
+  claim every id in result { 0 < id < @entries.size and @entries[id].parent == folder }
+  claim every id in 1..@entries.size {
+    if @entries[id].parent == folder { result.has(id) }
+  }
+
+  claim every j in 0..result.size {
+    every i in 0..j { result[i] != result[j] }
+  }
+
+  @contents[folder]
+}
 
 pub fn Tree.children_starting_with(self, folder: Id, prefix: [u8]) -> [Id] {
   later = @contents[folder][@position_in(folder, prefix)..]
@@ -71,10 +117,22 @@ pub fn Tree.children_starting_with(self, folder: Id, prefix: [u8]) -> [Id] {
 
 // The number of names in the folder that sort before this one.
 fn Tree.position_in(self, folder: Id, name: [u8]) -> Size {
+  claim result <= @contents[folder].size
+  claim every i, id in @contents[folder] { (i < result) == (@entries[id].name[..] < name) }
+
   @contents[folder].partition_point(id => @entries[id].name[..] < name)
 }
 
+pub spec fn Tree.is_in(self, id: Int, folder: Int, name: [u8]) -> Bool {
+  0 < id < @entries.size and @entries[id].parent == folder and @entries[id].name == name
+}
+
 fn Tree.child(self, folder: Id, name: [u8]) -> Id? {
+  claim if result is some(id) { @is_in(id, folder, name) }
+  claim every id in 1..@entries.size {
+    if @is_in(id, folder, name) { result == id }
+  }
+
   id = try @contents[folder].get(@position_in(folder, name))
   if @entries[id].name == name { id } else { none }
 }
