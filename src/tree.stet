@@ -30,7 +30,7 @@ pub type Tree {
   contents: List<List<Id>>,  // for each entry, the entries in it, sorted by name
 }
   claim @top < @entries.size and @contents.size == @entries.size
-  claim @entries[root].parent == root
+  claim @entries[root].parent == root and @entries[root].name.is_empty()
   claim @entries[root].kind is :folder(_) and @entries[@top].kind is :folder(_)
   claim every id in 1..@entries.size {
     is_name(@entries[id].name)
@@ -140,36 +140,92 @@ fn Tree.child(self, folder: Id, name: [u8]) -> Id? {
 // Returns the entry's path from the top, such as a/b. The top is ".", and a folder above it has its
 // absolute path.
 pub fn Tree.path(self, id: Id) -> List<u8> {
+  require id < @entries.size
+  claim @walks_to(@top, result, false) == :found(id)
+
   if id == @top { return ['.'] }
   if id == root { return ['/'] }
 
   var names = List<[u8]>(), at = id
   while at != @top and at != root {
+    invariant at < @entries.size and (at == id) == names.is_empty() and at <= id
+    invariant at == id or @entries[at].kind is :folder(_)
+    invariant every name in names { is_name(name) }
+    invariant @walk(at, names.reversed(), false, 0) == :found(id)
+
     names.push(@entries[at].name)
     at = @entries[at].parent
   }
 
+  spec below = names.reversed()
+  prove below.size > 0 and @walk(at, below, false, 0) == :found(id)
+  prove every name in below { is_name(name) }
   if at != @top { names.push([]) }
   names.reverse()
+  prove if at == @top {
+    names == below and names[0].size > 0
+  } else {
+    names[1..] == below and names[0].size == 0
+  }
+
+  prove @walk(at, names, false, 0) == :found(id)
+  prove every name in names { not name.has('/') }
+  proof splits_back(names)
   names.join("/")
+}
+
+proof fn splits_back(names: [[u8]]) {
+  require names.size > 0, every name in names { not name.has('/') }
+  claim names.join("/").parts('/') == names
+  claim if names[0].size > 0 { names.join("/").size > 0 and names.join("/")[0] != '/' }
+  claim if names[0].size == 0 and names.size > 1 {
+    names.join("/").size > 0 and names.join("/")[0] == '/'
+  }
+
+  if names.size > 1 {
+    splits_back(names[..names.size - 1])
+    parts_join(names[..names.size - 1].join("/"), '/', names[names.size - 1])
+  } else {
+    parts_one(names[0], '/')
+  }
+}
+
+// The path that's printed for an entry leads to that entry, if it's short enough for Linux to take.
+pub proof fn path_names_entry(tree: Tree, id: Id) {
+  require id < tree.entries.size
+  claim if tree.path(id) returns path and path.size <= 4095 {
+    if tree.look_up(tree.top, path) returns lookup { lookup == :found(id) }
+  }
 }
 
 // Finds the entry that a path names for a program whose working folder is `start`. A link at the
 // path's end isn't followed, unless a slash comes after it.
-pub fn Tree.look_up(self, start: Id, path: [u8]) -> Lookup { @resolve(start, path, false) }
+pub fn Tree.look_up(self, start: Id, path: [u8]) -> Lookup {
+  claim result == @resolved(start, path, false)
+
+  @resolve(start, path, false)
+}
 
 // Finds what a link finally leads to. Any other entry leads to itself.
 pub fn Tree.follow(self, id: Id) -> Lookup {
+  claim result == @followed(id)
+
   entry = @entries[id]
   if entry.kind is :link(_) { @resolve(entry.parent, entry.name, true) } else { :found(id) }
 }
 
 fn Tree.resolve(self, start: Id, path: [u8], follows_last_link: Bool) -> Lookup {
+  claim result == @resolved(start, path, follows_last_link)
+
   if path.is_empty() or path.size > max_path_bytes { return :missing }
 
   var at = if path[0] == '/' { root } else { start }, links = 0
   var pending = path.split('/').list().reversed()
   while pending.pop() is some(name) {
+    invariant 0 <= links <= 40
+    invariant @walk(at, pending.reversed(), follows_last_link, links)
+      == @walks_to(start, path, follows_last_link)
+
     next = @step(at, name)
     :found(id) = next else return next
     if @entries[id].kind is :link(target) and (follows_last_link or not pending.is_empty()) {
@@ -187,6 +243,11 @@ fn Tree.resolve(self, start: Id, path: [u8], follows_last_link: Bool) -> Lookup 
 
 // Looks up one part of a path. The part before or after a slash may be empty.
 pub fn Tree.step(self, folder: Id, name: [u8]) -> Lookup {
+  claim result == @stepped(folder, name)
+
+  // A name is only said to be missing from a folder if all of its names were seen.
+  claim if result is :missing and name.size <= 255 { not @entries[folder].may_hide_names() }
+
   is_listed = match @entries[folder].kind {
     :folder(is_listed) => is_listed
     :unexamined => return :unknown
@@ -197,4 +258,50 @@ pub fn Tree.step(self, folder: Id, name: [u8]) -> Lookup {
   if name == "..".bytes { return :found(@entries[folder].parent) }
   if @child(folder, name) is some(id) { return :found(id) }
   if is_listed or name.size > max_name_bytes { :missing } else { :unknown }
+}
+
+// The rest is what the lookups are proved to do. It follows path_resolution(7), and it searches all
+// the entries, so it doesn't rely on `contents`.
+pub spec fn Tree.resolved(self, start: Id, path: [u8], follows_last_link: Bool) -> Lookup {
+  if path.size > 4095 { :missing } else { @walks_to(start, path, follows_last_link) }
+}
+
+pub spec fn Tree.followed(self, id: Id) -> Lookup {
+  entry = @entries.get(id) else return :missing
+  if entry.kind is :link(_) { @resolved(entry.parent, entry.name, true) } else { :found(id) }
+}
+
+spec fn Tree.walks_to(self, start: Id, path: [u8], follows_last_link: Bool) -> Lookup {
+  if path.is_empty() { return :missing }
+  @walk(if path[0] == '/' { root } else { start }, path.parts('/'), follows_last_link, 0)
+}
+
+spec fn Tree.walk(self, at: Id, parts: [[u8]], follows_last_link: Bool, links: Int) -> Lookup {
+  decreases (max(41 - links, 0), parts.size)
+
+  if parts.is_empty() { return :found(at) }
+  next = @stepped(at, parts[0])
+  :found(id) = next else return next
+  if @entries[id].kind is :link(target) and (follows_last_link or parts.size > 1) {
+    if links >= 40 or target.is_empty() { return :missing }
+    from = if target[0] == '/' { root } else { at }
+    @walk(from, target.parts('/') + parts[1..], follows_last_link, links + 1)
+  } else {
+    @walk(id, parts[1..], follows_last_link, links)
+  }
+}
+
+pub spec fn Tree.stepped(self, folder: Id, name: [u8]) -> Lookup {
+  claim if result is :found(id) { id < @entries.size }
+
+  if folder >= @entries.size { return :missing }
+  if @entries[folder].kind is :unexamined { return :unknown }
+  :folder(is_listed) = @entries[folder].kind else return :missing
+  if name.is_empty() or name == ['.'] { return :found(folder) }
+  if name == ['.', '.'] { return :found(@entries[folder].parent) }
+  if @entries.find_where(entry => entry.parent == folder and entry.name == name) is some(id) {
+    return :found(id)
+  }
+
+  if is_listed or name.size > 255 { :missing } else { :unknown }
 }
