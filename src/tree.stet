@@ -111,6 +111,10 @@ pub fn Tree.children(self, folder: Id) -> [Id] {
 }
 
 pub fn Tree.children_starting_with(self, folder: Id, prefix: [u8]) -> [Id] {
+  claim every id in result {
+    id < @entries.size and @stepped(folder, @entries[id].name) == :found(id)
+  }
+
   later = @contents[folder][@position_in(folder, prefix)..]
   later[..later.partition_point(id => @entries[id].name.starts_with(prefix))]
 }
