@@ -1,7 +1,7 @@
 // What the pieces of a misread name would do in the tree, and how bad that is.
-import ./expansion
+import ./expansion { Expansion }
 import ./mishandling { Piece }
-import ./tree { Entry, Id, Tree }
+import ./tree { Entry, Id, Lookup, Tree }
 
 // From the mildest to the worst. The three in the middle could do any harm, but name no victim.
 pub type Rank =
@@ -37,31 +37,130 @@ pub fn rank_of_hit(meant: Entry, victim: Entry) -> Rank {
   if victim.owner is not none and victim.owner == meant.owner { :own } else { :other }
 }
 
-// If the effect is a hit, it's on another entry of the tree, and it's ranked as a hit on that one.
-pub spec fn is_sound(tree: Tree, meant: Id, effect: Effect) -> Bool {
-  match effect.outcome {
-    :hit(victim) | :hit_through(_, victim) => victim != meant
-      and victim < tree.entries.size
-      and meant < tree.entries.size
-      and effect.rank == rank_of_hit(tree.entries[meant], tree.entries[victim])
-    else => true
+// Whether a command that runs in the folder `start` is handed a path to the entry for this piece.
+pub spec fn leads_to(tree: Tree, start: Id, piece: Piece, id: Id) -> Bool {
+  is_expanded_to(tree, start, piece, id) or is_passed_on(tree, start, piece, :found(id))
+}
+
+spec fn is_expanded_to(tree: Tree, start: Id, piece: Piece, id: Id) -> Bool {
+  piece is :pattern(word) and expanded(tree, start, word) is some(found) and found.matches.has(id)
+}
+
+// The word that the command gets as it is, if there's one.
+spec fn operand(tree: Tree, start: Id, piece: Piece) -> [u8]? {
+  match piece {
+    :literal(word) => word
+    :pattern(word) if expanded(tree, start, word) is some(found) and found.matches.is_empty() =>
+      word
+    else => none
   }
 }
+
+spec fn is_passed_on(tree: Tree, start: Id, piece: Piece, lookup: Lookup) -> Bool {
+  operand(tree, start, piece) is some(word) and tree.resolved(start, word, false) == lookup
+}
+
+// To a proof, this is none if the expansion doesn't return.
+fn expanded(tree: Tree, start: Id, word: [u8]) -> Expansion? { expansion.expand(tree, start, word) }
+
+// Whether the piece has this outcome, when it's given in place of the entry `meant`.
+pub spec fn causes(tree: Tree, meant: Id, start: Id, piece: Piece, outcome: Outcome) -> Bool {
+  match outcome {
+    :hit(victim) => victim != meant and leads_to(tree, start, piece, victim)
+    :hit_through(link, victim) => link != meant
+      and leads_to(tree, start, piece, link)
+      and tree.followed(link) == :found(victim)
+      and victim != link
+      and victim != meant
+    :option => piece is :option(_) or operand(tree, start, piece) is some(['-', _, ..])
+    :expands_to_option(id) => is_expanded_to(tree, start, piece, id)
+      and piece is :pattern(word)
+      and not word.has('/')
+      and tree.entries.get(id) is some(entry)
+      and entry.parent == start
+      and entry.name is ['-', _, ..]
+    :code => piece is :code(_)
+    :unchecked => is_passed_on(tree, start, piece, :unknown)
+      or (piece is :pattern(word)
+        and expanded(tree, start, word) is some(found)
+        and found.is_partial)
+      or any link: Id {
+        link != meant and leads_to(tree, start, piece, link) and tree.followed(link) == :unknown
+      }
+  }
+}
+
+// The rank that an outcome deserves. It's none for a hit on an entry that isn't in the tree.
+pub spec fn due_rank(tree: Tree, meant: Id, outcome: Outcome) -> Rank? {
+  match outcome {
+    :hit(victim) | :hit_through(_, victim) =>
+      rank_of_hit(try tree.entries.get(meant), try tree.entries.get(victim))
+    :option | :expands_to_option(_) => :option
+    :code => :code
+    :unchecked => :unchecked
+  }
+}
+
+// The effect's own piece causes it, and it has the rank that it deserves.
+pub spec fn is_sound(tree: Tree, meant: Id, start: Id, pieces: [Piece], effect: Effect) -> Bool {
+  effect.piece < pieces.size
+    and causes(tree, meant, start, pieces[effect.piece], effect.outcome)
+    and due_rank(tree, meant, effect.outcome) == effect.rank
+}
+
+// Nothing that the piece causes deserves a worse rank than this.
+pub spec fn does_at_most(tree: Tree, meant: Id, start: Id, piece: Piece, rank: Rank) -> Bool {
+  every outcome: Outcome {
+    if causes(tree, meant, start, piece, outcome) {
+      due_rank(tree, meant, outcome) is some(due) and Int(due) <= Int(rank)
+    }
+  }
+}
+
+pub fn worst_rank(effects: [Effect]) -> Rank { effects.first()?.rank else :harmless }
 
 // Returns what a command would do, worst first, if it ran in the folder `start` and got these
 // pieces in place of the entry `meant`. It leaves out the pieces before `first`, and any that are
 // harmless.
 pub fn effects_of(tree: Tree, meant: Id, start: Id, pieces: [Piece], first: Size) -> List<Effect> {
-  claim every effect in result { is_sound(tree, meant, effect) }
+  claim every effect in result { is_sound(tree, meant, start, pieces, effect) }
   claim every effect in result { Int(effect.rank) <= Int(result[0].rank) }
+  claim every at in first..pieces.size {
+    does_at_most(tree, meant, start, pieces[at], worst_rank(result))
+  }
 
   var effects = List<Effect>(), seen = Set<Outcome>()
   for piece in first..pieces.size {
+    invariant every effect in effects { is_sound(tree, meant, start, pieces, effect) }
+    invariant every outcome in seen { has_rank_of(effects, tree, meant, outcome) }
+    invariant every at in first..piece {
+      every outcome: Outcome {
+        if causes(tree, meant, start, pieces[at], outcome) {
+          has_rank_of(effects, tree, meant, outcome)
+        }
+      }
+    }
+
     if pieces[first..piece].has(pieces[piece]) { continue }
-    for outcome in outcomes_of(tree, meant, start, pieces[piece]) {
+    outcomes = outcomes_of(tree, meant, start, pieces[piece])
+    for outcome in outcomes {
+      invariant every effect in effects { is_sound(tree, meant, start, pieces, effect) }
+      invariant every done in seen { has_rank_of(effects, tree, meant, done) }
+      invariant every done in outcomes {
+        _rest.has(done) or has_rank_of(effects, tree, meant, done)
+      }
+
+      invariant every at in first..piece {
+        every done: Outcome {
+          if causes(tree, meant, start, pieces[at], done) {
+            has_rank_of(effects, tree, meant, done)
+          }
+        }
+      }
+
       rank: Rank = match outcome {
         :hit(victim) | :hit_through(_, victim) => {
-          if victim == meant or not seen.add(:hit(victim)) { continue }
+          if not seen.add(:hit(victim)) { continue }
           rank_of_hit(tree.entries[meant], tree.entries[victim])
         }
         :option | :expands_to_option(_) => :option
@@ -77,7 +176,15 @@ pub fn effects_of(tree: Tree, meant: Id, start: Id, pieces: [Piece], first: Size
   effects
 }
 
+spec fn has_rank_of(effects: [Effect], tree: Tree, meant: Id, outcome: Outcome) -> Bool {
+  any effect in effects { due_rank(tree, meant, outcome) == effect.rank }
+}
+
 fn outcomes_of(tree: Tree, meant: Id, start: Id, piece: Piece) -> Set<Outcome> {
+  claim every outcome: Outcome {
+    result.has(outcome) == causes(tree, meant, start, piece, outcome)
+  }
+
   var outcomes = Set<Outcome>()
   match piece {
     :literal(word) => add_word(edit outcomes, tree, meant, start, word)
@@ -104,17 +211,47 @@ fn add_word(edit outcomes: Set<Outcome>, tree: Tree, meant: Id, start: Id, word:
 }
 
 fn add_pattern(edit outcomes: Set<Outcome>, tree: Tree, meant: Id, start: Id, word: [u8]) {
-  expanded = expansion.expand(tree, start, word)
-  if expanded.is_partial { outcomes.add(:unchecked) }
+  claim every outcome: Outcome {
+    outcomes.has(outcome)
+      == ((old outcomes).has(outcome) or causes(tree, meant, start, :pattern(word), outcome))
+  }
+
+  found = expansion.expand(tree, start, word)
+  prove expanded(tree, start, word) is some(same) and identical(same, found)
+  if found.is_partial { outcomes.add(:unchecked) }
 
   // The shell passes on a pattern that matches nothing as it is.
-  if expanded.matches.is_empty() { add_word(edit outcomes, tree, meant, start, word) }
-  for id in expanded.matches {
+  if found.matches.is_empty() { add_word(edit outcomes, tree, meant, start, word) }
+  spec before = outcomes
+  for id in found.matches {
+    invariant every outcome: Outcome {
+      if outcomes.has(outcome) {
+        (old outcomes).has(outcome) or causes(tree, meant, start, :pattern(word), outcome)
+      }
+    }
+
+    invariant every outcome in before { outcomes.has(outcome) }
+    invariant every done in found.matches {
+      _rest.has(done)
+        or (has_hit(outcomes, tree, meant, done)
+          and (outcomes.has(:expands_to_option(done))
+            or not causes(tree, meant, start, :pattern(word), :expands_to_option(done))))
+    }
+
     add_hit(edit outcomes, tree, meant, id)
     if is_option(tree.entries[id].name) and not word.has('/') and tree.entries[id].parent == start {
       outcomes.add(:expands_to_option(id))
     }
   }
+}
+
+spec fn has_hit(outcomes: Set<Outcome>, tree: Tree, meant: Id, id: Id) -> Bool {
+  id == meant
+    or (outcomes.has(:hit(id)) and match tree.followed(id) {
+      :found(target) => target == id or target == meant or outcomes.has(:hit_through(id, target))
+      :missing => true
+      :unknown => outcomes.has(:unchecked)
+    })
 }
 
 fn add_hit(edit outcomes: Set<Outcome>, tree: Tree, meant: Id, id: Id) {
@@ -123,7 +260,7 @@ fn add_hit(edit outcomes: Set<Outcome>, tree: Tree, meant: Id, id: Id) {
 
   outcomes.add(:hit(id))
   match tree.follow(id) {
-    :found(target) => if target != id { outcomes.add(:hit_through(id, target)) }
+    :found(target) => if target != id and target != meant { outcomes.add(:hit_through(id, target)) }
     :missing => {}
     :unknown => outcomes.add(:unchecked)
   }

@@ -1,6 +1,6 @@
 // Takes each name in a tree through the mishandlings, and gathers a finding for each that's
 // misread.
-import ./effect { Effect, Outcome, Rank, effects_of, is_sound, rank_of_hit }
+import ./effect { Effect, Outcome, Rank, effects_of, is_sound, rank_of_hit, worst_rank }
 import ./mishandling { Mishandling, Piece, is_intact }
 import ./replacement
 import ./tree { Id, Lookup, Tree }
@@ -53,7 +53,13 @@ pub fn handed(tree: Tree, id: Id, place: Place) -> List<u8> {
 fn examine(tree: Tree, entry: Id, replacement: [u8]) -> Finding {
   claim every reading in result.readings {
     every effect in reading.effects {
-      is_sound(tree, reading.meant, effect) and Int(effect.rank) <= Int(result.rank)
+      is_sound(
+        tree,
+        reading.meant,
+        start_of(tree, reading.meant, reading.place),
+        reading.pieces,
+        effect,
+      ) and Int(effect.rank) <= Int(result.rank)
     }
   }
 
@@ -68,15 +74,30 @@ fn examine(tree: Tree, entry: Id, replacement: [u8]) -> Finding {
   Finding { entry, replacement, rank, readings, unread }
 }
 
+// The folder that the script runs in.
+spec fn start_of(tree: Tree, meant: Id, place: Place) -> Id {
+  if place is :in_folder and tree.entries.get(meant) is some(entry) {
+    entry.parent
+  } else {
+    tree.top
+  }
+}
+
 spec fn all_sound(tree: Tree, readings: [Reading]) -> Bool {
   every reading in readings {
     every effect in reading.effects {
-      is_sound(tree, reading.meant, effect) and Int(effect.rank) <= Int(reading.effects[0].rank)
+      is_sound(
+        tree,
+        reading.meant,
+        start_of(tree, reading.meant, reading.place),
+        reading.pieces,
+        effect,
+      ) and Int(effect.rank) <= Int(reading.effects[0].rank)
     }
   }
 }
 
-fn Reading.rank(self) -> Rank { @effects.first()?.rank else :harmless }
+fn Reading.rank(self) -> Rank { worst_rank(@effects) }
 
 // Returns the paths that the entry's name answers for, which are its own and those below it. A path
 // below is left to the finding of the last name in it that the mishandling spoils.
