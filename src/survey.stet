@@ -1,8 +1,13 @@
 // Takes each name in a tree through the mishandlings, and gathers a finding for each that's
 // misread.
-import ./effect { Effect, Outcome, Rank, effects_of, is_sound, rank_of_hit, worst_rank }
+part finding_rules, survey_proofs
+
+import ./effect {
+  Effect, Outcome, Rank, causes, does_at_most, due_rank, effects_of, is_sound, rank_of_hit,
+  worst_rank,
+}
 import ./mishandling { Mishandling, Piece, is_intact }
-import ./replacement
+import ./replacement { is_misread }
 import ./tree { Id, Lookup, Tree }
 
 // Where the script runs, which decides what it's handed.
@@ -51,50 +56,38 @@ pub fn handed(tree: Tree, id: Id, place: Place) -> List<u8> {
 }
 
 fn examine(tree: Tree, entry: Id, replacement: [u8]) -> Finding {
-  claim every reading in result.readings {
-    every effect in reading.effects {
-      is_sound(
-        tree,
-        reading.meant,
-        start_of(tree, reading.meant, reading.place),
-        reading.pieces,
-        effect,
-      ) and Int(effect.rank) <= Int(result.rank)
-    }
-  }
+  proved require tree.top < entry < tree.entries.size
+  claim result.entry == entry and result.replacement == replacement
+  claim lists_only_real_harm(tree, result)
+  claim ranks_as_its_worst_harm(result)
+  claim plays_nothing_down(tree, result)
+  claim if is_misread(tree.entries[entry].name) { not result.readings.is_empty() }
 
   spoiled = spoiled_by(tree, entry)
   var readings = readings_of(tree, entry, :in_folder, Mishandling.all)
+  spec own = readings
+  proof readings_cover(tree, entry, :in_folder, Mishandling.all, readings)
   add_path_readings(edit readings, tree, spoiled)
+  spec unsorted = readings
+  prove every reading in readings { is_right(tree, reading) and is_for(tree, entry, reading) }
   readings.sort_by_int(reading => -Int(reading.rank()))
 
   unread = spoiled.map(path => path.id).filter(id => tree.entries[id].may_hide_names())
+  prove every id: Id { unread.has(id) == is_unread(tree, entry, id) }
   var rank = readings.first()?.rank() else :harmless
   if not unread.is_empty() and Int(rank) < Int(Rank.unchecked) { rank = :unchecked }
-  Finding { entry, replacement, rank, readings, unread }
-}
-
-// The folder that the script runs in.
-spec fn start_of(tree: Tree, meant: Id, place: Place) -> Id {
-  if place is :in_folder and tree.entries.get(meant) is some(entry) {
-    entry.parent
-  } else {
-    tree.top
-  }
-}
-
-spec fn all_sound(tree: Tree, readings: [Reading]) -> Bool {
-  every reading in readings {
-    every effect in reading.effects {
-      is_sound(
-        tree,
-        reading.meant,
-        start_of(tree, reading.meant, reading.place),
-        reading.pieces,
-        effect,
-      ) and Int(effect.rank) <= Int(reading.effects[0].rank)
+  prove all_at_most(readings, rank)
+  prove all_at_most(unsorted, rank)
+  prove all_at_most(own, rank)
+  prove every way: Mishandling { is_covered(tree, entry, :in_folder, way, rank) }
+  prove all_covered(tree, spoiled, rank)
+  prove every id: Id {
+    every way: Mishandling {
+      if answers_for(tree, entry, id, way) { is_covered(tree, id, :at_top, way, rank) }
     }
   }
+
+  Finding { entry, replacement, rank, readings, unread }
 }
 
 fn Reading.rank(self) -> Rank { worst_rank(@effects) }
@@ -102,6 +95,17 @@ fn Reading.rank(self) -> Rank { worst_rank(@effects) }
 // Returns the paths that the entry's name answers for, which are its own and those below it. A path
 // below is left to the finding of the last name in it that the mishandling spoils.
 fn spoiled_by(tree: Tree, entry: Id) -> List<Spoiled> {
+  proved require entry < tree.entries.size
+  claim every id: Id {
+    every way: Mishandling {
+      has_path(result, id, way) == answers_for(tree, entry, id, way)
+    }
+  }
+
+  claim every path in result {
+    path.mishandlings.first() is some(way) and answers_for(tree, entry, path.id, way)
+  }
+
   var spoiled = List<Spoiled>()
   var pending: List<Spoiled> = [
     Spoiled {
@@ -110,31 +114,118 @@ fn spoiled_by(tree: Tree, entry: Id) -> List<Spoiled> {
     },
   ]
   while pending.pop() is some(path) {
-    if path.mishandlings.is_empty() { continue }
-    for child in reverse tree.children(path.id) {
-      mishandlings = path.mishandlings.filter(way => not spoils_path(way, tree, child))
-      pending.push(Spoiled { id: child, mishandlings })
+    invariant every done in spoiled { not done.mishandlings.is_empty() }
+    invariant every id: Id {
+      every way: Mishandling {
+        if has_path(spoiled, id, way) or has_path(pending, id, way) {
+          answers_for(tree, entry, id, way)
+        }
+      }
     }
 
+    invariant is_closed(tree, entry, spoiled, pending)
+
+    if path.mishandlings.is_empty() { continue }
+    add_children(edit pending, tree, path)
     spoiled.push(path)
+  }
+
+  prove every id: Id {
+    every way: Mishandling {
+      if answers_for(tree, entry, id, way) { has_path(spoiled, id, way) }
+    }
+  } by {
+    finds_path(tree, entry, spoiled, id)
   }
 
   spoiled
 }
 
+// Adds the paths just below this one, each with the mishandlings that its last name doesn't spoil.
+fn add_children(edit pending: List<Spoiled>, tree: Tree, path: Spoiled) {
+  claim every id: Id {
+    every way: Mishandling {
+      has_path(pending, id, way)
+        == (has_path(old pending, id, way) or inherits(tree, path, id, way))
+    }
+  }
+
+  children = tree.children(path.id)
+  for at, child in reverse children {
+    invariant every id: Id {
+      every way: Mishandling {
+        has_path(pending, id, way)
+          == (has_path(old pending, id, way)
+            or (children[at..].has(id) and inherits(tree, path, id, way)))
+      }
+    }
+
+    mishandlings = path.mishandlings.filter(way => not spoils_path(way, tree, child))
+    prove every way: Mishandling { mishandlings.has(way) == inherits(tree, path, child, way) }
+    pending.push(Spoiled { id: child, mishandlings })
+  }
+}
+
 // Adds the readings of these paths. Most of them only repeat one another, so one is kept only if it
 // does some harm that none before it does.
 fn add_path_readings(edit readings: List<Reading>, tree: Tree, spoiled: [Spoiled]) {
-  proved require all_sound(tree, readings)
-  claim all_sound(tree, readings)
+  proved require every reading in readings { is_right(tree, reading) }
+  claim every reading in readings { is_right(tree, reading) }
+  claim every reading in old readings { readings.has(reading) }
+  claim every reading in readings { (old readings).has(reading) or is_of_path(spoiled, reading) }
+  claim every rank: Rank {
+    if all_at_most(readings, rank) { all_covered(tree, spoiled, rank) }
+  }
 
   var harms = Set<(Outcome, Rank)>()
-  for reading in readings { _ = add_harms(edit harms, reading) }
+  for reading in readings {
+    invariant are_listed(harms, readings)
 
-  for path in spoiled {
-    for reading in readings_of(tree, path.id, :at_top, path.mishandlings) {
-      if add_harms(edit harms, reading) { readings.push(reading) }
+    _ = add_harms(edit harms, reading)
+  }
+
+  for at, path in spoiled {
+    invariant every reading in readings { is_right(tree, reading) }
+    invariant every reading in old readings { readings.has(reading) }
+    invariant every reading in readings {
+      (old readings).has(reading) or is_of_path(spoiled, reading)
     }
+
+    invariant are_listed(harms, readings)
+    invariant every rank: Rank {
+      if all_at_most(readings, rank) { all_covered(tree, spoiled[..at], rank) }
+    }
+
+    found = readings_of(tree, path.id, :at_top, path.mishandlings)
+    prove every reading in found { is_right(tree, reading) }
+    proof readings_cover(tree, path.id, :at_top, path.mishandlings, found)
+    add_new(edit readings, edit harms, found)
+  }
+}
+
+// Adds those of the readings that do some new harm.
+fn add_new(
+  edit readings: List<Reading>,
+  edit harms: Set<(Outcome, Rank)>,
+  take found: List<Reading>,
+) {
+  proved require are_listed(harms, readings)
+  claim are_listed(harms, readings)
+  claim every reading in old readings { readings.has(reading) }
+  claim every reading in readings { (old readings).has(reading) or (old found).has(reading) }
+  claim every rank: Rank {
+    if all_at_most(readings, rank) { all_at_most(old found, rank) }
+  }
+
+  for at, reading in take found {
+    invariant are_listed(harms, readings)
+    invariant every kept in old readings { readings.has(kept) }
+    invariant every kept in readings { (old readings).has(kept) or (old found).has(kept) }
+    invariant every rank: Rank {
+      if all_at_most(readings, rank) { all_at_most((old found)[..at], rank) }
+    }
+
+    if add_harms(edit harms, reading) { readings.push(reading) }
   }
 }
 
@@ -145,19 +236,30 @@ fn spoils_path(mishandling: Mishandling, tree: Tree, id: Id) -> Bool {
 
 // Returns whether any of the reading's effects is new.
 fn add_harms(edit harms: Set<(Outcome, Rank)>, reading: Reading) -> Bool {
-  before = harms.size
-  for effect in reading.effects { harms.add((effect.outcome, effect.rank)) }
-  harms.size > before
+  claim result
+    == any effect in reading.effects { not (old harms).has((effect.outcome, effect.rank)) }
+  claim every harm in harms {
+    (old harms).has(harm) or (result and any effect in reading.effects { effect.rank == harm.1 })
+  }
+
+  var has_new = false
+  for effect in reading.effects {
+    if harms.add((effect.outcome, effect.rank)) { has_new = true }
+  }
+
+  has_new
 }
 
 fn readings_of(tree: Tree, meant: Id, place: Place, mishandlings: [Mishandling]) -> List<Reading> {
-  claim all_sound(tree, result)
+  claim are_readings_of(tree, meant, place, mishandlings, result)
 
   parent = tree.entries[meant].parent
   text = handed(tree, meant, place)
   var readings = List<Reading>()
   for mishandling in mishandlings {
     pieces = mishandling.pieces(text)
+    prove misread_pieces(tree, meant, place, mishandling)
+      == if is_intact(pieces, text) { none } else { pieces }
     if is_intact(pieces, text) { continue }
     if readings.find_where(reading => reading.pieces == pieces) is some(same) {
       readings[same].mishandlings.push(mishandling)
@@ -181,6 +283,10 @@ fn readings_of(tree: Tree, meant: Id, place: Place, mishandlings: [Mishandling])
 // The pieces that a path shares with its folder's path are reported for the folder. This counts
 // them, as far as one that may do more harm here.
 fn inherited_count(tree: Tree, meant: Id, mishandling: Mishandling, pieces: [Piece]) -> Size {
+  proved require meant < tree.entries.size
+  claim result <= pieces.size
+  claim every at in 0..result { is_left_to_folder(tree, meant, pieces[at]) }
+
   folder_pieces = mishandling.pieces(handed(tree, tree.entries[meant].parent, :at_top))
   for at, piece in pieces {
     if folder_pieces.get(at) != piece or may_be_worse_than_for_folder(tree, meant, piece) {
@@ -192,6 +298,9 @@ fn inherited_count(tree: Tree, meant: Id, mishandling: Mishandling, pieces: [Pie
 }
 
 fn may_be_worse_than_for_folder(tree: Tree, meant: Id, piece: Piece) -> Bool {
+  proved require meant < tree.entries.size
+  claim result or is_as_bad_for_folder(tree, meant, piece)
+
   :literal(word) = piece else return piece is :pattern(_)
   named = tree.look_up(tree.top, word)
   may_be_worse_hit(tree, meant, named)

@@ -1,0 +1,95 @@
+// Terms and lemmas that only the survey's proofs use.
+part of survey
+
+spec fn has_path(paths: [Spoiled], id: Id, way: Mishandling) -> Bool {
+  any path in paths { path.id == id and path.mishandlings.has(way) }
+}
+
+spec fn inherits(tree: Tree, path: Spoiled, id: Id, way: Mishandling) -> Bool {
+  0 < id < tree.entries.size
+    and tree.entries[id].parent == path.id
+    and path.mishandlings.has(way)
+    and spoils(way, tree, id) == false
+}
+
+spec fn is_of_path(paths: [Spoiled], reading: Reading) -> Bool {
+  reading.place is :at_top and any path in paths { path.id == reading.meant }
+}
+
+spec fn all_at_most(readings: [Reading], rank: Rank) -> Bool {
+  every reading in readings {
+    every effect in reading.effects { Int(effect.rank) <= Int(rank) }
+  }
+}
+
+spec fn all_covered(tree: Tree, paths: [Spoiled], rank: Rank) -> Bool {
+  every path in paths {
+    every way in path.mishandlings { is_covered(tree, path.id, :at_top, way, rank) }
+  }
+}
+
+spec fn are_listed(harms: Set<(Outcome, Rank)>, readings: [Reading]) -> Bool {
+  every harm in harms {
+    any reading in readings {
+      any effect in reading.effects { effect.rank == harm.1 }
+    }
+  }
+}
+
+spec fn are_readings_of(
+  tree: Tree,
+  meant: Id,
+  place: Place,
+  ways: [Mishandling],
+  readings: [Reading],
+) -> Bool {
+  every reading in readings {
+    reading.meant == meant and reading.place == place and is_right(tree, reading)
+  }
+    and every way in ways {
+      if misread_pieces(tree, meant, place, way) is some(pieces) {
+        any reading in readings { reading.pieces == pieces }
+      }
+    }
+}
+
+proof fn readings_cover(
+  tree: Tree,
+  meant: Id,
+  place: Place,
+  ways: [Mishandling],
+  readings: [Reading],
+) {
+  require are_readings_of(tree, meant, place, ways, readings)
+  claim every rank: Rank {
+    if all_at_most(readings, rank) {
+      every way in ways { is_covered(tree, meant, place, way, rank) }
+    }
+  }
+}
+
+proof fn finds_path(tree: Tree, entry: Id, paths: [Spoiled], id: Id) {
+  require entry < tree.entries.size, is_closed(tree, entry, paths, [])
+  claim every way: Mishandling {
+    if answers_for(tree, entry, id, way) { has_path(paths, id, way) }
+  }
+
+  decreases id
+
+  if 0 < id < tree.entries.size { finds_path(tree, entry, paths, tree.entries[id].parent) }
+}
+
+// Each path that's just below one that's done is done too, or pending.
+spec fn is_closed(tree: Tree, entry: Id, done: [Spoiled], pending: [Spoiled]) -> Bool {
+  every id in 0..tree.entries.size {
+    every way: Mishandling {
+      if if id == entry {
+        spoils(way, tree, id) == true
+      } else {
+        id > 0 and has_path(done, tree.entries[id].parent, way) and spoils(way, tree, id) == false
+      } {
+        has_path(done, id, way) or has_path(pending, id, way)
+      }
+    }
+  }
+}
