@@ -1,6 +1,15 @@
 // What a finding is proved to say. None of this runs.
 part of survey
 
+pub spec fn is_finding(tree: Tree, finding: Finding) -> Bool {
+  tree.top < finding.entry < tree.entries.size
+    and replacement.is_suggested(tree, finding.entry, finding.replacement)
+    and not finding.readings.is_empty()
+    and lists_only_real_harm(tree, finding)
+    and ranks_as_its_worst_harm(finding)
+    and plays_nothing_down(tree, finding)
+}
+
 // Each reading is of a path that the name answers for, and each of its effects is real.
 pub spec fn lists_only_real_harm(tree: Tree, finding: Finding) -> Bool {
   every reading in finding.readings {

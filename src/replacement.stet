@@ -1,7 +1,7 @@
 // Suggests safe names in place of those that a script would misread.
 import ./escape
 import ./mishandling { Mishandling, is_plain, is_plain_byte }
-import ./tree { max_name_bytes }
+import ./tree { Id, Tree, max_name_bytes }
 
 const max_extension_bytes = 10  // A longer ending is taken for a part of the name.
 const longest_suffix = "-9223372036854775807"
@@ -23,9 +23,78 @@ spec fn is_plain_name(name: [u8]) -> Bool {
 
 spec fn is_safe_name(name: [u8]) -> Bool { is_plain_name(name) and name.size <= 255 }
 
+pub data Rename { entry: Id, name: List<u8> }
+
+// Returns a new name for each entry in the folder that's misread.
+pub fn renames_in(tree: Tree, folder: Id) -> List<Rename> {
+  claim every id in 1..tree.entries.size {
+    if tree.entries[id].parent == folder and is_misread(tree.entries[id].name) {
+      any rename in result { rename.entry == id }
+    }
+  }
+
+  claim every rename in result {
+    0 < rename.entry < tree.entries.size
+      and tree.entries[rename.entry].parent == folder
+      and is_misread(tree.entries[rename.entry].name)
+      and is_safe_name(rename.name)
+      and every id in 1..tree.entries.size { not tree.is_in(id, folder, rename.name) }
+  }
+
+  claim every j in 0..result.size {
+    every i in 0..j {
+      result[i].entry != result[j].entry and result[i].name != result[j].name
+    }
+  }
+
+  children = tree.children(folder)
+  names = children.map(id => tree.entries[id].name)
+  suggestions = for_folder(names)
+  var renames = List<Rename>()
+  for at, suggested in suggestions {
+    invariant every rename in renames {
+      any i in 0..at {
+        children[i] == rename.entry and suggestions[i] == rename.name
+      }
+    }
+
+    invariant every i in 0..at {
+      suggestions[i] is none or any rename in renames { rename.entry == children[i] }
+    }
+
+    invariant every j in 0..renames.size {
+      every i in 0..j {
+        renames[i].entry != renames[j].entry and renames[i].name != renames[j].name
+      }
+    }
+
+    if suggested is some(name) { renames.push(Rename { entry: children[at], name }) }
+  }
+
+  renames
+}
+
+// Whether this is the name that's suggested for the entry, given all that's in its folder.
+pub spec fn is_suggested(tree: Tree, id: Id, name: [u8]) -> Bool {
+  id < tree.entries.size
+    and known_renames(tree, tree.entries[id].parent) is some(renames)
+    and any rename in renames { rename.entry == id and rename.name == name }
+}
+
+// To a proof, this is none if the call doesn't return.
+fn known_renames(tree: Tree, folder: Id) -> List<Rename>? { renames_in(tree, folder) }
+
+// A suggested name is safe, and collides with no other entry's name or suggestion in its folder.
+pub proof fn suggestions_never_collide(tree: Tree, id: Id, name: [u8], other: Id) {
+  require is_suggested(tree, id, name)
+  require 0 < other < tree.entries.size, tree.entries[other].parent == tree.entries[id].parent
+  claim is_safe_name(name) and name != tree.entries[other].name
+  claim other == id or not is_suggested(tree, other, name)
+}
+
 // Takes all the names in a folder, and returns a replacement for each that's misread. None is a
 // name that's in use, even one that's to be replaced, so the renames can be made in any order.
-pub fn for_folder(names: [List<u8>]) -> List<List<u8>?> {
+fn for_folder(names: [List<u8>]) -> List<List<u8>?> {
   claim result.size == names.size
   claim every i, name in names { (result[i] is not none) == is_misread(name) }
   claim every i in 0..names.size {

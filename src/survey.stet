@@ -7,7 +7,7 @@ import ./effect {
   worst_rank,
 }
 import ./mishandling { Mishandling, Piece, is_intact }
-import ./replacement { is_misread }
+import ./replacement { is_misread, renames_in }
 import ./tree { Id, Lookup, Tree }
 
 // Where the script runs, which decides what it's handed.
@@ -39,13 +39,41 @@ data Spoiled { id: Id, mishandlings: List<Mishandling> }
 // Findings are passed on one at a time, since together they can be far larger than the tree: each
 // of n names may hit all the others.
 pub fn each_finding(tree: Tree, handle: fn(Finding)) {
+  claim before pass_on(finding, _) { is_finding(tree, finding) }
+
+  // No misread name is left out.
+  claim every id in tree.top + 1..tree.entries.size {
+    if is_misread(tree.entries[id].name) {
+      any pass_on(finding, _) returned _ { finding.entry == id }
+    }
+  }
+
   for folder in tree.top..tree.entries.size {
-    children = tree.children(folder)
-    for index, suggested in replacement.for_folder(children.map(id => tree.entries[id].name)) {
-      if suggested is some(name) { handle(examine(tree, children[index], name)) }
+    invariant every id in tree.top + 1..tree.entries.size {
+      if tree.entries[id].parent < folder and is_misread(tree.entries[id].name) {
+        any pass_on(finding, _) returned _ { finding.entry == id }
+      }
+    }
+
+    renames = renames_in(tree, folder)
+    for at, rename in renames {
+      invariant every id in tree.top + 1..tree.entries.size {
+        if tree.entries[id].parent < folder and is_misread(tree.entries[id].name) {
+          any pass_on(finding, _) returned _ { finding.entry == id }
+        }
+      }
+
+      invariant every done in renames[..at] {
+        any pass_on(finding, _) returned _ { finding.entry == done.entry }
+      }
+
+      pass_on(examine(tree, rename.entry, rename.name), handle)
     }
   }
 }
+
+// A claim can't name the calls of `handle`, so they all go through here.
+fn pass_on(finding: Finding, handle: fn(Finding)) { handle(finding) }
 
 // The name or the path that a script is handed.
 pub fn handed(tree: Tree, id: Id, place: Place) -> List<u8> {
