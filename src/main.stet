@@ -12,6 +12,10 @@ import ./scan
 claim never uses programs
 claim never uses files except [files.read]
 
+// Nothing prints but these, so a name can't get past their quoting.
+claim never uses Stdout except [print_report, complain, cli.read, cli.report]
+claim never uses Log except [print_report, complain, cli.read, cli.report]
+
 // Shows how careless scripts would misread the names below FOLDER, and what they would hit instead.
 // It changes nothing.
 data Options {
@@ -33,7 +37,24 @@ fn complain(path: [u8], reason: system.FsError) {
   io.print_error("misread: can't read {escape.quoted(path)}: {reason}")
 }
 
+// Returns whether all of it was printed.
+fn print_report(report: Report) -> Bool {
+  io.with_stdout(add => report.write(add)) catch e {
+    io.print_error("misread: the report is incomplete: {e.reason}")
+    return false
+  }
+
+  true
+}
+
 fn run(options: Options) -> Exit {
+  // It only exits with 0 or 1 if the snapshot has nothing marked as unread.
+  claim if result.code < 2 {
+    any scan.read(_) returned scanned {
+      every entry in scanned.tree.entries[scanned.tree.top..] { not entry.may_hide_names() }
+    }
+  }
+
   scanned = scan.read(options.folder.path()) catch e {
     complain(system.raw_name_bytes(options.folder.text()), e.reason)
     return :failed
@@ -41,10 +62,7 @@ fn run(options: Options) -> Exit {
 
   for gap in scanned.gaps { complain(scanned.tree.path(gap.entry), gap.reason) }
   report = Report(scanned.tree, options.at_least, is_short: not options.all)
-  io.with_stdout(add => report.write(add)) catch e {
-    io.print_error("misread: the report is incomplete: {e.reason}")
-    return :failed
-  }
+  if not print_report(report) { return :failed }
 
   if not scanned.gaps.is_empty() {
     :incomplete

@@ -108,3 +108,11 @@ test "a hit on a folder that can't be examined still ranks as one" with scenario
     expect result.stdout.contains(`"old" hits the possible folder "ann/old"`)
   })
 }
+
+test "a name isn't printed raw when it can't be read" with scenarios {
+  with_files(["t/a\n\u{1b}[2J\u{202e}/b"], () => {
+    main_host().edit_disk(disk => { disk.denied = ["t/a\n\u{1b}[2J\u{202e}"] })
+    expect run_command("t").stderr
+      == `misread: can't read "a\n\x1b[2J\xe2\x80\xae": access is denied` + "\n"
+  })
+}

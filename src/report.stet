@@ -51,6 +51,11 @@ fn summary(names: Int, counts: Map<Rank, Int>) -> Line {
 }
 
 fn finding_lines(tree: Tree, finding: Finding, is_short: Bool) -> List<Line> {
+  // A finding is printed under its own rank and path, and with its own replacement.
+  claim result.size >= 2
+  claim result[0] == "[{finding.rank.name}] {quoted(tree.path(finding.entry))}"
+  claim result[1] == "  rename to {quoted(finding.replacement)}"
+
   var lines = List<Line>()
   lines.push("[{finding.rank.name}] {quoted(tree.path(finding.entry))}")
   lines.push("  rename to {quoted(finding.replacement)}")
@@ -108,6 +113,10 @@ fn piece_text(piece: Piece) -> Text {
 }
 
 fn effect_text(tree: Tree, reading: Reading, effect: Effect) -> Text {
+  claim if effect.outcome is :hit(victim) | :hit_through(_, victim) {
+    result.contains(victim_text(tree, victim))
+  }
+
   piece = match reading.pieces[effect.piece] {
     :literal(word) | :pattern(word) | :option(word) => quoted(word)
     :code(byte) => quoted([byte])
@@ -127,6 +136,8 @@ fn effect_text(tree: Tree, reading: Reading, effect: Effect) -> Text {
 }
 
 fn victim_text(tree: Tree, id: Id) -> Text {
+  claim result.contains(quoted(tree.path(id)))
+
   entry = tree.entries[id]
   kind = match entry.kind {
     :file => "file"

@@ -1,4 +1,5 @@
-import ./samples { tree_of }
+import random
+import ./samples { partly_seen, random_tree, tree_of }
 
 fn text_of(sample: Tree, lowest: Rank = :harmless, is_short: Bool = true) -> Text {
   var out = List<u8>()
@@ -69,4 +70,26 @@ test "whatever the names, only line ends are control characters" (
   }
 
   expect text_of(sample, is_short: false).chars.all(c => c == '\n' or not c.is_unsafe_to_print())
+}
+
+test "each finding of the rank asked for is printed once, after all that are worse" (
+  seed: Int,
+  lowest: Rank,
+) {
+  var rng = random.new(seed)
+  sample = partly_seen(random_tree(edit rng), edit rng)
+  var findings = List<Finding>(), expected = List<Text>()
+  survey.each_finding(sample, finding => findings.push(finding))
+  for rank in reverse Rank.all[Int(lowest)..] {
+    for finding in findings.filter(finding => finding.rank == rank) {
+      expected.push("[{rank.name}] {quoted(sample.path(finding.entry))}")
+      expected.push("  rename to {quoted(finding.replacement)}")
+    }
+  }
+
+  printed = text_of(sample, lowest)
+  expect printed.lines()
+      .filter(line => line.starts_with("[") or line.starts_with("  rename"))
+      .join("\n")
+    == expected.join("\n")
 }

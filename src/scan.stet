@@ -9,10 +9,16 @@ import ./tree { Id, Kind, Tree }
 pub data Gap { entry: Id, reason: FsError }
 
 pub type Scan {
-  pub tree: Tree,
-  pub gaps: List<Gap> = [],
+  pub readonly tree: Tree,
+  pub readonly gaps: List<Gap> = [],
   trail: List<Id>,  // the entry that the walk saw last, after the folders from the top down to it
 }
+  // Whatever wasn't read in full has a gap.
+  claim every id in @tree.top..@tree.entries.size {
+    if @tree.entries[id].may_hide_names() {
+      any gap in @gaps { gap.entry == id }
+    }
+  }
 
 pub fn read(top: Path) -> Scan {
   folder = io.Folder.open_to_read(top)
@@ -43,7 +49,7 @@ fn Scan.add_found(edit self, entry: WalkEntry, listed_as: system.FileKind) {
     :file | :pipe | :socket | :char_device | :block_device | :unknown => :file
   }
 
-  _ = @add(entry, kind, metadata.user)
+  @add(entry, kind, metadata.user)
 }
 
 // The walk reports a folder that it can't list after it has found it, but one that it can't even
@@ -53,8 +59,8 @@ fn Scan.add_gap(edit self, entry: WalkEntry, reason: FsError) {
     if @tree.entries[id].kind is :folder(_) { @tree.mark_unlisted(id) }
     @gaps.push(Gap { entry: id, reason })
   } else {
-    id = @add(entry, :unexamined, none)
-    @gaps.push(Gap { entry: id, reason })
+    @gaps.push(Gap { entry: @tree.entries.size, reason })
+    @add(entry, :unexamined, none)
   }
 }
 
@@ -64,9 +70,11 @@ fn Scan.already_added(self, entry: WalkEntry) -> Id? {
   if id == @tree.top or @tree.entries[id].name == entry.name { id } else { none }
 }
 
-fn Scan.add(edit self, entry: WalkEntry, take kind: Kind, owner: Int?) -> Id {
+fn Scan.add(edit self, entry: WalkEntry, take kind: Kind, owner: Int?) {
+  proved require kind is :file | :folder(true) | :link(_)
+    or any gap in @gaps { gap.entry == @tree.entries.size }
+
   id = @tree.add(@trail[entry.depth - 1], entry.name, kind, owner)
   @trail.truncate(entry.depth)
   @trail.push(id)
-  id
 }

@@ -62,6 +62,8 @@ pub type Lookup = found(Id) | missing | unknown
 
 // Returns a tree whose top is an empty folder at this absolute path, which has no links in it.
 pub fn Tree.new(top_path: [u8], owner: Int?) -> Tree {
+  claim result.top == result.entries.size - 1 and result.entries[result.top].kind == :folder(true)
+
   outside = Kind.folder(false)
   var tree = Tree {
     entries: [Entry { name: [], parent: root, kind: outside, owner: none }],
