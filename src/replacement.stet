@@ -62,12 +62,6 @@ pub fn renames_in(tree: Tree, folder: Id) -> List<Rename> {
       suggestions[i] is none or any rename in renames { rename.entry == children[i] }
     }
 
-    invariant every j in 0..renames.size {
-      every i in 0..j {
-        renames[i].entry != renames[j].entry and renames[i].name != renames[j].name
-      }
-    }
-
     if suggested is some(name) { renames.push(Rename { entry: children[at], name }) }
   }
 

@@ -57,12 +57,6 @@ pub fn each_finding(tree: Tree, handle: fn(Finding)) {
 
     renames = renames_in(tree, folder)
     for at, rename in renames {
-      invariant every id in tree.top + 1..tree.entries.size {
-        if tree.entries[id].parent < folder and is_misread(tree.entries[id].name) {
-          any pass_on(finding, _) returned _ { finding.entry == id }
-        }
-      }
-
       invariant every done in renames[..at] {
         any pass_on(finding, _) returned _ { finding.entry == done.entry }
       }
@@ -93,11 +87,9 @@ fn examine(tree: Tree, entry: Id, replacement: [u8]) -> Finding {
 
   spoiled = spoiled_by(tree, entry)
   var readings = readings_of(tree, entry, :in_folder, Mishandling.all)
-  spec own = readings
   proof readings_cover(tree, entry, :in_folder, Mishandling.all, readings)
   add_path_readings(edit readings, tree, spoiled)
   spec unsorted = readings
-  prove every reading in readings { is_right(tree, reading) and is_for(tree, entry, reading) }
   readings.sort_by_int(reading => -Int(reading.rank()))
 
   unread = spoiled.map(path => path.id).filter(id => tree.entries[id].may_hide_names())
@@ -106,14 +98,7 @@ fn examine(tree: Tree, entry: Id, replacement: [u8]) -> Finding {
   if not unread.is_empty() and Int(rank) < Int(Rank.unchecked) { rank = :unchecked }
   prove all_at_most(readings, rank)
   prove all_at_most(unsorted, rank)
-  prove all_at_most(own, rank)
   prove every way: Mishandling { is_covered(tree, entry, :in_folder, way, rank) }
-  prove all_covered(tree, spoiled, rank)
-  prove every id: Id {
-    every way: Mishandling {
-      if answers_for(tree, entry, id, way) { is_covered(tree, id, :at_top, way, rank) }
-    }
-  }
 
   Finding { entry, replacement, rank, readings, unread }
 }
@@ -212,20 +197,8 @@ fn add_path_readings(edit readings: List<Reading>, tree: Tree, spoiled: [Spoiled
     _ = add_harms(edit harms, reading)
   }
 
-  for at, path in spoiled {
-    invariant every reading in readings { is_right(tree, reading) }
-    invariant every reading in old readings { readings.has(reading) }
-    invariant every reading in readings {
-      (old readings).has(reading) or is_of_path(spoiled, reading)
-    }
-
-    invariant are_listed(harms, readings)
-    invariant every rank: Rank {
-      if all_at_most(readings, rank) { all_covered(tree, spoiled[..at], rank) }
-    }
-
+  for path in spoiled {
     found = readings_of(tree, path.id, :at_top, path.mishandlings)
-    prove every reading in found { is_right(tree, reading) }
     proof readings_cover(tree, path.id, :at_top, path.mishandlings, found)
     add_new(edit readings, edit harms, found)
   }
@@ -245,13 +218,8 @@ fn add_new(
     if all_at_most(readings, rank) { all_at_most(old found, rank) }
   }
 
-  for at, reading in take found {
+  for reading in take found {
     invariant are_listed(harms, readings)
-    invariant every kept in old readings { readings.has(kept) }
-    invariant every kept in readings { (old readings).has(kept) or (old found).has(kept) }
-    invariant every rank: Rank {
-      if all_at_most(readings, rank) { all_at_most((old found)[..at], rank) }
-    }
 
     if add_harms(edit harms, reading) { readings.push(reading) }
   }

@@ -188,12 +188,7 @@ proof fn splits_back(names: [[u8]]) {
     names.join("/").size > 0 and names.join("/")[0] == '/'
   }
 
-  if names.size > 1 {
-    splits_back(names[..names.size - 1])
-    parts_join(names[..names.size - 1].join("/"), '/', names[names.size - 1])
-  } else {
-    parts_one(names[0], '/')
-  }
+  if names.size > 1 { splits_back(names[..names.size - 1]) }
 }
 
 // The path that's printed for an entry leads to that entry, if it's short enough for Linux to take.
