@@ -252,13 +252,18 @@ fn readings_of(tree: Tree, meant: Id, place: Place, mishandlings: [Mishandling])
   parent = tree.entries[meant].parent
   text = handed(tree, meant, place)
   var readings = List<Reading>()
-  for mishandling in mishandlings {
+  for at, mishandling in mishandlings {
+    invariant are_readings_of(tree, meant, place, mishandlings[..at], readings)
+
     pieces = mishandling.pieces(text)
     prove misread_pieces(tree, meant, place, mishandling)
       == if is_intact(pieces, text) { none } else { pieces }
     if is_intact(pieces, text) { continue }
     if readings.find_where(reading => reading.pieces == pieces) is some(same) {
+      // These steps keep the proof quick.
+      prove is_right(tree, readings[same])
       readings[same].mishandlings.push(mishandling)
+      prove is_right(tree, readings[same])
       continue
     }
 
@@ -270,7 +275,9 @@ fn readings_of(tree: Tree, meant: Id, place: Place, mishandlings: [Mishandling])
       }
     }
 
-    readings.push(Reading { meant, place, mishandlings: [mishandling], pieces, effects })
+    reading = Reading { meant, place, mishandlings: [mishandling], pieces, effects }
+    prove is_right(tree, reading)  // So does this.
+    readings.push(reading)
   }
 
   readings

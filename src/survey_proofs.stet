@@ -83,13 +83,16 @@ proof fn finds_path(tree: Tree, entry: Id, paths: [Spoiled], id: Id) {
 spec fn is_closed(tree: Tree, entry: Id, done: [Spoiled], pending: [Spoiled]) -> Bool {
   every id in 0..tree.entries.size {
     every way: Mishandling {
-      if if id == entry {
-        spoils(way, tree, id) == true
-      } else {
-        id > 0 and has_path(done, tree.entries[id].parent, way) and spoils(way, tree, id) == false
-      } {
+      if is_due(tree, entry, done, id, way) {
         has_path(done, id, way) or has_path(pending, id, way)
       }
     }
   }
+}
+
+spec fn is_due(tree: Tree, entry: Id, done: [Spoiled], id: Id, way: Mishandling) -> Bool {
+  if id == entry { return spoils(way, tree, id) == true }
+  0 < id < tree.entries.size
+    and has_path(done, tree.entries[id].parent, way)
+    and spoils(way, tree, id) == false
 }
