@@ -74,6 +74,7 @@ fn Scan.add(edit self, entry: WalkEntry, take kind: Kind, owner: Int?) {
   proved require kind is :file | :folder(true) | :link(_)
     or any gap in @gaps { gap.entry == @tree.entries.size }
 
+  // allow(slow-guard): It only reads the one name, and searches its folder by halves.
   id = @tree.add(@trail[entry.depth - 1], entry.name, kind, owner)
   @trail.truncate(entry.depth)
   @trail.push(id)
