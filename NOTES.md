@@ -4,6 +4,9 @@
 - **Whose is a file?** The spec doesn't say, so a file is somebody else's when its user id differs
   from that of the misread entry. In a tree that one account owns throughout, such as an upload
   service's, hits on other students' files are still listed, but rank as `own`.
+- **Whose fault is a piece?** A piece of a folder's name can do more harm on a path below it, as when
+  that path has another owner. If that path has a misread name of its own, the harm is listed there,
+  though it's the folder that needs renaming. That seemed safer than leaving it out.
 - **Unique where?** A replacement is unique in its folder, which is what a rename needs. Two
   students' `My Essay.doc` both become `My_Essay.doc`.
 
@@ -31,8 +34,8 @@
 - Each name is tried alone, so a final backslash doesn't join it to the next name in a listing.
 - `eval` only reports a leading `~`, a line break, a parenthesis or one of ``$`;&|<>``. It doesn't
   work out what the code would do, or expand braces.
-- Harm that a folder's name does to the paths below it is listed under that folder. If it may be
-  worse for a path than for the folder's own, and that path has a later misread name, it's listed there.
+- Harm that a folder's name does to the paths below it is listed under that folder. A misread name
+  below is given it too, if it may be worse there or can't be checked.
 - A name that spoils paths ranks at least `unchecked` if some of those paths couldn't be listed. An
   entry that couldn't be examined is taken for a folder that couldn't be listed.
 - A reading from the top is listed only if it does some harm that the finding doesn't have yet.
