@@ -276,7 +276,17 @@ fn readings_of(tree: Tree, meant: Id, place: Place, mishandlings: [Mishandling])
     }
 
     reading = Reading { meant, place, mishandlings: [mishandling], pieces, effects }
-    prove is_right(tree, reading)  // So does this.
+
+    // So do these.
+    prove is_right(tree, reading) by {
+      prove every effect in reading.effects {
+        is_sound(tree, meant, start_of(tree, meant, place), reading.pieces, effect)
+      }
+
+      prove every effect in reading.effects { Int(effect.rank) <= Int(reading.rank()) }
+      prove do_at_most(tree, meant, place, reading.pieces, reading.rank())
+    }
+
     readings.push(reading)
   }
 
