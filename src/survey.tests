@@ -43,6 +43,11 @@ test "a path is looked up from the top" {
   expect findings(["ann/ a"]) == ["ann/ a: folder [ann]"]
 }
 
+// A listing that goes on with ./bob gives `read` the path ./ann/../bob.
+test "a name that's joined to the next in a listing isn't harmless" {
+  expect findings([`ann/.\`]) == [`ann/.\: unchecked []`]
+}
+
 test "a folder answers for the paths below it" {
   expect findings(["ann/x bob/", "ann/x bob/thesis"]) == ["ann/x bob: folder [bob, bob/thesis]"]
   expect findings(["ann/x* y/", "ann/x* y/a"]) == ["ann/x* y: folder [ann/x* y]"]
