@@ -163,6 +163,16 @@ def check_readings(top, ranks, readings):
                 assert [text] in words, context
 
 
+def check_listings(top, readings):
+    """A name that gets mixed up with the next one in a listing is reported as unchecked."""
+    jobs = [os.path.split(entry) for entry in entries(top)]
+    for name in ["lines", "read", "xargs"]:
+        listings = [(folder, text + b"\nNEXT") for folder, text in jobs]
+        for job, words in zip(jobs, real_words(*SHELLS[0], SCRIPTS[name], listings), strict=True):
+            if any(b"NEXT" in word and word != b"NEXT" for word in words):
+                assert RANKS.index("unchecked") in readings[(name, *job)]["ranks"], (name, job, words)
+
+
 def check_renames(top, renames):
     count = len(entries(top))
     for entry in sorted(renames, reverse=True):  # A folder comes after what's in it.
@@ -191,6 +201,7 @@ def main():
         make_tree(random.Random(seed), top, 0)
         renames, ranks, readings = survey(top)
         check_readings(top, ranks, readings)
+        check_listings(top, readings)
         check_ranks(ranks, readings)
         check_renames(top, renames)
 
