@@ -31,7 +31,8 @@
 - Wildcards match what they would in old shells: `.*` matches `.` and `..`, and `?` matches a byte
   or a whole character. `[^a]` negates, as in bash, and classes such as `[[:alpha:]]` are ASCII.
 - A pattern of more than 4,095 bytes isn't expanded, and ranks as `unchecked`.
-- Each name is tried alone, so a final backslash doesn't join it to the next name in a listing.
+- A final backslash joins a name to the next in a listing. Which that is depends on the script, so
+  the name ranks at least `unchecked`.
 - `eval` only reports a leading `~`, a line break, a parenthesis or one of ``$`;&|<>``. It doesn't
   work out what the code would do, or expand braces.
 - Harm that a folder's name does to the paths below it is listed under that folder. A misread name

@@ -19,7 +19,8 @@ pub type Piece =
   | pattern(List<u8>)  // a word whose wildcards are expanded
   | option(List<u8>)
   | code(u8)  // this character makes the shell run or expand what follows it
-  | broken    // an open quote, a final backslash or a parenthesis wrecks the command
+  | broken    // an open quote or a parenthesis wrecks the command
+  | joined    // a final backslash joins it to whatever comes next, which the survey can't know
 
 // Whether the text has only characters that mean nothing to any mishandling.
 pub fn is_plain(text: [u8]) -> Bool {
@@ -114,7 +115,7 @@ fn read_pieces(text: [u8]) -> List<Piece> {
     }
   }
 
-  if is_quoted { pieces.push(:broken) } else { line.finish(edit pieces) }
+  if is_quoted { pieces.push(:joined) } else { line.finish(edit pieces) }
   pieces
 }
 
@@ -185,7 +186,8 @@ fn xargs_pieces(text: [u8]) -> List<Piece> {
     :between_words => {}
     :in_word => pieces.push(:literal(word))
     :in_quotes(_) => pieces.push(:broken)
-    :after_backslash => pieces.push(:literal(concat([word, "\n"])))  // It quotes the line's end.
+    // It quotes the line's end, so the word only ends there if the listing does.
+    :after_backslash => pieces += [:literal(concat([word, "\n"])), :joined]
   }
 
   pieces

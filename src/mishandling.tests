@@ -6,6 +6,7 @@ fn shown(mishandling: Mishandling, text: Str) -> Text {
       :option(word) => "option<{word.utf8_lossy()}>"
       :code(byte) => "code<{Char(byte)}>"
       :broken => "broken"
+      :joined => "joined"
     })
     .join("")
 }
@@ -25,7 +26,7 @@ test "reading by lines" {
   expect shown(:read, "a\\\n b") == "<a b>"
   expect shown(:read, `\ a\  `) == "< a >"
   expect shown(:read, `a \  `) == "<a>"
-  expect shown(:read, "a\nb\\") == "<a>broken"
+  expect shown(:read, "a\nb\\") == "<a>joined"
 }
 
 test "xargs" {
@@ -33,7 +34,7 @@ test "xargs" {
   expect shown(:xargs, "a '' \rb\r") == "<a><><b\r>"
   expect shown(:xargs, "old Bob's notes") == "<old>broken"
   expect shown(:xargs, "'a\nb' c") == "broken"
-  expect shown(:xargs, `a\`) == "<a\n>"
+  expect shown(:xargs, `a\`) == "<a\n>joined"
 }
 
 test "a leading dash" {

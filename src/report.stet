@@ -109,6 +109,7 @@ fn piece_text(piece: Piece) -> Text {
     :option(word) => "option {quoted(word)}"
     :code(byte) => "shell syntax {quoted([byte])}"
     :broken => "(a broken command)"
+    :joined => "(a word that runs on)"
   }
 }
 
@@ -120,6 +121,7 @@ fn effect_text(tree: Tree, reading: Reading, effect: Effect) -> Text {
   piece = match reading.pieces[effect.piece] {
     :literal(word) | :pattern(word) | :option(word) => quoted(word)
     :code(byte) => quoted([byte])
+    :joined => quoted(`\`)
     :broken => panic("a broken command has no effect")
   }
 
@@ -131,6 +133,8 @@ fn effect_text(tree: Tree, reading: Reading, effect: Effect) -> Text {
     :expands_to_option(id) =>
       "{piece} expands to {quoted(tree.entries[id].name)}, which is taken for an option"
     :code => "{piece} may make the shell run or expand what follows"
+    :unchecked if reading.pieces[effect.piece] is :joined =>
+      "{piece} joins it to whatever comes next, so it may hit anything"
     :unchecked => "{piece} leads outside what was surveyed, so it may hit anything there"
   }
 }
