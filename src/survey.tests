@@ -48,6 +48,12 @@ test "a name that's joined to the next in a listing isn't harmless" {
   expect findings([`ann/.\`]) == [`ann/.\: unchecked []`]
 }
 
+// dash expands the first to bob, and bash the others.
+test "a set that shells read differently isn't harmless" {
+  name = each("[^b]ob", "[[=b=]]ob", "[[.b.]]ob", "[[:word:]]ob", "[[:nope:]b]ob")
+  expect findings([name]) == ["{name}: unchecked []"]
+}
+
 test "a folder answers for the paths below it" {
   expect findings(["ann/x bob/", "ann/x bob/thesis"]) == ["ann/x bob: folder [bob, bob/thesis]"]
   expect findings(["ann/x* y/", "ann/x* y/a"]) == ["ann/x* y: folder [ann/x* y]"]
