@@ -14,6 +14,8 @@ import sys
 
 PARTS = [b"a", b"b", b"a", b"b", b" ", b" ", b"\t", b"\n", b"\r", b"*", b"?", b"[ab]", b"[!a]",
          b"[", b"]", b"\\", b"'", b'"', b"-", b".", b"..", "é".encode(), b"\xff"]
+SET_PARTS = [b"a", b"b", b"-", b"-", b"^", b"!", b"[", b"]", b"\\", b":", b"=", b".", b"*", b"\xff",
+             "é".encode(), "Ł".encode(), b"[=a=]", b"[.a.]", b"[:alpha:]", b"[:word:]", b"[:no:]"]
 LINK_TARGETS = [b".", b"..", b"a", b"../b", b"b/a", b"gone"]
 
 # Each prints the words that a command would get for $f.
@@ -29,6 +31,7 @@ SHELLS = [("dash", "C"), ("bash", "C"), ("bash", "C.UTF-8")]
 RANKS = ["harmless", "own", "option", "code", "unchecked", "other", "folder"]
 OTHER_HARMS = {"taken for an option": "option", "may make the shell run": "code",
                "may hit anything": "unchecked"}
+NO_READING = {"words": [], "victims": set(), "ranks": set()}
 QUOTED = r'"(?:[^"\\]|\\.)*"'
 
 
@@ -45,6 +48,12 @@ def make_tree(rng, folder, depth):
             open(path, "w").close()
         if os.geteuid() == 0:
             os.lchown(path, 1001 + (depth + sum(name)) % 2, -1)
+
+
+def make_flat(top, names):
+    os.makedirs(top)
+    for name in set(names) - {b".", b".."}:
+        open(os.path.join(top, name), "w").close()
 
 
 def entries(top):
@@ -163,6 +172,19 @@ def check_readings(top, ranks, readings):
                 assert [text] in words, context
 
 
+def check_sets(rng, top):
+    """Whatever any one shell matches with a set is listed, or else the set is unchecked."""
+    sets = [b"[" + b"".join(rng.choices(SET_PARTS, k=rng.randint(1, 4))) + b"]" for _ in range(150)]
+    make_flat(top, sets + SET_PARTS + [part + b"]" for part in SET_PARTS])
+    readings = survey(top)[2]
+    jobs = [(top, text) for text in sets]
+    for shell in SHELLS:
+        for text, words in zip(sets, real_words(*shell, SCRIPTS["wildcard"], jobs), strict=True):
+            reading = readings.get(("wildcard", top, text), NO_READING)
+            missed = real_victims(top, os.path.join(top, text), top, words) - reading["victims"]
+            assert not missed or RANKS.index("unchecked") in reading["ranks"], (shell, text, words)
+
+
 def check_listings(top, readings):
     """A name that gets mixed up with the next one in a listing is reported as unchecked."""
     jobs = [os.path.split(entry) for entry in entries(top)]
@@ -204,6 +226,7 @@ def main():
         check_listings(top, readings)
         check_ranks(ranks, readings)
         check_renames(top, renames)
+        check_sets(random.Random(seed), top + b"-sets")
 
 
 main()
