@@ -29,7 +29,10 @@
 - A piece with a leading dash counts as an option and is also looked up, since it may follow `--`.
   A lone `-` is an option only when it's the whole name.
 - Wildcards match what they would in old shells: `.*` matches `.` and `..`, and `?` matches a byte
-  or a whole character. `[^a]` negates, as in bash, and classes such as `[[:alpha:]]` are ASCII.
+  or a whole character. A range goes by the characters' numbers, as in the C locale.
+- A set that shells read differently ranks at least `unchecked`: one that begins with `^`, has `[:`,
+  `[=` or `[.` in it, has a range from ASCII to beyond it, or is closed only to some of them. The
+  hits that are listed for it take `^` to negate, and classes such as `[[:alpha:]]` to be ASCII.
 - A pattern of more than 4,095 bytes isn't expanded, and ranks as `unchecked`.
 - A final backslash joins a name to the next in a listing. Which that is depends on the script, so
   the name ranks at least `unchecked`.

@@ -9,7 +9,7 @@ pub type Rank =
   | own        // another file of the same owner is hit
   | option     // a piece is taken for an option
   | code       // a piece may be run as shell code
-  | unchecked  // a piece leads where the survey can't see
+  | unchecked  // the survey can't tell what a piece hits
   | other      // somebody else's file is hit
   | folder     // a whole folder is hit, or an entry that may be one
 

@@ -4,7 +4,7 @@ import ./wildcard { Pattern }
 
 pub type Expansion {
   pub matches: Set<Id> = Set(),
-  pub is_partial: Bool = false,  // It couldn't look everywhere, so more may match.
+  pub is_partial: Bool = false,  // It couldn't try every name or every shell, so more may match.
 }
 
 pub fn has_wildcard(word: [u8]) -> Bool {
@@ -103,7 +103,7 @@ fn Expansion.add_matches(edit self, tree: Tree, folder: Id, pattern: Pattern) {
   claim every id in @matches { (old @matches).has(id) or selects(tree, folder, pattern, id) }
 
   if not pattern.has_wildcard { return @add(tree.step(folder, pattern.prefix)) }
-  if tree.entries[folder].may_hide_names() { @is_partial = true }
+  if tree.entries[folder].may_hide_names() or pattern.is_disputed { @is_partial = true }
 
   // In dash, and in bash before 5.2, `.*` matches these too.
   for dots in [".", ".."] {

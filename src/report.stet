@@ -133,9 +133,11 @@ fn effect_text(tree: Tree, reading: Reading, effect: Effect) -> Text {
     :expands_to_option(id) =>
       "{piece} expands to {quoted(tree.entries[id].name)}, which is taken for an option"
     :code => "{piece} may make the shell run or expand what follows"
-    :unchecked if reading.pieces[effect.piece] is :joined =>
-      "{piece} joins it to whatever comes next, so it may hit anything"
-    :unchecked => "{piece} leads outside what was surveyed, so it may hit anything there"
+    :unchecked => match reading.pieces[effect.piece] {
+      :joined => "{piece} joins it to whatever comes next, so it may hit anything"
+      :pattern(_) => "{piece} may reach more than could be checked, so it may hit anything"
+      else => "{piece} leads outside what was surveyed, so it may hit anything there"
+    }
   }
 }
 

@@ -13,6 +13,7 @@ pub type Pattern {
   // The bytes before the first wildcard, without their backslashes. Every match begins with them.
   pub readonly prefix: List<u8>,
   pub readonly has_wildcard: Bool,
+  pub readonly is_disputed: Bool,  // Shells differ on one of its sets, so more names may match.
   suffix: List<u8>,  // the bytes after the last wildcard, which rule most names out quickly
   by_byte: List<Token>,
   by_character: List<Token>?,  // none if the pattern isn't UTF-8
@@ -39,14 +40,48 @@ table Class | ranges: Str {
 pub fn Pattern.new(text: [u8]) -> Pattern {
   by_byte = tokens_of(text, :byte)
   prefix = leading_bytes(by_byte)
+  is_disputed = has_disputed_set(text)
   Pattern {
-    has_wildcard: prefix.size < by_byte.size,
+    has_wildcard: prefix.size < by_byte.size or is_disputed,
+    is_disputed,
     prefix,
     suffix: leading_bytes(by_byte.reversed()).reversed(),
     by_byte,
     by_character: if text.utf8() is none { none } else { tokens_of(text, :character) },
     is_ascii: text.is_ascii(),
   }
+}
+
+// These are the sets that POSIX leaves to the shell or the locale.
+fn has_disputed_set(text: [u8]) -> Bool {
+  var at = 0
+  while at < text.size {
+    (token, next) = token_at(text, at, :byte)
+    is_disputed = match token {
+      :one_of(ranges) | :none_of(ranges) => is_disputed_set(text[at + 1..next], ranges)
+      else => text[at] == '[' and may_be_closed(text[at + 1..], text.has('\\'))
+    }
+
+    if is_disputed { return true }
+    at = next
+  }
+
+  false
+}
+
+// `inside` is what follows the `[`. To dash, the bytes beyond ASCII sort before ASCII.
+fn is_disputed_set(inside: [u8], ranges: [Range]) -> Bool {
+  inside.starts_with("^")
+    or ["[:", "[=", "[."].any(start => inside.contains(start))
+    or ranges.any(range => (range.low < 0x80) != (range.high < 0x80))
+}
+
+// Whether it matters that a shell takes an open set for a closed one. dash may do that with `[^]`
+// or after a class, and bash does with `[]`, which makes it drop the word's backslashes.
+fn may_be_closed(inside: [u8], has_backslash: Bool) -> Bool {
+  inside.starts_with("^]")
+    or inside.contains(":]")
+    or (has_backslash and inside.find(']') is some(end) and not inside[..end].ends_with(`\`))
 }
 
 fn leading_bytes(tokens: [Token]) -> List<u8> {

@@ -21,6 +21,16 @@ test "a bracket that's never closed is an ordinary character" {
   expect matches("[a*", "[ab")
 }
 
+test "the sets in everyday names aren't disputed" {
+  expect not Pattern(
+    each("[1]", "[.NET] a^b", "[2023-24]", "[a] é-b [c]", "[日本-中国]", "[^a")
+  ).is_disputed
+}
+
+test "a set that only some shell takes to be closed is disputed" {
+  expect Pattern(each("[^]", `[]\-`, `\a[!]`, `[a[:alpha:]-\`, "[[:alpha:]a-")).is_disputed
+}
+
 test "a backslash quotes the next character" {
   expect not Pattern(`a\*`).has_wildcard
   expect Pattern(`a\*b*c`).prefix == "a*b".bytes
