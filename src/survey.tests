@@ -54,6 +54,20 @@ test "a set that shells read differently isn't harmless" {
   expect findings([name]) == ["{name}: unchecked []"]
 }
 
+test "eval removes quotes before it expands a wildcard" {
+  name = each("''b*", `"b"o?`)
+  expect findings([name]) == ["{name}: folder [bob]"]
+}
+
+test "eval expands braces, and a tilde in any word" {
+  name = each("\{bob,x}", "\{a..c}ob", "x ~", "a=~")
+  expect findings([name]) == ["{name}: code []"]
+}
+
+test "eval takes a word with a leading # for a comment" {
+  expect findings(["#notes#"]) == ["#notes#: harmless []"]
+}
+
 test "a folder answers for the paths below it" {
   expect findings(["ann/x bob/", "ann/x bob/thesis"]) == ["ann/x bob: folder [bob, bob/thesis]"]
   expect findings(["ann/x* y/", "ann/x* y/a"]) == ["ann/x* y: folder [ann/x* y]"]
