@@ -253,3 +253,33 @@ test "every hit is listed for the name or a folder above it, and none is played 
   var rng = random.new(seed)
   for _ in 0..20 { expect_no_hit_played_down(random_tree(edit rng)) }
 }
+
+table Syntax | text: Str {
+  letter     | "a"
+  space      | " "
+  line       | "\n"
+  dots       | "a.."
+  quote      | "'"
+  backslash  | `\`
+  star       | "*"
+  open_set   | "["
+  close_set  | "]"
+  open       | "\{"
+  comma      | ","
+  close      | "}"
+  tilde      | "~"
+  equals     | "="
+  hash       | "#"
+}
+
+test "a path is only misread if some name in it is blamed" (
+  names: List<List<Syntax>>,
+  way: Mishandling,
+) {
+  var sample = Tree.new("/top", 1), id = sample.top, is_blamed = false
+  for parts in names.filter(parts => not parts.is_empty()).first_items(4) {
+    id = sample.add(id, parts.first_items(3).map(part => part.text).join(""), :folder(true), 1)
+    if spoils_path(way, sample, id) and is_misread(sample.entries[id].name) { is_blamed = true }
+    expect is_blamed or not way.misreads(handed(sample, id, :at_top))
+  }
+}

@@ -1,7 +1,7 @@
 #!/usr/bin/env python3
 """Compares the survey of random trees with what real shells, xargs and Linux do with their names.
 
-The shells only print the words that they get. `eval` isn't tried, since it would run the names.
+The shells only print the words that they get. `eval` is only given names that can't start a command.
 An argument sets the number of trees. They have two owners if this runs as root.
 """
 import os
@@ -16,6 +16,8 @@ PARTS = [b"a", b"b", b"a", b"b", b" ", b" ", b"\t", b"\n", b"\r", b"*", b"?", b"
          b"[", b"]", b"\\", b"'", b'"', b"-", b".", b"..", "é".encode(), b"\xff"]
 SET_PARTS = [b"a", b"b", b"-", b"-", b"^", b"!", b"[", b"]", b"\\", b":", b"=", b".", b"*", b"\xff",
              "é".encode(), "Ł".encode(), b"[=a=]", b"[.a.]", b"[:alpha:]", b"[:word:]", b"[:no:]"]
+EVAL_PARTS = [b"a", b"b", b"a", b" ", b"'", b"'", b'"', b'"', b"''", b"'a b'", b'"*"', b"\\", b"*", b"?",
+              b"[ab]", b"{", b"}", b",", b"{a,b}", b"{a..b}", b"{a}", b"~", b"a=", b":", b"#", b")"]
 LINK_TARGETS = [b".", b"..", b"a", b"../b", b"b/a", b"gone"]
 
 # Each prints the words that a command would get for $f.
@@ -31,7 +33,7 @@ SHELLS = [("dash", "C"), ("bash", "C"), ("bash", "C.UTF-8")]
 RANKS = ["harmless", "own", "option", "code", "unchecked", "other", "folder"]
 OTHER_HARMS = {"taken for an option": "option", "may make the shell run": "code",
                "may hit anything": "unchecked"}
-NO_READING = {"words": [], "victims": set(), "ranks": set()}
+NO_READING = {"victims": set(), "ranks": set()}
 QUOTED = r'"(?:[^"\\]|\\.)*"'
 
 
@@ -114,7 +116,8 @@ def survey(top):
             folder = top if match[2] == "from the top" else os.path.dirname(entry)
             meant = os.path.normpath(os.path.join(folder, unquote(match[3])))
             words = [unquote(word) for word in re.findall(QUOTED, match[4]) if word != '""']
-            reading = {"entry": entry, "words": words, "victims": set(), "ranks": {0}}
+            reading = {"entry": entry, "words": words, "victims": set(), "ranks": {0},
+                       "has_pattern": "pattern " in match[4]}
             for name in match[1].split(", "):
                 readings[name, folder, unquote(match[3])] = reading
         elif match := re.match(rf"    {QUOTED} hits the [a-z ]+ ({QUOTED})(?: of user (\d+))?", line):
@@ -185,6 +188,25 @@ def check_sets(rng, top):
             assert not missed or RANKS.index("unchecked") in reading["ranks"], (shell, text, words)
 
 
+def check_eval(rng, top):
+    """Unless a name is reported as code, it hits just what eval makes it hit, in any shell."""
+    names = [b"".join(rng.choices(EVAL_PARTS, k=rng.randint(1, 5))) for _ in range(150)]
+    make_flat(top, names + [b"a", b"b", b"ab", b"a b", b"*"])
+    readings = survey(top)[2]
+    jobs = [(top, text) for text in names]
+    for shell in SHELLS[:2]:
+        answers = real_words(*shell, '(eval "show $f") 2> /dev/null', jobs)
+        for text, words in zip(names, answers, strict=True):
+            reading = readings.get(("eval", top, text))
+            context = (shell, text, words, reading)
+            if not reading:
+                assert words == [text], context
+            elif RANKS.index("code") not in reading["ranks"]:
+                victims = real_victims(top, os.path.join(top, text), top, words)
+                assert reading["victims"] == victims, context
+                assert reading["has_pattern"] or reading["words"] == words, context
+
+
 def check_listings(top, readings):
     """A name that gets mixed up with the next one in a listing is reported as unchecked."""
     jobs = [os.path.split(entry) for entry in entries(top)]
@@ -227,6 +249,7 @@ def main():
         check_ranks(ranks, readings)
         check_renames(top, renames)
         check_sets(random.Random(seed), top + b"-sets")
+        check_eval(random.Random(seed), top + b"-eval")
 
 
 main()
