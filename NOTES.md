@@ -36,8 +36,9 @@
 - A pattern of more than 4,095 bytes isn't expanded, and ranks as `unchecked`.
 - A final backslash joins a name to the next in a listing. Which that is depends on the script, so
   the name ranks at least `unchecked`.
-- `eval` only reports a leading `~`, a line break, a parenthesis or one of ``$`;&|<>``. It doesn't
-  work out what the code would do, or expand braces.
+- To `eval`, a name is code if it has a line break, one of ``$`;&|<>``, a `~` after a blank, `=`, `:`
+  or nothing, or a `}` that may close a list, even in quotes. So is a word that has both a wildcard and
+  a quoted sign, as `'*'?` does. The survey doesn't work out what code would do.
 - Harm that a folder's name does to the paths below it is listed under that folder. A misread name
   below is given it too, if it may be worse there or can't be checked.
 - A name that spoils paths ranks at least `unchecked` if some of those paths couldn't be listed. An

@@ -21,9 +21,9 @@ test "a name that would hit another student's folder" with scenarios {
       stdout: """
         [folder] "ann/notes for bob"
           rename to "notes_for_bob"
-          split, unquoted, xargs: from the top, "./ann/notes for bob" becomes "./ann/notes" "for" "bob"
+          split, unquoted, xargs, eval: from the top, "./ann/notes for bob" becomes "./ann/notes" "for" "bob"
             "bob" hits the whole folder "bob" of user 0
-          split, unquoted, xargs: in its folder, "notes for bob" becomes "notes" "for" "bob"
+          split, unquoted, xargs, eval: in its folder, "notes for bob" becomes "notes" "for" "bob"
             no other entry is hit
 
         {summary}
@@ -89,7 +89,7 @@ test "a misread folder that can't be listed ranks as it does when it can" with s
         [unchecked] "ann/x "
           rename to "x"
           any paths below "ann/x " are misread too, and weren't all read, so they may hit anything
-          split, unquoted, read, xargs: in its folder, "x " becomes "x"
+          split, unquoted, read, xargs, eval: in its folder, "x " becomes "x"
             no other entry is hit
 
         2 names surveyed, 1 misread: 1 unchecked.

@@ -1,5 +1,7 @@
 // The ways in which a careless script misreads a name or a path. They're all worked out here, and
 // no shell is involved.
+part second_shell
+
 import ./expansion
 
 pub table Mishandling | example: Str {
@@ -55,7 +57,7 @@ pub fn Mishandling.pieces(self, text: [u8]) -> List<Piece> {
     :read => read_pieces(text)
     :xargs => xargs_pieces(text)
     :dash => [if text.starts_with("-") { :option(text) } else { :literal(text) }]
-    :eval => [evaluated(text)]
+    :eval => eval_pieces(text)
   }
 }
 
@@ -79,15 +81,6 @@ fn words(text: [u8], separators: [u8]) -> List<List<u8>> {
 
 fn expanded(word: [u8]) -> Piece {
   if expansion.has_wildcard(word) { :pattern(word) } else { :literal(word) }
-}
-
-fn evaluated(text: [u8]) -> Piece {
-  if text.starts_with("~") { return :code('~') }
-  if text.find_where(byte => byte is '$' | '`' | ';' | '&' | '|' | '<' | '>' | '\n') is some(at) {
-    return :code(text[at])
-  }
-
-  if text.any(byte => byte is '(' | ')') { :broken } else { :literal(text) }
 }
 
 // `read` takes a line at a time, drops the blanks at its ends and removes backslashes. One before a

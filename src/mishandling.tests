@@ -51,6 +51,19 @@ test "a second shell" {
   expect shown(:eval, "notes~") == "<notes~>"
 }
 
+test "a second shell's words" {
+  expect shown(:eval, `a 'b (1)'"\"\c"\ d ''`) == `<a><b (1)"\c d><>`
+  expect shown(:eval, "'a b'* '*' a#b #c d") == "pattern<a b*><*><a#b>"
+  expect shown(:eval, "'*'?") == "code<?>"
+  expect shown(:eval, "old Bob's notes?") == "broken"
+  expect shown(:eval, `a\`) == `<a\>joined`
+}
+
+test "braces are code unless they can't hold a list" {
+  expect shown(:eval, each("\{a,b}", "\{1..3}", "b}", "\{a,\{b}}", `{a,\{b}`)) == "code<}>"
+  expect shown(:eval, "\{1F-3A}.tmp") == "<\{1F-3A}.tmp>"
+}
+
 test "ordinary names pass" {
   expect not each(Mishandling.all).misreads(each("a-1_b.txt", ".profile", "résumé", "50%", "a,b"))
 }

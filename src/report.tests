@@ -12,7 +12,7 @@ test "findings are ranked, and say what's hit and how" {
   expect text_of(sample) == """
     [other] "my copy"
       rename to "my_copy"
-      split, unquoted, xargs: in its folder, "my copy" becomes "my" "copy"
+      split, unquoted, xargs, eval: in its folder, "my copy" becomes "my" "copy"
         "copy" hits the file "bob/thesis" of user 2, through the link "copy"
         "copy" hits the link "copy" of user 1
 
@@ -23,7 +23,7 @@ test "findings are ranked, and say what's hit and how" {
 
     [harmless] "a\\x1b'"
       rename to "a"
-      xargs: in its folder, "a\\x1b'" becomes (a broken command)
+      xargs, eval: in its folder, "a\\x1b'" becomes (a broken command)
         no other entry is hit
 
     6 names surveyed, 3 misread: 1 other, 1 option, 1 harmless.

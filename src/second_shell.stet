@@ -1,0 +1,116 @@
+// What `eval` makes of a name, when a second shell reads it as a part of a command.
+part of mishandling
+
+fn eval_pieces(text: [u8]) -> List<Piece> {
+  claim if is_plain(text) { is_intact(result, text) }
+
+  if first_code(text) is some(byte) { [:code(byte)] } else { shell_words(text) }
+}
+
+// Returns the first character that may make a shell run or expand something. Quotes around it don't
+// count, so this errs on the safe side.
+fn first_code(text: [u8]) -> u8? {
+  claim if is_plain(text) { result is none }
+
+  has_backslash = text.has('\\')
+  for at, byte in text {
+    is_code = match byte {
+      '$' | '`' | ';' | '&' | '|' | '<' | '>' | '\n' => true
+      '~' => at == 0 or text[at - 1] is ' ' | '\t' | '=' | ':'
+      '}' => has_backslash or not ends_with_idle_brace(text[..at])
+      else => false
+    }
+
+    if is_code { return byte }
+  }
+
+  none
+}
+
+// Whether the text ends as `{1F-3A` does, so that a `}` after it expands nothing. Any other `}` may
+// close a list, even one that begins in the name of a folder above.
+fn ends_with_idle_brace(text: [u8]) -> Bool {
+  open = text.find_last_where(byte => not is_plain_byte(byte)) else return false
+  text[open] == '{' and not text[open..].contains("..")
+}
+
+// Splits at blanks, removes quotes and backslashes, and stops at a comment.
+fn shell_words(text: [u8]) -> List<Piece> {
+  claim if is_plain(text) { is_intact(result, text) }
+
+  var pieces = List<Piece>(), word = ShellWord {}, state = ShellState.between_words
+  for at, byte in text {
+    invariant if is_plain(text) {
+      pieces.is_empty()
+        and word.bytes == text[..at]
+        and word.wildcard is none
+        and if at == 0 { state is :between_words } else { state is :in_word }
+    }
+
+    match state {
+      :between_words if byte is ' ' | '\t' => {}
+      :between_words if byte == '#' => break
+      :between_words | :in_word => match byte {
+        '(' | ')' => return [:broken]
+        ' ' | '\t' => {
+          pieces.push(replace(edit word, ShellWord {}).finish())
+          state = :between_words
+        }
+        '\'' | '"' => state = :in_quotes(byte)
+        '\\' => state = :after_backslash
+        else => {
+          word.push(byte)
+          state = :in_word
+        }
+      }
+      :in_quotes('"') if byte == '\\' => state = :after_quoted_backslash
+      :in_quotes(quote) => if byte == quote { state = :in_word } else { word.push_quoted(byte) }
+      :after_backslash => {
+        word.push_quoted(byte)
+        state = :in_word
+      }
+      :after_quoted_backslash => {
+        if byte is not '"' | '\\' { word.push_quoted('\\') }
+        word.push_quoted(byte)
+        state = :in_quotes('"')
+      }
+    }
+  }
+
+  match state {
+    :between_words => {}
+    :in_word => pieces.push(word.finish())
+    :in_quotes(_) | :after_quoted_backslash => return [:broken]
+    // It stands for itself at the command's end, and otherwise quotes what follows the name.
+    :after_backslash => {
+      word.push_quoted('\\')
+      pieces += [word.finish(), :joined]
+    }
+  }
+
+  pieces
+}
+
+type ShellState = between_words | in_word | in_quotes(u8) | after_backslash | after_quoted_backslash
+
+type ShellWord {
+  bytes: List<u8> = [],
+  wildcard: u8? = none,           // one that isn't quoted
+  has_quoted_sign: Bool = false,  // one that would mean something in a pattern
+}
+
+fn ShellWord.push(edit self, byte: u8) {
+  if byte is '*' | '?' | '[' { @wildcard = byte }
+  @bytes.push(byte)
+}
+
+fn ShellWord.push_quoted(edit self, byte: u8) {
+  if byte is '*' | '?' | '[' | ']' | '!' | '^' | '-' | '\\' { @has_quoted_sign = true }
+  @bytes.push(byte)
+}
+
+// A pattern can't say which of its signs were quoted, so a word with both kinds counts as code.
+fn ShellWord.finish(take self) -> Piece {
+  wildcard = @wildcard else return :literal(@bytes)
+  if @has_quoted_sign { :code(wildcard) } else { expanded(@bytes) }
+}
