@@ -20,6 +20,16 @@ def flat(top, names):
         touch(f"{top}/{name}")
 
 
+def nested(top, folders, files=()):
+    start = os.getcwd()
+    for name in [top] + folders:
+        os.mkdir(name)
+        os.chdir(name)
+    for name in files:
+        touch(name)
+    os.chdir(start)
+
+
 for student in range(500):
     os.makedirs(f"campus/s{student}/My Work")
     for i in range(49):
@@ -40,10 +50,11 @@ flat("alike", ("a" * 240 + f"{i:015b}".replace("0", " ").replace("1", "\t") for 
 expect_summary("alike", "20,000 names surveyed, 20,000 misread: 20,000 harmless.")
 
 # The paths are far longer than Linux takes in one call.
-start = os.getcwd()
-for name in ["deep"] + ["a long name with spaces"] * 500:
-    os.mkdir(name)
-    os.chdir(name)
-os.chdir(start)
+nested("deep", ["a long name with spaces"] * 500)
 expect_summary("deep", "500 names surveyed, 500 misread: 500 harmless.")
-subprocess.run(["rm", "-r", "deep"], check=True)
+
+# Each file's path has 10,000 different pieces, and the wildcard has them all looked up.
+wordy = [" ".join(f"{depth * 50 + i:04x}" for i in range(50)) for depth in range(200)]
+nested("wordy", ["x* y"] + wordy, map(str, range(1600)))
+expect_summary("wordy", "1,801 names surveyed, 201 misread: 200 folder, 1 unchecked.")
+subprocess.run(["rm", "-r", "deep", "wordy"], check=True)
