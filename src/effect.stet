@@ -130,8 +130,12 @@ pub fn effects_of(tree: Tree, meant: Id, start: Id, pieces: [Piece], first: Size
     does_at_most(tree, meant, start, pieces[at], worst_rank(result))
   }
 
-  var effects = List<Effect>(), seen = Set<Outcome>()
+  var effects = List<Effect>(), seen = Set<Outcome>(), tried = Set<Piece>()
   for piece in first..pieces.size {
+    invariant every done in tried {
+      any at in first..piece { pieces[at] == done }
+    }
+
     invariant every effect in effects { is_sound(tree, meant, start, pieces, effect) }
     invariant every outcome in seen { has_rank_of(effects, tree, meant, outcome) }
     invariant every at in first..piece {
@@ -142,7 +146,7 @@ pub fn effects_of(tree: Tree, meant: Id, start: Id, pieces: [Piece], first: Size
       }
     }
 
-    if pieces[first..piece].has(pieces[piece]) { continue }
+    if not tried.add(pieces[piece]) { continue }
     outcomes = outcomes_of(tree, meant, start, pieces[piece])
     for outcome in outcomes {
       invariant every effect in effects { is_sound(tree, meant, start, pieces, effect) }
