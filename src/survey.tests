@@ -283,3 +283,15 @@ test "a path is only misread if some name in it is blamed" (
     expect is_blamed or not way.misreads(handed(sample, id, :at_top))
   }
 }
+
+fn effect_count(sample: Tree) -> Int {
+  var count = 0
+  each_finding(sample, finding => count += finding.readings.sum(reading => reading.effects.size))
+  count
+}
+
+test "what a folder's wildcard hits isn't kept again for each path below it" {
+  var lines: List<Text> = ["* [d]/", "d/"]
+  for i in 0..100 { lines += ["* [d]/{i}", "d/{i}", "f{i}"] }
+  expect effect_count(tree_of(lines.map(line => line[..]))) < 1000
+}
