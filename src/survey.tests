@@ -295,3 +295,20 @@ test "what a folder's wildcard hits isn't kept again for each path below it" {
   for i in 0..100 { lines += ["* [d]/{i}", "d/{i}", "f{i}"] }
   expect effect_count(tree_of(lines.map(line => line[..]))) < 1000
 }
+
+test "the paths below a folder don't repeat one another's harm, but for each one's worst" (
+  seed: Int,
+) {
+  var rng = random.new(seed)
+  for _ in 0..20 {
+    each_finding(random_tree(edit rng), finding => {
+      var listed_for = Map<(Outcome, Rank), Id>()
+      for reading in finding.readings.filter(reading => reading.meant != finding.entry) {
+        for effect in reading.effects[1..] {
+          first_path = listed_for.get_or_insert((effect.outcome, effect.rank), reading.meant)
+          expect first_path == reading.meant
+        }
+      }
+    })
+  }
+}
