@@ -44,6 +44,7 @@
 - A name that spoils paths ranks at least `unchecked` if some of those paths couldn't be listed. An
   entry that couldn't be examined is taken for a folder that couldn't be listed.
 - A reading from the top is listed only if it does some harm that the finding doesn't have yet.
+  For a path below the name, only that harm and the reading's worst are listed.
 - A name that no mishandling changes isn't a finding, even if it has a control character in it.
 - A replacement keeps ASCII letters and digits, `._-+` and visible characters beyond ASCII. Words are
   joined with `_`, a clash gets `-2` before the extension, and a name with nothing left is `unnamed`.

@@ -88,7 +88,7 @@ fn examine(tree: Tree, entry: Id, replacement: [u8]) -> Finding {
   spoiled = spoiled_by(tree, entry)
   var readings = readings_of(tree, entry, :in_folder, Mishandling.all)
   proof readings_cover(tree, entry, :in_folder, Mishandling.all, readings)
-  add_path_readings(edit readings, tree, spoiled)
+  add_path_readings(edit readings, tree, entry, spoiled)
   spec unsorted = readings
   readings.sort_by_int(reading => -Int(reading.rank()))
 
@@ -181,7 +181,7 @@ fn add_children(edit pending: List<Spoiled>, tree: Tree, path: Spoiled) {
 
 // Adds the readings of these paths. Most of them only repeat one another, so one is kept only if it
 // does some harm that none before it does.
-fn add_path_readings(edit readings: List<Reading>, tree: Tree, spoiled: [Spoiled]) {
+fn add_path_readings(edit readings: List<Reading>, tree: Tree, entry: Id, spoiled: [Spoiled]) {
   proved require every reading in readings { is_right(tree, reading) }
   claim every reading in readings { is_right(tree, reading) }
   claim every reading in old readings { readings.has(reading) }
@@ -198,9 +198,20 @@ fn add_path_readings(edit readings: List<Reading>, tree: Tree, spoiled: [Spoiled
   }
 
   for path in spoiled {
-    found = readings_of(tree, path.id, :at_top, path.mishandlings)
+    var found = readings_of(tree, path.id, :at_top, path.mishandlings)
+    if path.id != entry { drop_repeats(edit found, harms) }
     proof readings_cover(tree, path.id, :at_top, path.mishandlings, found)
     add_new(edit readings, edit harms, found)
+  }
+}
+
+// Leaves each reading its worst effect, and those that are new. Otherwise all that a folder's
+// wildcard hits would be kept again for each path below it.
+fn drop_repeats(edit readings: List<Reading>, harms: Set<(Outcome, Rank)>) {
+  for edit reading in readings {
+    if reading.effects.is_empty() { continue }
+    reading.effects = reading.effects[..1]
+      + reading.effects[1..].filter(effect => not harms.has((effect.outcome, effect.rank)))
   }
 }
 
