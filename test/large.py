@@ -20,6 +20,13 @@ def flat(top, names):
         touch(f"{top}/{name}")
 
 
+def long_links(top, count, target):
+    for i in range(39):
+        os.symlink("./" * 2040 + (f"chain{i - 1}" if i else target), f"{top}/chain{i}")
+    for i in range(count):
+        os.symlink("chain38", f"{top}/link{i}")
+
+
 def nested(top, folders, files=()):
     start = os.getcwd()
     for name in [top] + folders:
@@ -44,6 +51,11 @@ expect_summary("stars", "2,000 names surveyed, 2,000 misread: 2,000 own.")
 # Every name is a pattern that has to be tried on all the others.
 flat("sets", (f"[2024]song{i}.mp3" for i in range(5000)))
 expect_summary("sets", "5,000 names surveyed, 5,000 misread: 5,000 harmless.")
+
+# Every name hits 300 links, each of which takes 80,000 steps to follow.
+flat("links", (f"* {i}" for i in range(300)))
+long_links("links", 300, "gone")
+expect_summary("links", "639 names surveyed, 300 misread: 300 own.")
 
 # Every name has the greatest length, and wants the same replacement.
 flat("alike", ("a" * 240 + f"{i:015b}".replace("0", " ").replace("1", "\t") for i in range(20000)))
