@@ -57,6 +57,11 @@ flat("links", (f"* {i}" for i in range(300)))
 long_links("links", 300, "gone")
 expect_summary("links", "639 names surveyed, 300 misread: 300 own.")
 
+# The path of every file is a pattern that passes through all such links.
+nested("through", ["x *"], map(str, range(600)))
+long_links("through", 300, ".")
+expect_summary("through", "940 names surveyed, 1 misread: 1 folder.")
+
 # Every name has the greatest length, and wants the same replacement.
 flat("alike", ("a" * 240 + f"{i:015b}".replace("0", " ").replace("1", "\t") for i in range(20000)))
 expect_summary("alike", "20,000 names surveyed, 20,000 misread: 20,000 harmless.")
