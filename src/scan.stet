@@ -36,6 +36,7 @@ pub fn read(top: Path) -> Scan {
     :enter
   })
 
+  scan.tree.follow_links()
   scan
 }
 

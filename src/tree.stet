@@ -27,7 +27,8 @@ pub fn Entry.may_hide_names(self) -> Bool { @kind is :folder(false) | :unexamine
 pub type Tree {
   pub readonly entries: List<Entry>,  // Each comes after its parent, and / is its own parent.
   pub readonly top: Id,
-  contents: List<List<Id>>,  // for each entry, the entries in it, sorted by name
+  contents: List<List<Id>>,                 // for each entry, the entries in it, sorted by name
+  followed_links: Map<Id, Lookup> = Map(),  // what `follow` gives, since `follow_links` was called
 }
   claim @top < @entries.size and @contents.size == @entries.size
   claim @entries[root].parent == root and @entries[root].name.is_empty()
@@ -52,6 +53,9 @@ pub type Tree {
       every i in 0..j { @entries[ids[i]].name < @entries[ids[j]].name }
     }
   }
+
+  // A link that has been followed still leads there.
+  claim every id, target in @followed_links { target == followed_in(@entries, id) }
 
 fn is_name(name: [u8]) -> Bool {
   not name.is_empty() and not name.has('/') and name != ".".bytes and name != "..".bytes
@@ -90,13 +94,30 @@ pub fn Tree.add(edit self, parent: Id, name: [u8], take kind: Kind, owner: Int?)
 
   id = @entries.size
   position = @position_in(parent, name)
+  @followed_links.clear()
   @contents[parent].insert(position, id)
   @contents.push([])
   @entries.push(Entry { name, parent, kind, owner })
   id
 }
 
-pub fn Tree.mark_unlisted(edit self, folder: Id) { @entries[folder].kind = :folder(false) }
+pub fn Tree.mark_unlisted(edit self, folder: Id) {
+  @followed_links.clear()
+  @entries[folder].kind = :folder(false)
+}
+
+// Follows each link once, for when the tree is complete. One link can take 80,000 steps, and every
+// wildcard in its folder may hit it.
+pub fn Tree.follow_links(edit self) {
+  claim @entries == old @entries and @top == old @top
+
+  var targets = Map<Id, Lookup>()
+  for id, entry in @entries {
+    if entry.kind is :link(_) { targets[id] = @follow(id) }
+  }
+
+  @followed_links = targets
+}
 
 // Returns each entry in the folder once.
 pub fn Tree.children(self, folder: Id) -> [Id] {
@@ -147,7 +168,7 @@ fn Tree.child(self, folder: Id, name: [u8]) -> Id? {
 // absolute path.
 pub fn Tree.path(self, id: Id) -> List<u8> {
   require id < @entries.size
-  claim @walks_to(@top, result, false) == :found(id)
+  claim walks_to(@entries, @top, result, false) == :found(id)
 
   if id == @top { return ['.'] }
   if id == root { return ['/'] }
@@ -157,14 +178,14 @@ pub fn Tree.path(self, id: Id) -> List<u8> {
     invariant at < @entries.size and (at == id) == names.is_empty() and at <= id
     invariant at == id or @entries[at].kind is :folder(_)
     invariant every name in names { is_name(name) }
-    invariant @walk(at, names.reversed(), false, 0) == :found(id)
+    invariant walk(@entries, at, names.reversed(), false, 0) == :found(id)
 
     names.push(@entries[at].name)
     at = @entries[at].parent
   }
 
   spec below = names.reversed()
-  prove below.size > 0 and @walk(at, below, false, 0) == :found(id)
+  prove below.size > 0 and walk(@entries, at, below, false, 0) == :found(id)
   prove every name in below { is_name(name) }
   if at != @top { names.push([]) }
   names.reverse()
@@ -174,7 +195,7 @@ pub fn Tree.path(self, id: Id) -> List<u8> {
     names[1..] == below and names[0].size == 0
   }
 
-  prove @walk(at, names, false, 0) == :found(id)
+  prove walk(@entries, at, names, false, 0) == :found(id)
   prove every name in names { not name.has('/') }
   proof splits_back(names)
   names.join("/")
@@ -212,7 +233,8 @@ pub fn Tree.follow(self, id: Id) -> Lookup {
   claim result == @followed(id)
 
   entry = @entries[id]
-  if entry.kind is :link(_) { @resolve(entry.parent, entry.name, true) } else { :found(id) }
+  if entry.kind is not :link(_) { return :found(id) }
+  @followed_links.get(id) else @resolve(entry.parent, entry.name, true)
 }
 
 fn Tree.resolve(self, start: Id, path: [u8], follows_last_link: Bool) -> Lookup {
@@ -224,8 +246,8 @@ fn Tree.resolve(self, start: Id, path: [u8], follows_last_link: Bool) -> Lookup 
   var pending = path.split('/').list().reversed()
   while pending.pop() is some(name) {
     invariant 0 <= links <= 40
-    invariant @walk(at, pending.reversed(), follows_last_link, links)
-      == @walks_to(start, path, follows_last_link)
+    invariant walk(@entries, at, pending.reversed(), follows_last_link, links)
+      == walks_to(@entries, start, path, follows_last_link)
 
     next = @step(at, name)
     :found(id) = next else return next
@@ -261,46 +283,68 @@ pub fn Tree.step(self, folder: Id, name: [u8]) -> Lookup {
   if is_listed or name.size > max_name_bytes { :missing } else { :unknown }
 }
 
-// The rest is what the lookups are proved to do. It follows path_resolution(7), and it searches all
-// the entries, so it doesn't rely on `contents`.
+// The rest is what the lookups are proved to do. It follows path_resolution(7), and it's given only
+// the entries, so it doesn't rely on `contents` or `followed_links`.
 pub spec fn Tree.resolved(self, start: Id, path: [u8], follows_last_link: Bool) -> Lookup {
-  if path.size > 4095 { :missing } else { @walks_to(start, path, follows_last_link) }
+  resolved_in(@entries, start, path, follows_last_link)
 }
 
-pub spec fn Tree.followed(self, id: Id) -> Lookup {
-  entry = @entries.get(id) else return :missing
-  if entry.kind is :link(_) { @resolved(entry.parent, entry.name, true) } else { :found(id) }
-}
-
-spec fn Tree.walks_to(self, start: Id, path: [u8], follows_last_link: Bool) -> Lookup {
-  if path.is_empty() { return :missing }
-  @walk(if path[0] == '/' { root } else { start }, path.parts('/'), follows_last_link, 0)
-}
-
-spec fn Tree.walk(self, at: Id, parts: [[u8]], follows_last_link: Bool, links: Int) -> Lookup {
-  decreases (max(41 - links, 0), parts.size)
-
-  if parts.is_empty() { return :found(at) }
-  next = @stepped(at, parts[0])
-  :found(id) = next else return next
-  if @entries[id].kind is :link(target) and (follows_last_link or parts.size > 1) {
-    if links >= 40 or target.is_empty() { return :missing }
-    from = if target[0] == '/' { root } else { at }
-    @walk(from, target.parts('/') + parts[1..], follows_last_link, links + 1)
-  } else {
-    @walk(id, parts[1..], follows_last_link, links)
-  }
-}
+pub spec fn Tree.followed(self, id: Id) -> Lookup { followed_in(@entries, id) }
 
 pub spec fn Tree.stepped(self, folder: Id, name: [u8]) -> Lookup {
   claim if result is :found(id) { id < @entries.size }
 
-  if folder >= @entries.size { return :missing }
-  if @entries[folder].kind is :unexamined { return :unknown }
-  :folder(is_listed) = @entries[folder].kind else return :missing
+  stepped_in(@entries, folder, name)
+}
+
+spec fn resolved_in(entries: [Entry], start: Id, path: [u8], follows_last_link: Bool) -> Lookup {
+  if path.size > 4095 { :missing } else { walks_to(entries, start, path, follows_last_link) }
+}
+
+spec fn followed_in(entries: [Entry], id: Id) -> Lookup {
+  entry = entries.get(id) else return :missing
+  if entry.kind is :link(_) {
+    resolved_in(entries, entry.parent, entry.name, true)
+  } else {
+    :found(id)
+  }
+}
+
+spec fn walks_to(entries: [Entry], start: Id, path: [u8], follows_last_link: Bool) -> Lookup {
+  if path.is_empty() { return :missing }
+  walk(entries, if path[0] == '/' { root } else { start }, path.parts('/'), follows_last_link, 0)
+}
+
+spec fn walk(
+  entries: [Entry],
+  at: Id,
+  parts: [[u8]],
+  follows_last_link: Bool,
+  links: Int,
+) -> Lookup {
+  decreases (max(41 - links, 0), parts.size)
+
+  if parts.is_empty() { return :found(at) }
+  next = stepped_in(entries, at, parts[0])
+  :found(id) = next else return next
+  entry = entries.get(id) else return :missing
+  if entry.kind is :link(target) and (follows_last_link or parts.size > 1) {
+    if links >= 40 or target.is_empty() { return :missing }
+    from = if target[0] == '/' { root } else { at }
+    walk(entries, from, target.parts('/') + parts[1..], follows_last_link, links + 1)
+  } else {
+    walk(entries, id, parts[1..], follows_last_link, links)
+  }
+}
+
+spec fn stepped_in(entries: [Entry], folder: Id, name: [u8]) -> Lookup {
+  if folder >= entries.size { return :missing }
+  if entries[folder].kind is :unexamined { return :unknown }
+  :folder(is_listed) = entries[folder].kind else return :missing
   if name.is_empty() or name == ['.'] { return :found(folder) }
-  if name == ['.', '.'] { return :found(@entries[folder].parent) }
-  if @entries.find_where(entry => entry.parent == folder and entry.name == name) is some(id) {
+  if name == ['.', '.'] { return :found(entries[folder].parent) }
+  if entries.find_where(entry => entry.parent == folder and entry.name == name) is some(at)
+      and Id.of(at) is some(id) {
     return :found(id)
   }
 
