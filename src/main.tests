@@ -1,5 +1,6 @@
 // These tests run the real main on a simulated machine.
 import file_details
+import sim
 import server/scenarios { CommandResult, main_host, run_command, start_command }
 
 // Runs a test's commands on a machine that has these empty files.
@@ -114,5 +115,27 @@ test "a name isn't printed raw when it can't be read" with scenarios {
     main_host().edit_disk(disk => { disk.denied = ["t/a\n\u{1b}[2J\u{202e}"] })
     expect run_command("t").stderr
       == `misread: can't read "a\n\x1b[2J\xe2\x80\xae": access is denied` + "\n"
+  })
+}
+
+// The walk closes ann while it's this far down, and has to find it again for its last name.
+fn with_deep_folder(scene: fn()) {
+  with_files(["t/ann/{"d/".repeat(70)}file", "t/ann/z *"], scene)
+}
+
+// Makes the change just before that file operation of a survey. Returns none if it has fewer.
+fn survey_during(operation: Int, change: fn()) -> CommandResult? {
+  (result, changed) =
+    sim.pause_at_file_operation(operation, 1m, () => run_command("t"), _ => change())
+  if changed is none { none } else { result }
+}
+
+test "a folder that's renamed while it's read isn't taken to be read in full" with scenarios {
+  with_deep_folder(() => {
+    expect survey_during(200, () => io.rename("t/ann", "t/anne")) == CommandResult {
+      exit_code: 3,
+      stdout: "72 names surveyed, none misread.\n",
+      stderr: "misread: can't read \"ann\": it changed while it was being read\n",
+    }
   })
 }
