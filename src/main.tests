@@ -139,3 +139,22 @@ test "a folder that's renamed while it's read isn't taken to be read in full" wi
     }
   })
 }
+
+test "whenever a folder changes, it's read in full, reported or not seen at all" with scenarios {
+  operation = each(1, 4, 8, 12, 16, 20, 50, 100, 200, 300, 400, 450, 500, 1000)
+  (from, to): (Path, Path) = each(
+    ("t/ann", "t/anne"),
+    ("t/ann/d", "t/ann/c"),
+    ("t/ann/d", "t/d"),
+    ("t/ann/d/d/d", "t/ann/d/c"),
+  )
+  with_deep_folder(() => {
+    result = survey_during(operation, () => io.rename(from, to))
+    if operation == 1000 { expect result is none }  // So the choices span the whole survey.
+    if result is some(survey) {
+      expect survey.stdout.contains(`/z *"`)
+        or (survey.exit_code == 3 and survey.stderr.contains(`"ann"`))
+        or survey.stdout == "0 names surveyed, none misread.\n"
+    }
+  })
+}
