@@ -22,6 +22,8 @@
 
 ## Other rules
 - The report describes the tree as it was read. An entry that's removed later may still be named.
+  One that's made or renamed during the survey may be missed, with all that's in it. A folder that's
+  given up halfway is named on standard error, but not the folders in it that were given up with it.
 - The script is taken to run as root, on a disk where case matters. FOLDER's own name isn't surveyed.
 - Nothing outside FOLDER is read. The folders above it are known to exist, so `..` can hit one, and
   an absolute path can lead back in.

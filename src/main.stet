@@ -60,7 +60,7 @@ fn run(options: Options) -> Exit {
     return :failed
   }
 
-  for gap in scanned.gaps { complain(scanned.tree.path(gap.entry), gap.reason) }
+  for gap in scanned.outermost_gaps() { complain(scanned.tree.path(gap.entry), gap.reason) }
   report = Report(scanned.tree, options.at_least, is_short: not options.all)
   if not print_report(report) { return :failed }
 

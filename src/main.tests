@@ -135,7 +135,7 @@ test "a folder that's renamed while it's read isn't taken to be read in full" wi
     expect survey_during(200, () => io.rename("t/ann", "t/anne")) == CommandResult {
       exit_code: 3,
       stdout: "72 names surveyed, none misread.\n",
-      stderr: "misread: can't read \"ann\": it changed while it was being read\n",
+      stderr: "misread: can't read \"ann\": it has changed since it was read\n",
     }
   })
 }

@@ -12,6 +12,7 @@ pub type Scan {
   pub readonly tree: Tree,
   pub readonly gaps: List<Gap> = [],
   trail: List<Id>,  // the entry that the walk saw last, after the folders from the top down to it
+  unfinished: Set<Id> = Set(),  // the folders that it has entered, and neither left nor failed on
 }
   // Whatever wasn't read in full has a gap.
   claim every id in @tree.top..@tree.entries.size {
@@ -30,12 +31,14 @@ pub fn read(top: Path) -> Scan {
       :found(_) if scan.already_added(entry) is not none => return :skip
       :found(kind) => scan.add_found(entry, kind) catch e { scan.add_gap(entry, e.reason) }
       :failed(reason) => scan.add_gap(entry, reason)
-      :leaving(_) => {}
+      :leaving(_) => if scan.already_added(entry) is some(id) { scan.unfinished.swap_remove(id) }
     }
 
     :enter
   })
 
+  // The walk says nothing when it gives up on a folder that has moved, or on those inside it.
+  for id in scan.unfinished.keys().sorted() { scan.add_gap_at(id, :changed) }
   scan.tree.follow_links()
   scan
 }
@@ -57,12 +60,25 @@ fn Scan.add_found(edit self, entry: WalkEntry, listed_as: system.FileKind) {
 // examine only once.
 fn Scan.add_gap(edit self, entry: WalkEntry, reason: FsError) {
   if @already_added(entry) is some(id) {
-    if @tree.entries[id].kind is :folder(_) { @tree.mark_unlisted(id) }
-    @gaps.push(Gap { entry: id, reason })
+    @add_gap_at(id, reason)
   } else {
     @gaps.push(Gap { entry: @tree.entries.size, reason })
     @add(entry, :unexamined, none)
   }
+}
+
+fn Scan.add_gap_at(edit self, id: Id, reason: FsError) {
+  @unfinished.swap_remove(id)
+  if @tree.entries[id].kind is :folder(_) { @tree.mark_unlisted(id) }
+  @gaps.push(Gap { entry: id, reason })
+}
+
+// Leaves out a folder that was only given up with the one that it's in, as thousands may be.
+pub fn Scan.outermost_gaps(self) -> List<Gap> {
+  @gaps.filter(gap => {
+    parent = @tree.entries[gap.entry].parent
+    not (gap.reason is :changed and parent > @tree.top and @tree.entries[parent].may_hide_names())
+  })
 }
 
 // The walk visits a folder's names in order, so only the latest can come again.
@@ -74,6 +90,8 @@ fn Scan.already_added(self, entry: WalkEntry) -> Id? {
 fn Scan.add(edit self, entry: WalkEntry, take kind: Kind, owner: Int?) {
   proved require kind is :file | :folder(true) | :link(_)
     or any gap in @gaps { gap.entry == @tree.entries.size }
+
+  if kind is :folder(_) { @unfinished.add(@tree.entries.size) }
 
   // allow(slow-guard): It only reads the one name, and searches its folder by halves.
   id = @tree.add(@trail[entry.depth - 1], entry.name, kind, owner)
