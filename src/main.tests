@@ -158,3 +158,10 @@ test "whenever a folder changes, it's read in full, reported or not seen at all"
     }
   })
 }
+
+test "a replacement that may be taken comes with a warning" with scenarios {
+  with_files(["t/ann/a b", "t/ann/a_/{"d/".repeat(70)}file", "t/ann/a_b"], () => {
+    expect survey_during(200, () => io.rename("t/ann", "t/anne")) is some(survey)
+      and survey.stdout.contains("rename to \"a_b\"\n  that name may be taken")
+  })
+}
