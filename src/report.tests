@@ -1,5 +1,5 @@
 import random
-import ./samples { partly_seen, random_tree, tree_of }
+import ./samples { id_of, partly_seen, path_of, random_tree, tree_of }
 
 fn text_of(sample: Tree, lowest: Rank = :harmless, is_short: Bool = true) -> Text {
   var out = List<u8>()
@@ -92,4 +92,23 @@ test "each finding of the rank asked for is printed once, after all that are wor
       .filter(line => line.starts_with("[") or line.starts_with("  rename"))
       .join("\n")
     == expected.join("\n")
+}
+
+test "however little was seen, a replacement is free in the whole tree or has a warning" (
+  seed: Int,
+) {
+  var rng = random.new(seed)
+  for _ in 0..20 {
+    var whole = random_tree(edit rng)
+    for folder in whole.top..whole.entries.size {
+      if whole.entries[folder].kind is :folder(_) { _ = whole.add(folder, "unnamed", :file, 1) }
+    }
+
+    seen = partly_seen(whole, edit rng)
+    survey.each_finding(seen, finding => {
+      folder = id_of(whole, path_of(seen, seen.entries[finding.entry].parent))
+      expect whole.step(folder, finding.replacement) is :missing
+        or finding_lines(seen, finding, is_short: true)[2].contains("may be taken")
+    })
+  }
 }
