@@ -51,5 +51,6 @@
 - A replacement keeps ASCII letters and digits, `._-+` and visible characters beyond ASCII. Words are
   joined with `_`, a clash gets `-2` before the extension, and a name with nothing left is `unnamed`.
   Names that differ only in ASCII case count as a clash.
-- In a folder that could be listed only in part, a replacement avoids only the names that were seen.
+- In a folder that could be listed only in part, a replacement avoids only the names that were seen,
+  and the report warns that it may be taken.
 - The summary counts all findings, including those that `--at-least` leaves out.

@@ -9,6 +9,8 @@ import ./tree { Id, Tree }
 // How many items of each of a finding's lists a short report shows.
 const short_list_size = 5
 
+const may_be_taken = "  that name may be taken, since its folder wasn't listed in full"
+
 // Only Lines are printed, so a name that wasn't quoted can't get a control character past this.
 type Line = Text where it.chars.all(c => not c.is_unsafe_to_print())
 
@@ -56,9 +58,15 @@ fn finding_lines(tree: Tree, finding: Finding, is_short: Bool) -> List<Line> {
   claim result[0] == "[{finding.rank.name}] {quoted(tree.path(finding.entry))}"
   claim result[1] == "  rename to {quoted(finding.replacement)}"
 
+  // A replacement is only known to be free in a folder whose names were all seen.
+  claim if tree.entries[tree.entries[finding.entry].parent].may_hide_names() {
+    result.get(2) == may_be_taken
+  }
+
   var lines = List<Line>()
   lines.push("[{finding.rank.name}] {quoted(tree.path(finding.entry))}")
   lines.push("  rename to {quoted(finding.replacement)}")
+  if tree.entries[tree.entries[finding.entry].parent].may_hide_names() { lines.push(may_be_taken) }
 
   limit = if is_short { short_list_size } else { Size.max_items() }
   for id in finding.unread.first_items(limit) { lines.push("  {unread_text(tree, id)}") }
