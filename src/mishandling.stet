@@ -40,14 +40,27 @@ pub fn is_intact(pieces: [Piece], text: [u8]) -> Bool {
   pieces is [:literal(word)] and word == text
 }
 
+// The best-known troubles, so that a model which let every name through couldn't be proved.
+pub spec fn Mishandling.must_misread(self, text: [u8]) -> Bool {
+  match self {
+    :split => text.has(' ') or text.has('\t') or text.has('\n')
+    :lines => text.has('\n')
+    :dash => text is ['-', ..]
+    :eval => text.has('$') or text.has('`') or text.has(';')
+    else => false
+  }
+}
+
 pub fn Mishandling.misreads(self, text: [u8]) -> Bool {
   claim if is_plain(text) { not result }
+  claim if @must_misread(text) { result }
 
   not is_intact(@pieces(text), text)
 }
 
 pub fn Mishandling.pieces(self, text: [u8]) -> List<Piece> {
   claim if is_plain(text) { is_intact(result, text) }
+  claim if @must_misread(text) { not is_intact(result, text) }
 
   match self {
     :split => words(text, " \t\n").map(word => Piece.literal(word))
@@ -67,8 +80,12 @@ fn words(text: [u8], separators: [u8]) -> List<List<u8>> {
     result.size == 1 and result[0] == text
   }
 
+  claim every word in result { word.all(byte => not separators.has(byte)) }
+
   var found = List<List<u8>>(), start = 0
   for at, byte in text {
+    invariant start <= at and every i in start..at { not separators.has(text[i]) }
+
     if separators.has(byte) {
       if start < at { found.push(text[start..at]) }
       start = at + 1

@@ -3,6 +3,7 @@ part of mishandling
 
 fn eval_pieces(text: [u8]) -> List<Piece> {
   claim if is_plain(text) { is_intact(result, text) }
+  claim if Mishandling.eval.must_misread(text) { result is [:code(_)] }
 
   if first_code(text) is some(byte) { [:code(byte)] } else { shell_words(text) }
 }
@@ -11,6 +12,7 @@ fn eval_pieces(text: [u8]) -> List<Piece> {
 // count, so this errs on the safe side.
 fn first_code(text: [u8]) -> u8? {
   claim if is_plain(text) { result is none }
+  claim if Mishandling.eval.must_misread(text) { result is not none }
 
   has_backslash = text.has('\\')
   for at, byte in text {
