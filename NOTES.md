@@ -9,6 +9,16 @@
   though it's the folder that needs renaming. That seemed safer than leaving it out.
 - **Unique where?** A replacement is unique in its folder, which is what a rename needs. Two
   students' `My Essay.doc` both become `My_Essay.doc`.
+- **Should "can't tell" rank below a known hit?** `bob;` under `eval` and `[^b]ob` under dash both hit
+  the folder bob, but rank as `code` and `unchecked`, so `--at-least other` leaves them out. The
+  alternative is to rank those two above `other`, along with every `Q&A.doc`.
+- **Are more mishandlings wanted?** These aren't modeled: a script that runs in a folder between the
+  top and the name, a disk that ignores case, a locale's own order in a range, and bash 5.2's `read`
+  in a UTF-8 locale, which joins a Latin-1 `café` to the next line. So that name isn't a finding, and
+  nor is one whose only fault is a control character.
+- **Must it cope with a student who fights it?** One who renames a folder during the survey can keep it
+  from being seen, with exit code 0, so survey a snapshot if that matters. One can also slow it down,
+  as README.md says. A limit on work would stop that, but would turn known hits into `unchecked`.
 
 ## Rules that must always hold
 1. The survey changes nothing, and never hands a name to a shell or any other program.
