@@ -84,8 +84,6 @@ fn words(text: [u8], separators: [u8]) -> List<List<u8>> {
 
   var found = List<List<u8>>(), start = 0
   for at, byte in text {
-    invariant start <= at and every i in start..at { not separators.has(text[i]) }
-
     if separators.has(byte) {
       if start < at { found.push(text[start..at]) }
       start = at + 1

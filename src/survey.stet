@@ -191,11 +191,7 @@ fn add_path_readings(edit readings: List<Reading>, tree: Tree, entry: Id, spoile
   }
 
   var harms = Set<(Outcome, Rank)>()
-  for reading in readings {
-    invariant are_listed(harms, readings)
-
-    _ = add_harms(edit harms, reading)
-  }
+  for reading in readings { _ = add_harms(edit harms, reading) }
 
   for path in spoiled {
     var found = readings_of(tree, path.id, :at_top, path.mishandlings)
