@@ -165,3 +165,79 @@ test "a replacement that may be taken comes with a warning" with scenarios {
       and survey.stdout.contains("rename to \"a_b\"\n  that name may be taken")
   })
 }
+
+const lab_findings = """
+  [unchecked] "bob/Lab "
+    rename to "Lab"
+    split, unquoted, xargs, eval: from the top, "./bob/Lab /wk 1" becomes "./bob/Lab" "/wk" "1"
+      "/wk" leads outside what was surveyed, so it may hit anything there
+    split, unquoted, read, xargs, eval: in its folder, "Lab " becomes "Lab"
+      no other entry is hit
+
+  [unchecked] "bob/Lab /wk 1"
+    rename to "wk_1"
+    split, unquoted, xargs, eval: from the top, "./bob/Lab /wk 1" becomes "./bob/Lab" "/wk" "1"
+      "/wk" leads outside what was surveyed, so it may hit anything there
+    split, unquoted, xargs, eval: in its folder, "wk 1" becomes "wk" "1"
+      no other entry is hit
+
+  """
+
+test "a piece counts against the names that cut it off, and not those after it" with scenarios {
+  with_files(["t/bob/Lab /wk 1/r 1"], () => {
+    expect run_command("t") == CommandResult {
+      exit_code: 1,
+      stdout: """
+        {lab_findings}
+        [harmless] "bob/Lab /wk 1/r 1"
+          rename to "r_1"
+          split, unquoted, xargs, eval: in its folder, "r 1" becomes "r" "1"
+            no other entry is hit
+
+        4 names surveyed, 3 misread: 2 unchecked, 1 harmless.
+
+        """,
+    }
+  })
+}
+
+test "the names that lead out of the tree are listed, and no others" with scenarios {
+  with_files(["t/bob/Lab /wk 1/r 1", "t/bob/Lab /wk 1/r 2", "t/bob/Lab /wk 1/old work/r 3"], () => {
+    expect run_command("--at-least unchecked t") == CommandResult {
+      exit_code: 1,
+      stdout: "{lab_findings}\n7 names surveyed, 6 misread: 2 unchecked, 4 harmless.\n",
+    }
+  })
+}
+
+test "what a name does alone doesn't count against its folder" with scenarios {
+  with_files(["t/My Docs/a -rf"], () => {
+    expect run_command("t") == CommandResult {
+      exit_code: 1,
+      stdout: """
+        [option] "My Docs/a -rf"
+          rename to "a-rf"
+          split, unquoted, xargs, eval: in its folder, "a -rf" becomes "a" "-rf"
+            "-rf" is taken for an option
+
+        [harmless] "My Docs"
+          rename to "My_Docs"
+          split, unquoted, xargs, eval: in its folder, "My Docs" becomes "My" "Docs"
+            no other entry is hit
+
+        2 names surveyed, 2 misread: 1 option, 1 harmless.
+
+        """,
+    }
+  })
+}
+
+test "what can't be checked, and code, rank below a known hit" with scenarios {
+  (paths, summary): (List<Str>, Str) = each(
+    (["t/Lab /wk 1", "t/Old /x y"], "4 names surveyed, 4 misread: 4 unchecked.\n"),
+    (["t/bob/thesis", "t/bob;", "t/[^b]ob"], "4 names surveyed, 2 misread: 1 unchecked, 1 code.\n"),
+  )
+  with_files(paths, () => {
+    expect run_command("--at-least other t") == CommandResult { stdout: summary }
+  })
+}

@@ -104,6 +104,13 @@ test "a folder's piece may hit a file that's somebody else's only to a path belo
   expect ranks_by_path(sample)["notes 2"] == :other
 }
 
+test "that hit is the folder's fault, even if the path's own name is misread too" {
+  var sample = tree_of(["My", "My Docs/"])
+  _ = sample.add(id_of(sample, "My Docs"), "a b", :file, 0)
+  expect ranks_by_path(sample)["My Docs"] == :other
+  expect ranks_by_path(sample)["My Docs/a b"] == :harmless
+}
+
 test "a folder's piece that can't be checked may be worse for a path below it" {
   var sample = tree_of(["old work/", "old work/a'"])
   expect ranks_by_path(sample)["old work/a'"] == :harmless
