@@ -67,14 +67,19 @@ const names: List<Text> = [
   "a;b",
   "a(",
   "x ..",
+  "a' b",
+  "'a b'",
+  "'*'?",
+  "a #b",
+  `a\`,
 ]
 
 const link_targets: List<Text> = [".", "..", "../a", "b/a", "/etc", "/srv/top/a"]
 
-// Returns a tree of files, folders and links that belong to users 1 and 2.
-pub fn random_tree(edit rng: random.Rng) -> Tree {
+// Returns a tree of files, folders and links that belong to the users from 1 to `owners`.
+pub fn random_tree(edit rng: random.Rng, max_extra: Int = 12, owners: Int = 2) -> Tree {
   var sample = Tree.new("/srv/top", 1), folders: List<Id> = [sample.top]
-  for _ in 0..2 + rng.below(12) {
+  for _ in 0..2 + rng.below(max_extra) {
     folder = folders[rng.below(folders.size)]
     name = names[rng.below(if rng.below(3) == 0 { 2 } else { names.size })]
     if sample.step(folder, name) is :found(_) { continue }
@@ -87,7 +92,7 @@ pub fn random_tree(edit rng: random.Rng) -> Tree {
       else => :folder(true)
     }
 
-    id = sample.add(folder, name, kind, 1 + rng.below(2))
+    id = sample.add(folder, name, kind, 1 + rng.below(owners))
     if kind is :folder(_) { folders.push(id) }
   }
 

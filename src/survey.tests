@@ -319,3 +319,86 @@ test "the paths below a folder don't repeat one another's harm, but for each one
     })
   }
 }
+
+// The rest is a slow model of whom a piece counts against. It tries every piece of every path.
+fn is_word(piece: Piece) -> Bool { piece is :literal(_) | :pattern(_) | :code('*' | '?' | '[') }
+
+// How many words of a path have ended by the end of this entry's name, whatever comes below it.
+fn words_ended_by(sample: Tree, id: Id, way: Mishandling) -> Int {
+  path = handed(sample, id, :at_top).map(byte => if byte is '*' | '?' | '[' { 'w' } else { byte })
+  closed = ["", "'", "\""].map(quote => way.pieces(concat([path, "/BELOW", quote])))
+  pieces = closed.first_where(pieces => not pieces.has(:broken)) else closed[0]
+  pieces.count(piece => piece is :literal(word) and not word.contains("BELOW"))
+}
+
+// The positions of the pieces of the path to `meant` that count against `entry`.
+fn model_blame(sample: Tree, entry: Id, meant: Id, way: Mishandling, is_last: Bool) -> List<Int> {
+  tree.Entry { parent, kind, .. } = sample.entries[entry]
+  before = words_ended_by(sample, parent, way)
+  after = words_ended_by(sample, entry, way)
+  folder_pieces = way.pieces(handed(sample, parent, :at_top))
+  var blamed = List<Int>()
+  for at, piece in way.pieces(handed(sample, meant, :at_top)) {
+    is_cut = is_word(piece) and before < after and before <= at <= after
+    ends_before = is_word(piece) and at < before
+    is_folders_code = piece is :code(_) and folder_pieces.get(at) == piece
+    if (is_cut and kind is :folder(_)) or (is_last and not ends_before and not is_folders_code) {
+      blamed.push(at)
+    }
+  }
+
+  blamed
+}
+
+// Keeps the worst rank for each victim, and for each other harm.
+fn note_harms(edit harms: Map<Outcome, Rank>, effects: [Effect]) {
+  for effect in effects {
+    harm = if effect.outcome is :hit_through(_, id) { Outcome.hit(id) } else { effect.outcome }
+    edit rank = harms.get_or_insert(harm, effect.rank)
+    if Int(effect.rank) > Int(rank) { rank = effect.rank }
+  }
+}
+
+fn model_harms(sample: Tree) -> Map<Id, Map<Outcome, Rank>> {
+  var harms = Map<Id, Map<Outcome, Rank>>()
+  for meant in sample.top + 1..sample.entries.size {
+    tree.Entry { name, parent, .. } = sample.entries[meant]
+    for way in Mishandling.all {
+      if way.misreads(name) {
+        effects = effects_of(sample, meant, parent, way.pieces(name), 0)
+        note_harms(edit harms.get_or_insert(meant, Map()), effects)
+      }
+
+      pieces = way.pieces(handed(sample, meant, :at_top))
+      var entry = meant, is_last = true
+      while entry != sample.top {
+        spoils = spoils_path(way, sample, entry)
+        for at in model_blame(sample, entry, meant, way, is_last and spoils) {
+          effects = effects_of(sample, meant, sample.top, [pieces[at]], 0)
+          note_harms(edit harms.get_or_insert(entry, Map()), effects)
+        }
+
+        if spoils { is_last = false }
+        entry = sample.entries[entry].parent
+      }
+    }
+  }
+
+  harms
+}
+
+fn expect_model_harms(sample: Tree) {
+  var listed = Map<Id, Map<Outcome, Rank>>()
+  each_finding(sample, finding => {
+    edit harms = listed.get_or_insert(finding.entry, Map())
+    for reading in finding.readings { note_harms(edit harms, reading.effects) }
+  })
+
+  expect listed == model_harms(sample)
+}
+
+test "a finding lists the harm of just those pieces that count against its name" (seed: Int) {
+  var rng = random.new(seed)
+  for _ in 0..5 { expect_model_harms(random_tree(edit rng)) }
+  expect_model_harms(random_tree(edit rng, max_extra: 60, owners: 1 + rng.below(4)))
+}
