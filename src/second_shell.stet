@@ -8,6 +8,11 @@ fn eval_pieces(text: [u8]) -> List<Piece> {
   if first_code(text) is some(byte) { [:code(byte)] } else { shell_words(text) }
 }
 
+// Like `eval`'s pieces, but each word is given as a literal, even one that counts as code.
+pub fn eval_words(text: [u8]) -> List<Piece> {
+  if first_code(text) is some(byte) { [:code(byte)] } else { shell_words(text, as_literals: true) }
+}
+
 // Returns the first character that may make a shell run or expand something. Quotes around it don't
 // count, so this errs on the safe side.
 fn first_code(text: [u8]) -> u8? {
@@ -37,7 +42,7 @@ fn ends_with_idle_brace(text: [u8]) -> Bool {
 }
 
 // Splits at blanks, removes quotes and backslashes, and stops at a comment.
-fn shell_words(text: [u8]) -> List<Piece> {
+fn shell_words(text: [u8], as_literals: Bool = false) -> List<Piece> {
   claim if is_plain(text) { is_intact(result, text) }
 
   var pieces = List<Piece>(), word = ShellWord {}, state = ShellState.between_words
@@ -55,7 +60,7 @@ fn shell_words(text: [u8]) -> List<Piece> {
       :between_words | :in_word => match byte {
         '(' | ')' => return [:broken]
         ' ' | '\t' => {
-          pieces.push(replace(edit word, ShellWord {}).finish())
+          pieces.push(replace(edit word, ShellWord {}).finish(as_literals))
           state = :between_words
         }
         '\'' | '"' => state = :in_quotes(byte)
@@ -81,12 +86,12 @@ fn shell_words(text: [u8]) -> List<Piece> {
 
   match state {
     :between_words => {}
-    :in_word => pieces.push(word.finish())
+    :in_word => pieces.push(word.finish(as_literals))
     :in_quotes(_) | :after_quoted_backslash => return [:broken]
     // It stands for itself at the command's end, and otherwise quotes what follows the name.
     :after_backslash => {
       word.push_quoted('\\')
-      pieces += [word.finish(), :joined]
+      pieces += [word.finish(as_literals), :joined]
     }
   }
 
@@ -112,7 +117,8 @@ fn ShellWord.push_quoted(edit self, byte: u8) {
 }
 
 // A pattern can't say which of its signs were quoted, so a word with both kinds counts as code.
-fn ShellWord.finish(take self) -> Piece {
+fn ShellWord.finish(take self, as_literal: Bool) -> Piece {
+  if as_literal { return :literal(@bytes) }
   wildcard = @wildcard else return :literal(@bytes)
   if @has_quoted_sign { :code(wildcard) } else { expanded(@bytes) }
 }

@@ -1,0 +1,52 @@
+// Works out where in a path each of its pieces lies. No mishandling drops or adds a slash in a
+// word, so counting those tells which names the word was cut from.
+import ./mishandling { Piece, eval_words }
+import ./tree { Id, Tree }
+
+// The entries in whose names a piece begins and ends. The first piece begins in the top's, and
+// `end` is none for code that runs to the path's end, or a word that goes on below the entry.
+pub data Span { start: Id, end: Id? }
+
+// Whether a piece of a path that's below this folder is cut off in the folder's name.
+pub fn Span.is_cut_in(self, folder: Id) -> Bool { @start == folder or @end == folder }
+
+// Whether a piece has any part in the name of an entry on its path, where ids only grow.
+pub fn Span.touches(self, entry: Id) -> Bool { @start <= entry and entry <= (@end else entry) }
+
+// `path` leads from the top to the entry `id`, and may go on with one more name.
+pub fn spans_of(tree: Tree, id: Id, path: [u8], pieces: [Piece]) -> List<Span> {
+  claim result.size == pieces.size
+
+  // Code doesn't keep its word, so that's read again. The slash shows whether it reaches the end.
+  has_code = pieces.any(piece => piece is :code(_))
+  reread = if has_code { eval_words(concat([path, "/"])) } else { List<Piece>() }
+  words = if has_code { reread[..] } else { pieces }
+
+  names = lineage(tree, id)
+  var spans = List<Span>(), level = 0
+  for at in 0..pieces.size {
+    spans.push(match words.get(at) {
+      some(:literal(word) | :pattern(word)) => {
+        start = names[level]
+        level += word.count(byte => byte == '/')
+        Span { start, end: names.get(level) }
+      }
+      some(:code(_)) => Span { start: tree.top, end: none }  // It stands for the whole path.
+      else => Span { start: id, end: id }                    // It comes of how the path ends.
+    })
+  }
+
+  spans
+}
+
+// The entries from the top down to this one.
+fn lineage(tree: Tree, id: Id) -> List<Id> {
+  var ids: List<Id> = [id], at = id
+  while at > tree.top {
+    at = tree.entries[at].parent
+    ids.push(at)
+  }
+
+  ids.reverse()
+  ids
+}
