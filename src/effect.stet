@@ -203,6 +203,16 @@ fn outcomes_of(tree: Tree, meant: Id, start: Id, piece: Piece) -> Set<Outcome> {
   outcomes
 }
 
+// A quick test, which is false only if the piece is harmless whatever entry it's given in place of.
+pub fn may_do_harm(tree: Tree, start: Id, piece: Piece) -> Bool {
+  claim result or every meant: Id {
+    every outcome: Outcome { not causes(tree, meant, start, piece, outcome) }
+  }
+
+  :literal(word) = piece else return true
+  is_option(word) or tree.look_up(start, word) is not :missing
+}
+
 // A lone dash is an ordinary operand of rm, mv and cp.
 fn is_option(word: [u8]) -> Bool { word.size > 1 and word[0] == '-' }
 

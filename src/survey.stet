@@ -1,13 +1,14 @@
 // Takes each name in a tree through the mishandlings, and gathers a finding for each that's
 // misread.
-part finding_rules, survey_proofs
+part cuts, finding_rules, survey_proofs
 
 import ./effect {
-  Effect, Outcome, Rank, causes, does_at_most, due_rank, effects_of, is_sound, rank_of_hit,
-  worst_rank,
+  Effect, Outcome, Rank, causes, does_at_most, due_rank, effects_of, is_sound, may_do_harm,
+  rank_of_hit, worst_rank,
 }
-import ./mishandling { Mishandling, Piece, is_intact }
+import ./mishandling { Mishandling, Piece, is_intact, is_plain }
 import ./replacement { is_misread, renames_in }
+import ./span { Span, spans_of }
 import ./tree { Id, Lookup, Tree }
 
 // Where the script runs, which decides what it's handed.
@@ -36,6 +37,9 @@ pub data Finding {
 // An entry whose path is misread in these ways, because of its own name or a folder's above it.
 data Spoiled { id: Id, mishandlings: List<Mishandling> }
 
+// The pieces that all of these mishandlings make of a name or a path.
+data Misreading { mishandlings: List<Mishandling>, pieces: List<Piece> }
+
 // Findings are passed on one at a time, since together they can be far larger than the tree: each
 // of n names may hit all the others.
 pub fn each_finding(tree: Tree, handle: fn(Finding)) {
@@ -48,6 +52,7 @@ pub fn each_finding(tree: Tree, handle: fn(Finding)) {
     }
   }
 
+  cuts = find_cuts(tree)
   for folder in tree.top..tree.entries.size {
     invariant every id in tree.top + 1..tree.entries.size {
       if tree.entries[id].parent < folder and is_misread(tree.entries[id].name) {
@@ -61,7 +66,7 @@ pub fn each_finding(tree: Tree, handle: fn(Finding)) {
         any pass_on(finding, _) returned _ { finding.entry == done.entry }
       }
 
-      pass_on(examine(tree, rename.entry, rename.name), handle)
+      pass_on(examine(tree, cuts, rename.entry, rename.name), handle)
     }
   }
 }
@@ -77,7 +82,7 @@ pub fn handed(tree: Tree, id: Id, place: Place) -> List<u8> {
   }
 }
 
-fn examine(tree: Tree, entry: Id, replacement: [u8]) -> Finding {
+fn examine(tree: Tree, cuts: Cuts, entry: Id, replacement: [u8]) -> Finding {
   proved require tree.top < entry < tree.entries.size
   claim result.entry == entry and result.replacement == replacement
   claim lists_only_real_harm(tree, result)
@@ -86,14 +91,21 @@ fn examine(tree: Tree, entry: Id, replacement: [u8]) -> Finding {
   claim if is_misread(tree.entries[entry].name) { not result.readings.is_empty() }
 
   spoiled = spoiled_by(tree, entry)
-  var readings = readings_of(tree, entry, :in_folder, Mishandling.all)
+  var unread = spoiled.map(path => path.id).filter(id => tree.entries[id].may_hide_names())
+  if cuts.unread.get(entry) is some(more) { unread = Set.of(unread + more).keys().sorted() }
+
+  var paths = spoiled
+  if cuts.paths.get(entry) is some(more) {
+    paths.extend(more)
+    paths.sort_by_int(path => path.id)
+  }
+
+  var readings = readings_of(tree, entry, entry, :in_folder, Mishandling.all)
   proof readings_cover(tree, entry, :in_folder, Mishandling.all, readings)
-  add_path_readings(edit readings, tree, entry, spoiled)
+  add_path_readings(edit readings, tree, entry, paths)
   spec unsorted = readings
   readings.sort_by_int(reading => -Int(reading.rank()))
 
-  unread = spoiled.map(path => path.id).filter(id => tree.entries[id].may_hide_names())
-  prove every id: Id { unread.has(id) == is_unread(tree, entry, id) }
   var rank = readings.first()?.rank() else :harmless
   if not unread.is_empty() and Int(rank) < Int(Rank.unchecked) { rank = :unchecked }
   prove all_at_most(readings, rank)
@@ -194,7 +206,7 @@ fn add_path_readings(edit readings: List<Reading>, tree: Tree, entry: Id, spoile
   for reading in readings { _ = add_harms(edit harms, reading) }
 
   for path in spoiled {
-    var found = readings_of(tree, path.id, :at_top, path.mishandlings)
+    var found = readings_of(tree, entry, path.id, :at_top, path.mishandlings)
     if path.id != entry { drop_repeats(edit found, harms) }
     proof readings_cover(tree, path.id, :at_top, path.mishandlings, found)
     add_new(edit readings, edit harms, found)
@@ -234,7 +246,8 @@ fn add_new(
 
 // A leading dash or blank, for one, is harmless inside a path.
 fn spoils_path(mishandling: Mishandling, tree: Tree, id: Id) -> Bool {
-  mishandling.misreads(concat(["./", tree.entries[id].name]))
+  name = tree.entries[id].name
+  not is_plain(name) and mishandling.misreads(concat(["./", name]))
 }
 
 // Returns whether any of the reading's effects is new.
@@ -253,68 +266,74 @@ fn add_harms(edit harms: Set<(Outcome, Rank)>, reading: Reading) -> Bool {
   has_new
 }
 
-fn readings_of(tree: Tree, meant: Id, place: Place, mishandlings: [Mishandling]) -> List<Reading> {
+// Leaves out the mishandlings that leave the text as it is.
+fn misreadings(text: [u8], mishandlings: [Mishandling]) -> List<Misreading> {
+  var found = List<Misreading>()
+  for mishandling in mishandlings {
+    pieces = mishandling.pieces(text)
+    if is_intact(pieces, text) { continue }
+    if found.find_where(other => other.pieces == pieces) is some(same) {
+      found[same].mishandlings.push(mishandling)
+    } else {
+      found.push(Misreading { mishandlings: [mishandling], pieces })
+    }
+  }
+
+  found
+}
+
+// The effects are only those of the pieces that count against the name of `entry`.
+fn readings_of(
+  tree: Tree,
+  entry: Id,
+  meant: Id,
+  place: Place,
+  mishandlings: [Mishandling],
+) -> List<Reading> {
   claim are_readings_of(tree, meant, place, mishandlings, result)
 
-  parent = tree.entries[meant].parent
   text = handed(tree, meant, place)
   var readings = List<Reading>()
-  for at, mishandling in mishandlings {
-    invariant are_readings_of(tree, meant, place, mishandlings[..at], readings)
-
-    pieces = mishandling.pieces(text)
-    prove misread_pieces(tree, meant, place, mishandling)
-      == if is_intact(pieces, text) { none } else { pieces }
-    if is_intact(pieces, text) { continue }
-    if readings.find_where(reading => reading.pieces == pieces) is some(same) {
-      // These steps keep the proof quick.
-      prove is_right(tree, readings[same])
-      readings[same].mishandlings.push(mishandling)
-      prove is_right(tree, readings[same])
-      continue
-    }
-
+  for misreading in take misreadings(text, mishandlings) {
     effects = match place {
-      :in_folder => effects_of(tree, meant, parent, pieces, 0)
-      :at_top => {
-        inherited = inherited_count(tree, meant, mishandling, pieces)
-        effects_of(tree, meant, tree.top, pieces, inherited)
-      }
+      :in_folder => effects_of(tree, meant, tree.entries[meant].parent, misreading.pieces, 0)
+      :at_top => path_effects(tree, entry, meant, text, misreading)
     }
 
-    reading = Reading { meant, place, mishandlings: [mishandling], pieces, effects }
-
-    // So do these.
-    prove is_right(tree, reading) by {
-      prove every effect in reading.effects {
-        is_sound(tree, meant, start_of(tree, meant, place), reading.pieces, effect)
-      }
-
-      prove every effect in reading.effects { Int(effect.rank) <= Int(reading.rank()) }
-      prove do_at_most(tree, meant, place, reading.pieces, reading.rank())
-    }
-
-    readings.push(reading)
+    Misreading { mishandlings: ways, pieces } = take misreading
+    readings.push(Reading { meant, place, mishandlings: ways, pieces, effects })
   }
 
   readings
 }
 
-// The pieces that a path shares with its folder's path are reported for the folder. This counts
-// them, as far as one that may do more harm here.
-fn inherited_count(tree: Tree, meant: Id, mishandling: Mishandling, pieces: [Piece]) -> Size {
-  proved require meant < tree.entries.size
-  claim result <= pieces.size
-  claim every at in 0..result { is_left_to_folder(tree, meant, pieces[at]) }
+// Returns the effects of the pieces that have a part in the entry's name. Those that the path
+// shares with its folder's path are reported for that, as far as one that may do more harm here.
+fn path_effects(
+  tree: Tree,
+  entry: Id,
+  meant: Id,
+  path: [u8],
+  misreading: Misreading,
+) -> List<Effect> {
+  pieces = misreading.pieces
+  spans = spans_of(tree, meant, path, pieces)
+  var first = spans.find_where(span => span.touches(entry)) else return []
+  end = (spans.find_last_where(span => span.touches(entry)) else first) + 1
 
-  folder_pieces = mishandling.pieces(handed(tree, tree.entries[meant].parent, :at_top))
-  for at, piece in pieces {
-    if folder_pieces.get(at) != piece or may_be_worse_than_for_folder(tree, meant, piece) {
-      return at
-    }
+  folder = tree.entries[meant].parent
+  folder_path = handed(tree, folder, :at_top)
+  folder_pieces = misreading.mishandlings[0].pieces(folder_path)
+  while first < end
+      and folder_pieces.get(first) == pieces[first]
+      and not may_be_worse_than_for_folder(tree, meant, pieces[first])
+      and not (meant == entry
+        and tree.entries[entry].kind is :folder(_)
+        and spans[first].is_cut_in(entry)) {
+    first += 1
   }
 
-  pieces.size
+  effects_of(tree, meant, tree.top, pieces[..end], first)
 }
 
 fn may_be_worse_than_for_folder(tree: Tree, meant: Id, piece: Piece) -> Bool {

@@ -111,15 +111,41 @@ test "that hit is the folder's fault, even if the path's own name is misread too
   expect ranks_by_path(sample)["My Docs/a b"] == :harmless
 }
 
-test "a folder's piece that can't be checked may be worse for a path below it" {
+test "a folder's piece that can't be checked counts against the folder alone" {
   var sample = tree_of(["old work/", "old work/a'"])
-  expect ranks_by_path(sample)["old work/a'"] == :harmless
+  expect ranks_by_path(sample).values() == [:harmless, :harmless]
 
   sample.mark_unlisted(sample.top)
-  expect ranks_by_path(sample)["old work/a'"] == :unchecked
+  expect ranks_by_path(sample).values() == [:unchecked, :harmless]
 
   _ = sample.add(sample.top, "old", :unexamined, none)
-  expect ranks_by_path(sample)["old work/a'"] == :folder
+  expect ranks_by_path(sample).values() == [:folder, :harmless]
+}
+
+test "a word that's code counts against a folder that cuts it off" {
+  expect findings(["'*'?/", "'*'?/a b/", "'*'?/c d", "'*'?/e'f'/"])
+    == ["'*'?: code []", "'*'?/a b: code []", "'*'?/c d: harmless []", "'*'?/e'f': harmless []"]
+}
+
+test "code or a final backslash in a later name doesn't count against a folder" {
+  expect findings(["a b/", "a b/c;d", `a b/e\`])
+    == ["a b: harmless []", "a b/c;d: code []", `a b/e\: unchecked []`]
+}
+
+test "the last of many paths may be the one on which a folder's piece hits another's file" {
+  var sample = tree_of(["My", "My Docs/"])
+  for i in 0..20 { _ = sample.add(id_of(sample, "My Docs"), "a {i}", :file, 1) }
+  expect ranks_by_path(sample)["My Docs"] == :own
+  _ = sample.add(id_of(sample, "My Docs"), "z z", :file, 2)
+  expect ranks_by_path(sample)["My Docs"] == :other
+}
+
+test "a folder is unchecked if its piece may do worse on paths that a later name hides" {
+  // One of them may not belong to the owner of `a`.
+  expect findings(["a", "a b/", "a b/c d/", "a b/c d/locked/"])[0] == "a b: unchecked [a]"
+
+  // Its piece b/c d/locked goes on into them.
+  expect findings(["a b/", "a b/'c d'/", "a b/'c d'/locked/"])[0] == "a b: unchecked []"
 }
 
 table Name | text: Str {

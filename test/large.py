@@ -70,8 +70,14 @@ expect_summary("alike", "20,000 names surveyed, 20,000 misread: 20,000 harmless.
 nested("deep", ["a long name with spaces"] * 500)
 expect_summary("deep", "500 names surveyed, 500 misread: 500 harmless.")
 
-# Each file's path has 10,000 different pieces, and the wildcard has them all looked up.
+# Each file's path has 10,000 different pieces, which are cut off in 201 folders.
 wordy = [" ".join(f"{depth * 50 + i:04x}" for i in range(50)) for depth in range(200)]
 nested("wordy", ["x* y"] + wordy, map(str, range(1600)))
-expect_summary("wordy", "1,801 names surveyed, 201 misread: 200 folder, 1 unchecked.")
-subprocess.run(["rm", "-r", "deep", "wordy"], check=True)
+expect_summary("wordy", "1,801 names surveyed, 201 misread: 1 folder, 200 harmless.")
+
+# Each of 300 folders cuts off a wildcard that hits 3,000 files, on the paths of 2,000 misread names.
+nested("starry", ["a f* b"] * 300, (f"x {i}" for i in range(2000)))
+for i in range(3000):
+    touch(f"starry/f{i}")
+expect_summary("starry", "5,300 names surveyed, 2,300 misread: 300 own, 2,000 harmless.")
+subprocess.run(["rm", "-r", "deep", "wordy", "starry"], check=True)

@@ -101,7 +101,9 @@ def unquote(text):
 
 
 def survey(top):
-    """Returns each finding's new name and rank, and its readings by (mishandling, folder, text)."""
+    """Returns each finding's new name and rank, and the readings by (mishandling, folder, text, entry).
+
+    The entry is the finding's, since a path may be listed for several of the names in it."""
     out = subprocess.run([os.environ["PROGRAM"], "--all", top], stdout=subprocess.PIPE)
     assert out.returncode in (0, 1), out
     renames, ranks, readings = {}, {}, {}
@@ -119,7 +121,7 @@ def survey(top):
             reading = {"entry": entry, "words": words, "victims": set(), "ranks": {0},
                        "has_pattern": "pattern " in match[4]}
             for name in match[1].split(", "):
-                readings[name, folder, unquote(match[3])] = reading
+                readings[name, folder, unquote(match[3]), entry] = reading
         elif match := re.match(rf"    {QUOTED} hits the [a-z ]+ ({QUOTED})(?: of user (\d+))?", line):
             victim = os.path.normpath(os.path.join(top, unquote(match[1])))
             assert os.path.lexists(victim), line
@@ -130,6 +132,10 @@ def survey(top):
             [rank] = [rank for words, rank in OTHER_HARMS.items() if words in line]
             reading["ranks"].add(RANKS.index(rank))
     return renames, ranks, readings
+
+
+def reading_in_folder(readings, name, folder, text):
+    return readings.get((name, folder, text, os.path.join(folder, text)))
 
 
 def check_ranks(ranks, readings):
@@ -152,16 +158,16 @@ def check_readings(top, ranks, readings):
         shells = SHELLS[:{"wildcard": 3, "unquoted": 3, "xargs": 1}.get(name, 2)]
         answers = [real_words(*shell, script, [job[1:] for job in jobs]) for shell in shells]
         for (meant, folder, text), *words in zip(jobs, *answers, strict=True):
-            reading = readings.get((name, folder, text))
+            listed = [each for key, each in readings.items() if key[:3] == (name, folder, text)]
             victims = [real_victims(top, meant, folder, each) for each in words]
-            context = (name, folder, text, words, reading)
+            context = (name, folder, text, words, listed)
 
             # Where the shells disagree, the survey may side with any of them.
             certain, possible = set.intersection(*victims), set.union(*victims)
             worst = max((rank for entry, rank in ranks.items()
                          if (meant + b"/").startswith(entry + b"/")), default=0)
             assert all(real_rank(meant, victim) <= worst for victim in certain), context
-            if reading:
+            for reading in listed:
                 assert reading["victims"] <= possible, context
                 assert name in ("wildcard", "unquoted") or reading["words"] in words, context
             if text.startswith(b"./"):
@@ -169,8 +175,8 @@ def check_readings(top, ranks, readings):
                     if (meant + b"/").startswith(other["entry"] + b"/"):
                         certain -= other["victims"]
                 assert not certain, (certain, context)
-            elif reading:
-                assert certain <= reading["victims"], context
+            elif listed:
+                assert certain <= listed[0]["victims"], context
             else:
                 assert [text] in words, context
 
@@ -183,7 +189,7 @@ def check_sets(rng, top):
     jobs = [(top, text) for text in sets]
     for shell in SHELLS:
         for text, words in zip(sets, real_words(*shell, SCRIPTS["wildcard"], jobs), strict=True):
-            reading = readings.get(("wildcard", top, text), NO_READING)
+            reading = reading_in_folder(readings, "wildcard", top, text) or NO_READING
             missed = real_victims(top, os.path.join(top, text), top, words) - reading["victims"]
             assert not missed or RANKS.index("unchecked") in reading["ranks"], (shell, text, words)
 
@@ -197,7 +203,7 @@ def check_eval(rng, top):
     for shell in SHELLS[:2]:
         answers = real_words(*shell, '(eval "show $f") 2> /dev/null', jobs)
         for text, words in zip(names, answers, strict=True):
-            reading = readings.get(("eval", top, text))
+            reading = reading_in_folder(readings, "eval", top, text)
             context = (shell, text, words, reading)
             if not reading:
                 assert words == [text], context
@@ -214,7 +220,8 @@ def check_listings(top, readings):
         listings = [(folder, text + b"\nNEXT") for folder, text in jobs]
         for job, words in zip(jobs, real_words(*SHELLS[0], SCRIPTS[name], listings), strict=True):
             if any(b"NEXT" in word and word != b"NEXT" for word in words):
-                assert RANKS.index("unchecked") in readings[(name, *job)]["ranks"], (name, job, words)
+                reading = reading_in_folder(readings, name, *job)
+                assert RANKS.index("unchecked") in reading["ranks"], (name, job, words)
 
 
 def check_renames(top, renames):
