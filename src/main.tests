@@ -241,3 +241,9 @@ test "what can't be checked, and code, rank below a known hit" with scenarios {
     expect run_command("--at-least other t") == CommandResult { stdout: summary }
   })
 }
+
+test "whole characters, and a control character alone, make no finding" with scenarios {
+  with_files(["t/café", "t/日本/€", "t/Icon\r"], () => {
+    expect run_command("t") == CommandResult { stdout: "4 names surveyed, none misread.\n" }
+  })
+}

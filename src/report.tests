@@ -112,3 +112,20 @@ test "however little was seen, a replacement is free in the whole tree or has a 
     })
   }
 }
+
+const latin_cafe: List<u8> = ['c', 'a', 'f', 0xe9]
+
+test "a name that ends partway through a character joins the next line" {
+  var sample = tree_of(["café"])
+  _ = sample.add(sample.top, latin_cafe, :file, 1)
+  _ = sample.add(sample.top, concat([latin_cafe, ".doc"]), :file, 1)
+  expect text_of(sample) == """
+    [unchecked] "caf\\xe9"
+      rename to "caf"
+      lines, read: in its folder, "caf\\xe9" becomes (a word that runs on)
+        "\\xe9" joins it to whatever comes next, so it may hit anything
+
+    3 names surveyed, 1 misread: 1 unchecked.
+
+    """
+}
