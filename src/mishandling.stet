@@ -44,9 +44,30 @@ pub fn is_intact(pieces: [Piece], text: [u8]) -> Bool {
 pub spec fn Mishandling.must_misread(self, text: [u8]) -> Bool {
   match self {
     :split => text.has(' ') or text.has('\t') or text.has('\n')
-    :lines => text.has('\n')
+    :lines => text.has('\n') or ends_partway(text)
+    :read => ends_partway(text)
     :dash => text is ['-', ..]
     :eval => text.has('$') or text.has('`') or text.has(';')
+    else => false
+  }
+}
+
+// Whether the last bytes begin a UTF-8 character, and are too few to finish it.
+pub spec fn ends_partway(text: [u8]) -> Bool {
+  any at in 0..text.size {
+    is_short(text[at], text.size - at - 1)
+      and every later in at + 1..text.size { 0x80 <= text[later] <= 0xbf }
+  }
+}
+
+// Whether a character that begins with this byte calls for more continuation bytes than `count`.
+pub spec fn is_short(first: u8, count: Int) -> Bool {
+  match first {
+    0xc2..=0xdf => count < 1
+    0xe0..=0xef => count < 2
+    0xf0..=0xf7 => count < 3
+    0xf8..=0xfb => count < 4
+    0xfc..=0xfd => count < 5
     else => false
   }
 }

@@ -224,6 +224,20 @@ def check_listings(top, readings):
                 assert RANKS.index("unchecked") in reading["ranks"], (name, job, words)
 
 
+def check_endings(top):
+    """Of all the ways for a name to end, just those that bash joins to the next line are findings."""
+    names = [b"a" + bytes([first]) + b"\x98" * count for first in range(0x80, 0x100) for count in range(7)]
+    make_flat(top, names)
+    renames, ranks, readings = survey(top)
+    for name in ["lines", "read"]:
+        listings = [(top, text + b"\nNEXT") for text in names]
+        for text, words in zip(names, real_words(*SHELLS[2], SCRIPTS[name], listings), strict=True):
+            reading = reading_in_folder(readings, name, top, text) or NO_READING
+            assert (words != [text, b"NEXT"]) == (RANKS.index("unchecked") in reading["ranks"]), (text, words)
+    check_ranks(ranks, readings)
+    check_renames(top, renames)
+
+
 def check_renames(top, renames):
     count = len(entries(top))
     for entry in sorted(renames, reverse=True):  # A folder comes after what's in it.
@@ -257,6 +271,7 @@ def main():
         check_renames(top, renames)
         check_sets(random.Random(seed), top + b"-sets")
         check_eval(random.Random(seed), top + b"-eval")
+    check_endings(os.path.realpath("endings").encode())
 
 
 main()
