@@ -80,7 +80,7 @@ pub spec fn causes(tree: Tree, meant: Id, start: Id, piece: Piece, outcome: Outc
       and entry.parent == start
       and entry.name is ['-', _, ..]
     :code => piece is :code(_)
-    :unchecked => piece is :joined
+    :unchecked => piece is :joined | :unfinished(_)
       or is_passed_on(tree, start, piece, :unknown)
       or (piece is :pattern(word)
         and expanded(tree, start, word) is some(found)
@@ -196,7 +196,7 @@ fn outcomes_of(tree: Tree, meant: Id, start: Id, piece: Piece) -> Set<Outcome> {
     :pattern(word) => add_pattern(edit outcomes, tree, meant, start, word)
     :option(_) => outcomes.add(:option)
     :code(_) => outcomes.add(:code)
-    :joined => outcomes.add(:unchecked)
+    :joined | :unfinished(_) => outcomes.add(:unchecked)
     :broken => {}
   }
 

@@ -21,12 +21,16 @@ pub type Piece =
   | pattern(List<u8>)  // a word whose wildcards are expanded
   | option(List<u8>)
   | code(u8)  // this character makes the shell run or expand what follows it
-  | broken    // an open quote or a parenthesis wrecks the command
-  | joined    // a final backslash joins it to whatever comes next, which the survey can't know
+  | broken  // an open quote or a parenthesis wrecks the command
+  | joined  // a final backslash joins it to whatever comes next, which the survey can't know
+  | unfinished(List<u8>)  // so do these last bytes, which are only a part of a character
 
 // Whether the text has only characters that mean nothing to any mishandling.
 pub fn is_plain(text: [u8]) -> Bool {
-  text.size > 0 and text[0] != '-' and text.all(byte => is_plain_byte(byte) or byte == '/')
+  text.size > 0
+    and text[0] != '-'
+    and text.all(byte => is_plain_byte(byte) or byte == '/')
+    and unfinished_size(text) == 0
 }
 
 pub fn is_plain_byte(byte: u8) -> Bool {
@@ -87,12 +91,43 @@ pub fn Mishandling.pieces(self, text: [u8]) -> List<Piece> {
     :split => words(text, " \t\n").map(word => Piece.literal(word))
     :wildcard => [expanded(text)]
     :unquoted => words(text, " \t\n").map(word => expanded(word))
-    :lines => words(text, "\n").map(line => Piece.literal(line))
-    :read => read_pieces(text)
+    :lines => with_unfinished(words(text, "\n").map(line => Piece.literal(line)), text)
+    :read => with_unfinished(read_pieces(text), text)
     :xargs => xargs_pieces(text)
     :dash => [if text.starts_with("-") { :option(text) } else { :literal(text) }]
     :eval => eval_pieces(text)
   }
+}
+
+// In a UTF-8 locale, bash's `read` takes the line's end for the rest of an unfinished character.
+// Other shells don't, so what they would get wrong is kept too.
+fn with_unfinished(take pieces: List<Piece>, text: [u8]) -> List<Piece> {
+  size = unfinished_size(text)
+  if size == 0 { return pieces }
+  if is_intact(pieces, text) { pieces.clear() }
+  pieces.push(:unfinished(text.last_items(size)))
+  pieces
+}
+
+// How many of the last bytes are a UTF-8 character that isn't finished. Bash still allows the
+// characters of five and six bytes, which UTF-8 once had.
+pub fn unfinished_size(text: [u8]) -> Size {
+  claim (result > 0) == ends_partway(text)
+  claim if result > 0 {
+    result <= min(text.size, 5) and text[text.size - result] >= 0xc2
+  }
+
+  start = text.find_last_where(byte => byte is not 0x80..=0xbf) else return 0
+  full_size = match text[start] {
+    0xc2..=0xdf => 2
+    0xe0..=0xef => 3
+    0xf0..=0xf7 => 4
+    0xf8..=0xfb => 5
+    0xfc..=0xfd => 6
+    else => 1
+  }
+
+  if text.size - start < full_size { text.size - start } else { 0 }
 }
 
 // The parts between the separators, apart from empty ones.

@@ -1,4 +1,6 @@
-fn shown(mishandling: Mishandling, text: Str) -> Text {
+import codec
+
+fn shown(mishandling: Mishandling, text: [u8]) -> Text {
   mishandling.pieces(text)
     .map(piece => match piece {
       :literal(word) => "<{word.utf8_lossy()}>"
@@ -7,6 +9,7 @@ fn shown(mishandling: Mishandling, text: Str) -> Text {
       :code(byte) => "code<{Char(byte)}>"
       :broken => "broken"
       :joined => "joined"
+      :unfinished(bytes) => "unfinished<{codec.hex(bytes)}>"
     })
     .join("")
 }
@@ -27,6 +30,14 @@ test "reading by lines" {
   expect shown(:read, `\ a\  `) == "< a >"
   expect shown(:read, `a \  `) == "<a>"
   expect shown(:read, "a\nb\\") == "<a>joined"
+}
+
+test "a name that ends partway through a character" {
+  way: Mishandling = each(:lines, :read)
+  expect shown(way, ['a', 0xe9]) == "unfinished<e9>"
+  expect shown(way, [0xe9, 0xe2, 0x82]) == "unfinished<e282>"
+  expect shown(way, ['a', '\n', 0xf0, 0x9f, 0x98]) == "<a><\u{fffd}>unfinished<f09f98>"
+  expect not way.misreads(each("café", "€", "😀")) and not way.misreads([0xe9, 'a', 0x80])
 }
 
 test "xargs" {

@@ -35,6 +35,13 @@ test "the longest names still fit, and no character is cut in two" {
   expect alone("*." + "a".repeat(253)) == "unnamed." + "a".repeat(247)
 }
 
+test "a shortened name doesn't end partway through a character" {
+  letter = each("é", "€", "😀")
+  name = "*.{"a".repeat(each(0..4))}{letter.repeat(250 / letter.size)}"
+  new = alone(name)
+  expect 251 < new.size <= 255 and new.ends_with(letter) and not is_misread(new)
+}
+
 table Part | text: Str {
   letter   | "a"
   capital  | "A"

@@ -117,7 +117,7 @@ fn piece_text(piece: Piece) -> Text {
     :option(word) => "option {quoted(word)}"
     :code(byte) => "shell syntax {quoted([byte])}"
     :broken => "(a broken command)"
-    :joined => "(a word that runs on)"
+    :joined | :unfinished(_) => "(a word that runs on)"
   }
 }
 
@@ -127,7 +127,7 @@ fn effect_text(tree: Tree, reading: Reading, effect: Effect) -> Text {
   }
 
   piece = match reading.pieces[effect.piece] {
-    :literal(word) | :pattern(word) | :option(word) => quoted(word)
+    :literal(word) | :pattern(word) | :option(word) | :unfinished(word) => quoted(word)
     :code(byte) => quoted([byte])
     :joined => quoted(`\`)
     :broken => panic("a broken command has no effect")
@@ -142,7 +142,7 @@ fn effect_text(tree: Tree, reading: Reading, effect: Effect) -> Text {
       "{piece} expands to {quoted(tree.entries[id].name)}, which is taken for an option"
     :code => "{piece} may make the shell run or expand what follows"
     :unchecked => match reading.pieces[effect.piece] {
-      :joined => "{piece} joins it to whatever comes next, so it may hit anything"
+      :joined | :unfinished(_) => "{piece} joins it to whatever comes next, so it may hit anything"
       :pattern(_) => "{piece} may reach more than could be checked, so it may hit anything"
       else => "{piece} leads outside what was surveyed, so it may hit anything there"
     }

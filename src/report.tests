@@ -106,7 +106,7 @@ test "however little was seen, a replacement is free in the whole tree or has a 
 
     seen = partly_seen(whole, edit rng)
     survey.each_finding(seen, finding => {
-      folder = id_of(whole, path_of(seen, seen.entries[finding.entry].parent))
+      folder = id_of(whole, seen.path(seen.entries[finding.entry].parent))
       expect whole.step(folder, finding.replacement) is :missing
         or finding_lines(seen, finding, is_short: true)[2].contains("may be taken")
     })

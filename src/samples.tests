@@ -29,7 +29,7 @@ pub fn tree_of(lines: [Str]) -> Tree {
   sample
 }
 
-pub fn id_of(sample: Tree, path: Str) -> Id {
+pub fn id_of(sample: Tree, path: [u8]) -> Id {
   :found(id) = sample.look_up(sample.top, path) else panic("the sample has this path")
   id
 }
@@ -81,7 +81,8 @@ pub fn random_tree(edit rng: random.Rng, max_extra: Int = 12, owners: Int = 2) -
   var sample = Tree.new("/srv/top", 1), folders: List<Id> = [sample.top]
   for _ in 0..2 + rng.below(max_extra) {
     folder = folders[rng.below(folders.size)]
-    name = names[rng.below(if rng.below(3) == 0 { 2 } else { names.size })]
+    var name = copy names[rng.below(if rng.below(3) == 0 { 2 } else { names.size })].bytes
+    if rng.below(12) == 0 { name.push(0xe9) }  // as a Latin-1 name may end
     if sample.step(folder, name) is :found(_) { continue }
 
     siblings = sample.children(folder)

@@ -244,10 +244,14 @@ fn add_new(
   }
 }
 
-// A leading dash or blank, for one, is harmless inside a path.
+// A leading dash or blank, for one, is harmless inside a path. An unfinished character only matters
+// at a path's end, where it does nothing that it doesn't do to the name alone.
 fn spoils_path(mishandling: Mishandling, tree: Tree, id: Id) -> Bool {
   name = tree.entries[id].name
-  not is_plain(name) and mishandling.misreads(concat(["./", name]))
+  if is_plain(name) { return false }
+  path = concat(["./", name])
+  pieces = mishandling.pieces(path)
+  not is_intact(pieces, path) and pieces is not [:unfinished(_)]
 }
 
 // Returns whether any of the reading's effects is new.

@@ -148,6 +148,21 @@ test "a folder is unchecked if its piece may do worse on paths that a later name
   expect findings(["a b/", "a b/'c d'/", "a b/'c d'/locked/"])[0] == "a b: unchecked []"
 }
 
+test "a folder that ends partway through a character spoils no path below it" {
+  var sample = tree_of(["ab/", `a\b/`])
+  for folder in ["ab", `a\b`] {
+    cafe = sample.add(id_of(sample, folder), ['c', 0xe9], :folder(false), 1)
+    _ = sample.add(cafe, "menu", :file, 1)
+  }
+
+  var all = List<Finding>()
+  each_finding(sample, finding => all.push(finding))
+  expect all.size == 3 and victims(sample, all[0]) == ["ab", "ab/c\u{fffd}", "ab/c\u{fffd}/menu"]
+  for cafe in all[1..] {
+    expect cafe.rank == :unchecked and cafe.unread.is_empty() and cafe.readings.size == 1
+  }
+}
+
 table Name | text: Str {
   plain    | "a"
   spaced   | "a bob"
@@ -368,7 +383,10 @@ fn model_blame(sample: Tree, entry: Id, meant: Id, way: Mishandling, is_last: Bo
     is_cut = is_word(piece) and before < after and before <= at <= after
     ends_before = is_word(piece) and at < before
     is_folders_code = piece is :code(_) and folder_pieces.get(at) == piece
-    if (is_cut and kind is :folder(_)) or (is_last and not ends_before and not is_folders_code) {
+    if piece is :unfinished(_) {
+      if meant == entry { blamed.push(at) }
+    } else if (is_cut and kind is :folder(_))
+        or (is_last and not ends_before and not is_folders_code) {
       blamed.push(at)
     }
   }
