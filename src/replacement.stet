@@ -1,6 +1,8 @@
 // Suggests safe names in place of those that a script would misread.
 import ./escape
-import ./mishandling { Mishandling, is_plain, is_plain_byte }
+import ./mishandling {
+  Mishandling, ends_partway, is_plain, is_plain_byte, is_short, unfinished_size,
+}
 import ./tree { Id, Tree, max_name_bytes }
 
 const max_extension_bytes = 10  // A longer ending is taken for a part of the name.
@@ -21,7 +23,18 @@ spec fn is_plain_name(name: [u8]) -> Bool {
     and name != ['.', '.']
 }
 
-spec fn is_safe_name(name: [u8]) -> Bool { is_plain_name(name) and name.size <= 255 }
+spec fn is_safe_name(name: [u8]) -> Bool {
+  is_plain_name(name) and name.size <= 255 and not ends_partway(name)
+}
+
+// Each byte that begins a character has all the continuation bytes that it calls for.
+spec fn has_whole_chars(name: [u8]) -> Bool {
+  every at in 0..name.size {
+    every next in at + 1..=name.size {
+      if is_short(name[at], next - at - 1) { next < name.size and 0x80 <= name[next] <= 0xbf }
+    }
+  }
+}
 
 pub data Rename { entry: Id, name: List<u8> }
 
@@ -162,13 +175,14 @@ fn Namer.take_name(edit self, wanted: [u8]) -> List<u8> {
 // Puts the suffix before the name's extension, and cuts what's before it so that the whole fits.
 fn fitted(name: [u8], suffix: [u8]) -> List<u8> {
   proved require is_plain_name(name)
-  proved require suffix.size <= 21 and every byte in suffix { is_plain_byte(byte) }
+  proved require suffix.size <= 21 and every byte in suffix { is_plain_byte(byte) and byte < 0x80 }
+  proved require not ends_partway(name) and (suffix.size > 0 or has_whole_chars(name))
   claim is_safe_name(result)
 
   var dot = name.find_last('.') else name.size
   if dot == 0 or name.size - dot > max_extension_bytes { dot = name.size }
   var end = min(dot, max_name_bytes - suffix.size - (name.size - dot))
-  while 3 < end < dot and name[end] is 0x80..=0xbf { end -= 1 }  // It's inside a character.
+  if end < dot { end -= unfinished_size(name[..end]) }
   name[..end] + suffix + name[dot..]
 }
 
@@ -186,9 +200,12 @@ fn tidied(name: [u8]) -> List<u8> {
 
 fn plain_parts(name: [u8]) -> List<u8> {
   claim result.all(byte => is_plain_byte(byte)) and (result.is_empty() or result[0] != '-')
+  claim has_whole_chars(result)
 
   var kept = List<u8>(), at = 0, has_gap = false
   while at < name.size {
+    invariant has_whole_chars(kept)
+
     (c, size) = name.decode_char(at) else (' ', 1)
     if is_plain_byte(name[at])
         and escape.is_visible(c)
