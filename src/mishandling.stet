@@ -86,6 +86,7 @@ pub fn Mishandling.misreads(self, text: [u8]) -> Bool {
 pub fn Mishandling.pieces(self, text: [u8]) -> List<Piece> {
   claim if is_plain(text) { is_intact(result, text) }
   claim if @must_misread(text) { not is_intact(result, text) }
+  claim if self is :lines | :read and ends_partway(text) { result.last() is some(:unfinished(_)) }
 
   match self {
     :split => words(text, " \t\n").map(word => Piece.literal(word))

@@ -15,7 +15,12 @@ pub fn Span.touches(self, entry: Id) -> Bool { @start <= entry and entry <= (@en
 
 // `path` leads from the top to the entry `id`, and may go on with one more name.
 pub fn spans_of(tree: Tree, id: Id, path: [u8], pieces: [Piece]) -> List<Span> {
+  require tree.top <= id < tree.entries.size
   claim result.size == pieces.size
+  claim every span in result {
+    is_within(tree, id, span.start)
+      and if span.end is some(end) { is_within(tree, id, end) and span.start <= end }
+  }
 
   // Code doesn't keep its word, so that's read again. The slash shows whether it reaches the end.
   has_code = pieces.any(piece => piece is :code(_))
@@ -39,10 +44,41 @@ pub fn spans_of(tree: Tree, id: Id, path: [u8], pieces: [Piece]) -> List<Span> {
   spans
 }
 
+// Whether the entry is this folder, or is below it.
+pub spec fn is_within(tree: Tree, id: Id, folder: Id) -> Bool {
+  decreases id
+  claim if result { folder <= id }
+
+  id == folder
+    or (folder < id < tree.entries.size and is_within(tree, tree.entries[id].parent, folder))
+}
+
+proof fn is_within_parent(tree: Tree, id: Id, folder: Id) {
+  require 0 < folder and id < tree.entries.size and is_within(tree, id, folder)
+  claim is_within(tree, id, tree.entries[folder].parent)
+  decreases id
+
+  if id != folder { is_within_parent(tree, tree.entries[id].parent, folder) }
+}
+
 // The entries from the top down to this one.
 fn lineage(tree: Tree, id: Id) -> List<Id> {
+  proved require tree.top <= id < tree.entries.size
+  claim result.first() == tree.top
+  claim every each in result { is_within(tree, id, each) }
+  claim every j in 0..result.size {
+    every i in 0..j { result[i] < result[j] }
+  }
+
   var ids: List<Id> = [id], at = id
   while at > tree.top {
+    invariant tree.top <= at <= id and ids.last() == at
+    invariant every each in ids { is_within(tree, id, each) and at <= each }
+    invariant every j in 0..ids.size {
+      every i in 0..j { ids[i] > ids[j] }
+    }
+
+    proof is_within_parent(tree, id, at)
     at = tree.entries[at].parent
     ids.push(at)
   }

@@ -1,14 +1,14 @@
 // Takes each name in a tree through the mishandlings, and gathers a finding for each that's
 // misread.
-part cuts, finding_rules, survey_proofs
+part cuts, cuts_proofs, finding_rules, survey_proofs
 
 import ./effect {
   Effect, Outcome, Rank, causes, does_at_most, due_rank, effects_of, is_sound, may_do_harm,
   rank_of_hit, worst_rank,
 }
-import ./mishandling { Mishandling, Piece, is_intact, is_plain }
+import ./mishandling { Mishandling, Piece, ends_partway, is_intact, is_plain }
 import ./replacement { is_misread, renames_in }
-import ./span { Span, spans_of }
+import ./span { Span, is_within, spans_of }
 import ./tree { Id, Lookup, Tree }
 
 // Where the script runs, which decides what it's handed.
@@ -84,24 +84,22 @@ pub fn handed(tree: Tree, id: Id, place: Place) -> List<u8> {
 
 fn examine(tree: Tree, cuts: Cuts, entry: Id, replacement: [u8]) -> Finding {
   proved require tree.top < entry < tree.entries.size
+  proved require are_real(tree, cuts) and are_complete(tree, cuts, tree.entries.size)
   claim result.entry == entry and result.replacement == replacement
   claim lists_only_real_harm(tree, result)
   claim ranks_as_its_worst_harm(result)
   claim plays_nothing_down(tree, result)
+  claim answers_for_its_cuts(tree, result)
   claim if is_misread(tree.entries[entry].name) { not result.readings.is_empty() }
 
   spoiled = spoiled_by(tree, entry)
-  var unread = spoiled.map(path => path.id).filter(id => tree.entries[id].may_hide_names())
-  if cuts.unread.get(entry) is some(more) { unread = Set.of(unread + more).keys().sorted() }
-
-  var paths = spoiled
-  if cuts.paths.get(entry) is some(more) {
-    paths.extend(more)
-    paths.sort_by_int(path => path.id)
-  }
+  own_unread = spoiled.map(path => path.id).filter(id => tree.entries[id].may_hide_names())
+  prove every id: Id { own_unread.has(id) == is_unread(tree, entry, id) }
+  unread = cuts.with_unread(tree, entry, own_unread)
+  paths = cuts.with_paths(tree, entry, spoiled)
 
   var readings = readings_of(tree, entry, entry, :in_folder, Mishandling.all)
-  proof readings_cover(tree, entry, :in_folder, Mishandling.all, readings)
+  proof readings_cover(tree, entry, entry, :in_folder, Mishandling.all, readings)
   add_path_readings(edit readings, tree, entry, paths)
   spec unsorted = readings
   readings.sort_by_int(reading => -Int(reading.rank()))
@@ -110,7 +108,11 @@ fn examine(tree: Tree, cuts: Cuts, entry: Id, replacement: [u8]) -> Finding {
   if not unread.is_empty() and Int(rank) < Int(Rank.unchecked) { rank = :unchecked }
   prove all_at_most(readings, rank)
   prove all_at_most(unsorted, rank)
-  prove every way: Mishandling { is_covered(tree, entry, :in_folder, way, rank) }
+  prove every way: Mishandling { is_covered(tree, entry, entry, :in_folder, way, rank) }
+  prove all_covered(tree, entry, paths, rank)
+  prove if is_folder(tree, entry) { cuts_do_at_most(tree, entry, rank, tree.entries.size) } by {
+    covers_cuts(tree, cuts, entry, rank, tree.entries.size)
+  }
 
   Finding { entry, replacement, rank, readings, unread }
 }
@@ -194,12 +196,13 @@ fn add_children(edit pending: List<Spoiled>, tree: Tree, path: Spoiled) {
 // Adds the readings of these paths. Most of them only repeat one another, so one is kept only if it
 // does some harm that none before it does.
 fn add_path_readings(edit readings: List<Reading>, tree: Tree, entry: Id, spoiled: [Spoiled]) {
-  proved require every reading in readings { is_right(tree, reading) }
-  claim every reading in readings { is_right(tree, reading) }
+  proved require tree.top < entry and every path in spoiled { entry <= path.id < tree.entries.size }
+  proved require every reading in readings { is_right(tree, entry, reading) }
+  claim every reading in readings { is_right(tree, entry, reading) }
   claim every reading in old readings { readings.has(reading) }
   claim every reading in readings { (old readings).has(reading) or is_of_path(spoiled, reading) }
   claim every rank: Rank {
-    if all_at_most(readings, rank) { all_covered(tree, spoiled, rank) }
+    if all_at_most(readings, rank) { all_covered(tree, entry, spoiled, rank) }
   }
 
   var harms = Set<(Outcome, Rank)>()
@@ -208,7 +211,7 @@ fn add_path_readings(edit readings: List<Reading>, tree: Tree, entry: Id, spoile
   for path in spoiled {
     var found = readings_of(tree, entry, path.id, :at_top, path.mishandlings)
     if path.id != entry { drop_repeats(edit found, harms) }
-    proof readings_cover(tree, path.id, :at_top, path.mishandlings, found)
+    proof readings_cover(tree, entry, path.id, :at_top, path.mishandlings, found)
     add_new(edit readings, edit harms, found)
   }
 }
@@ -272,9 +275,14 @@ fn add_harms(edit harms: Set<(Outcome, Rank)>, reading: Reading) -> Bool {
 
 // Leaves out the mishandlings that leave the text as it is.
 fn misreadings(text: [u8], mishandlings: [Mishandling]) -> List<Misreading> {
+  claim are_misreadings(text, mishandlings, result)
+
   var found = List<Misreading>()
-  for mishandling in mishandlings {
+  for at, mishandling in mishandlings {
+    invariant are_misreadings(text, mishandlings[..at], found)
+
     pieces = mishandling.pieces(text)
+    prove misread_text(text, mishandling) == if is_intact(pieces, text) { none } else { pieces }
     if is_intact(pieces, text) { continue }
     if found.find_where(other => other.pieces == pieces) is some(same) {
       found[same].mishandlings.push(mishandling)
@@ -294,25 +302,48 @@ fn readings_of(
   place: Place,
   mishandlings: [Mishandling],
 ) -> List<Reading> {
-  claim are_readings_of(tree, meant, place, mishandlings, result)
+  proved require tree.top < entry <= meant < tree.entries.size
+  claim are_readings_of(tree, entry, meant, place, mishandlings, result)
 
   text = handed(tree, meant, place)
+  found = misreadings(text, mishandlings)
   var readings = List<Reading>()
-  for misreading in take misreadings(text, mishandlings) {
+  for at, misreading in found {
+    invariant readings.size == at
+    invariant every i in 0..at { readings[i].pieces == found[i].pieces }
+    invariant every reading in readings {
+      reading.meant == meant and reading.place == place and is_right(tree, entry, reading)
+    }
+
+    Misreading { mishandlings: ways, pieces } = misreading
     effects = match place {
-      :in_folder => effects_of(tree, meant, tree.entries[meant].parent, misreading.pieces, 0)
+      :in_folder => effects_of(tree, meant, tree.entries[meant].parent, pieces, 0)
       :at_top => path_effects(tree, entry, meant, text, misreading)
     }
 
-    Misreading { mishandlings: ways, pieces } = take misreading
-    readings.push(Reading { meant, place, mishandlings: ways, pieces, effects })
+    reading = Reading { meant, place, mishandlings: ways, pieces, effects }
+
+    // These steps keep the proof quick.
+    prove is_right(tree, entry, reading) by {
+      prove every way in reading.mishandlings {
+        misread_pieces(tree, meant, place, way) == reading.pieces
+      }
+
+      prove every effect in reading.effects {
+        is_sound(tree, meant, start_of(tree, meant, place), reading.pieces, effect)
+      }
+
+      prove every effect in reading.effects { Int(effect.rank) <= Int(reading.rank()) }
+      prove do_at_most(tree, entry, meant, place, reading.pieces, reading.rank())
+    }
+
+    readings.push(reading)
   }
 
   readings
 }
 
-// Returns the effects of the pieces that have a part in the entry's name. Those that the path
-// shares with its folder's path are reported for that, as far as one that may do more harm here.
+// Returns the effects of those pieces of the path to `meant` that have a part in the entry's name.
 fn path_effects(
   tree: Tree,
   entry: Id,
@@ -320,24 +351,58 @@ fn path_effects(
   path: [u8],
   misreading: Misreading,
 ) -> List<Effect> {
-  pieces = misreading.pieces
+  proved require tree.top < entry <= meant < tree.entries.size and top_path(tree, meant) == path
+  claim every effect in result { is_sound(tree, meant, tree.top, misreading.pieces, effect) }
+  claim every effect in result { Int(effect.rank) <= Int(result[0].rank) }
+  claim do_at_most(tree, entry, meant, :at_top, misreading.pieces, worst_rank(result))
+
+  Misreading { mishandlings, pieces } = misreading
   spans = spans_of(tree, meant, path, pieces)
-  var first = spans.find_where(span => span.touches(entry)) else return []
+  prove path_spans(tree, meant, pieces) == spans
+  first = spans.find_where(span => span.touches(entry)) else return []
   end = (spans.find_last_where(span => span.touches(entry)) else first) + 1
+  own = first_own(tree, entry, meant, mishandlings[0], pieces[..end], spans, first)
+  effects_of(tree, meant, tree.top, pieces[..end], own)
+}
+
+// The pieces that a path shares with its folder's path are reported for that. This passes over them
+// from `first` on, as far as one that may do more harm here, or that's only cut off here.
+fn first_own(
+  tree: Tree,
+  entry: Id,
+  meant: Id,
+  mishandling: Mishandling,
+  pieces: [Piece],
+  spans: [Span],
+  first: Size,
+) -> Size {
+  proved require tree.top < entry <= meant < tree.entries.size
+    and first <= pieces.size <= spans.size
+  claim first <= result <= pieces.size
+  claim every at in first..result { is_left_to_folder(tree, entry, meant, pieces[at], spans[at]) }
 
   folder = tree.entries[meant].parent
-  folder_path = handed(tree, folder, :at_top)
-  folder_pieces = misreading.mishandlings[0].pieces(folder_path)
-  while first < end
-      and folder_pieces.get(first) == pieces[first]
-      and not may_be_worse_than_for_folder(tree, meant, pieces[first])
-      and not (meant == entry
-        and tree.entries[entry].kind is :folder(_)
-        and spans[first].is_cut_in(entry)) {
-    first += 1
+  path = handed(tree, folder, :at_top)
+  shared = mishandling.pieces(path)
+  if is_intact(shared, path) or not spoils_path(mishandling, tree, entry) { return first }
+
+  shared_spans = spans_of(tree, folder, path, shared)
+  prove misread_pieces(tree, folder, :at_top, mishandling) == shared
+  prove path_spans(tree, folder, shared) == shared_spans
+  is_folder = tree.entries[entry].kind is :folder(_)
+  for at in first..pieces.size {
+    invariant every done in first..at {
+      is_left_to_folder(tree, entry, meant, pieces[done], spans[done])
+    }
+
+    if shared.get(at) != pieces[at]
+        or may_be_worse_than_for_folder(tree, meant, pieces[at])
+        or (is_folder and spans[at].is_cut_in(entry) and not shared_spans[at].is_cut_in(entry)) {
+      return at
+    }
   }
 
-  effects_of(tree, meant, tree.top, pieces[..end], first)
+  pieces.size
 }
 
 fn may_be_worse_than_for_folder(tree: Tree, meant: Id, piece: Piece) -> Bool {

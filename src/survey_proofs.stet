@@ -22,9 +22,9 @@ spec fn all_at_most(readings: [Reading], rank: Rank) -> Bool {
   }
 }
 
-spec fn all_covered(tree: Tree, paths: [Spoiled], rank: Rank) -> Bool {
+spec fn all_covered(tree: Tree, entry: Id, paths: [Spoiled], rank: Rank) -> Bool {
   every path in paths {
-    every way in path.mishandlings { is_covered(tree, path.id, :at_top, way, rank) }
+    every way in path.mishandlings { is_covered(tree, entry, path.id, :at_top, way, rank) }
   }
 }
 
@@ -36,15 +36,29 @@ spec fn are_listed(harms: Set<(Outcome, Rank)>, readings: [Reading]) -> Bool {
   }
 }
 
+spec fn are_misreadings(text: [u8], ways: [Mishandling], found: [Misreading]) -> Bool {
+  every each in found {
+    not each.mishandlings.is_empty() and every way in each.mishandlings {
+      ways.has(way) and misread_text(text, way) == each.pieces
+    }
+  }
+    and every way in ways {
+      if misread_text(text, way) is some(pieces) {
+        any each in found { each.pieces == pieces and each.mishandlings.has(way) }
+      }
+    }
+}
+
 spec fn are_readings_of(
   tree: Tree,
+  entry: Id,
   meant: Id,
   place: Place,
   ways: [Mishandling],
   readings: [Reading],
 ) -> Bool {
   every reading in readings {
-    reading.meant == meant and reading.place == place and is_right(tree, reading)
+    reading.meant == meant and reading.place == place and is_right(tree, entry, reading)
   }
     and every way in ways {
       if misread_pieces(tree, meant, place, way) is some(pieces) {
@@ -55,15 +69,16 @@ spec fn are_readings_of(
 
 proof fn readings_cover(
   tree: Tree,
+  entry: Id,
   meant: Id,
   place: Place,
   ways: [Mishandling],
   readings: [Reading],
 ) {
-  require are_readings_of(tree, meant, place, ways, readings)
+  require are_readings_of(tree, entry, meant, place, ways, readings)
   claim every rank: Rank {
     if all_at_most(readings, rank) {
-      every way in ways { is_covered(tree, meant, place, way, rank) }
+      every way in ways { is_covered(tree, entry, meant, place, way, rank) }
     }
   }
 }
