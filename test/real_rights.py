@@ -40,6 +40,12 @@ def check_owners():
     expect(survey("owners"), 1, ['[other] "my essay"', '[own] "essay 2"'], "")
     expect(survey("owners", "--at-least", "other"), 1, ['[other] "my essay"'], "")
 
+    # It's the folder that cuts off ./My, which is somebody else's only to the file in it.
+    make("blame/My", ANN)
+    make("blame/My Docs/a b", 0)
+    os.chown("blame/My Docs", ANN, -1)
+    expect(survey("blame"), 1, ['[other] "My Docs"', '[harmless] "My Docs/a b"'], "")
+
     # A link's own owner counts, and so does that of what it leads to.
     make("links/thesis", BOB)
     make("links/ann's copy", ANN)
