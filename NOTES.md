@@ -1,34 +1,19 @@
 # Notes
 
 ## Open questions
-- **Whose is a file?** The spec doesn't say, so a file is somebody else's when its user id differs
-  from that of the misread entry. In a tree that one account owns throughout, such as an upload
-  service's, hits on other students' files are still listed, but rank as `own`.
-- **Whose fault is a piece?** A piece of a folder's name can do more harm on a path below it, as when
-  that path has another owner. If that path has a misread name of its own, the harm is listed there,
-  though it's the folder that needs renaming. That seemed safer than leaving it out.
-- **Unique where?** A replacement is unique in its folder, which is what a rename needs. Two
-  students' `My Essay.doc` both become `My_Essay.doc`.
-- **Should "can't tell" rank below a known hit?** `bob;` under `eval` and `[^b]ob` under dash both hit
-  the folder bob, but rank as `code` and `unchecked`, so `--at-least other` leaves them out. The
-  alternative is to rank those two above `other`, along with every `Q&A.doc`.
-- **Are more mishandlings wanted?** These aren't modeled: a script that runs in a folder between the
-  top and the name, a disk that ignores case, a locale's own order in a range, and bash 5.2's `read`
-  in a UTF-8 locale, which joins a Latin-1 `café` to the next line. So that name isn't a finding, and
-  nor is one whose only fault is a control character.
-- **Must it cope with a student who fights it?** One who renames a folder during the survey can keep it
-  from being seen, with exit code 0, so survey a snapshot if that matters. One can also slow it down,
-  as README.md says. A limit on work would stop that, but would turn known hits into `unchecked`.
+None.
 
 ## Rules that must always hold
 1. The survey changes nothing, and never hands a name to a shell or any other program.
 2. No name reaches my terminal with a raw control character in it.
 3. When it says that another file would be hit, that file really exists, and isn't the one meant.
 4. A suggested name never collides with a name in its folder, or with another suggestion there.
-5. A suggested name passes through every modeled mishandling unchanged.
-6. The worst findings come first, and a hit on somebody else's file or on a whole folder is never
-   ranked as anything less.
+5. A suggested name passes through every modeled mishandling unchanged, even if it was shortened.
+6. The worst findings come first, and a hit that it has found on somebody else's file or on a whole
+   folder is never ranked as anything less.
 7. What it couldn't look at is never passed off as harmless.
+8. A folder ranks at least as high as the harm of any piece that's cut off in its name.
+9. Whichever name a harm is put down to, the full report lists it, and at no lower a rank.
 
 ## Other rules
 - The report describes the tree as it was read. An entry that's removed later may still be named.
@@ -48,15 +33,24 @@
 - A pattern of more than 4,095 bytes isn't expanded, and ranks as `unchecked`.
 - A final backslash joins a name to the next in a listing. Which that is depends on the script, so
   the name ranks at least `unchecked`.
+- So does a name that ends partway through a UTF-8 character, under `lines` and `read`: its last bytes
+  are one from C2 to FD, and fewer continuation bytes than that calls for. What other shells would hit
+  with it is listed too. A folder with such a name doesn't spoil the paths below it.
 - To `eval`, a name is code if it has a line break, one of ``$`;&|<>``, a `~` after a blank, `=`, `:`
   or nothing, or a `}` that may close a list, even in quotes. So is a word that has both a wildcard and
   a quoted sign, as `'*'?` does. The survey doesn't work out what code would do.
-- Harm that a folder's name does to the paths below it is listed under that folder. A misread name
-  below is given it too, if it may be worse there or can't be checked.
+- A piece of a path counts against each folder in whose name it's cut off, at its start or its end. It
+  also counts against the last name that the mishandling spoils, unless it ends before that name begins.
+  A piece that a name's own first blank cuts off, as `./ann/` is in `./ann/ a`, ends in that name.
+- Code that spoils a whole path isn't cut off anywhere, and stays with the folder whose path already has
+  it. Being joined to the next name counts only against the path's last name.
 - A name that spoils paths ranks at least `unchecked` if some of those paths couldn't be listed. An
-  entry that couldn't be examined is taken for a folder that couldn't be listed.
+  entry that couldn't be examined is taken for a folder that couldn't be listed. If a later name spoils
+  those paths too, the folder is `unchecked` only if it cuts off a piece that may go on into them, or
+  that isn't a plain word which hits nothing.
 - A reading from the top is listed only if it does some harm that the finding doesn't have yet.
-  For a path below the name, only that harm and the reading's worst are listed.
+  For a path below the name, only that harm and the reading's worst are listed. A hit that's listed
+  as `other` may not be listed again for a path to which it's `own`.
 - A name that no mishandling changes isn't a finding, even if it has a control character in it.
 - A replacement keeps ASCII letters and digits, `._-+` and visible characters beyond ASCII. Words are
   joined with `_`, a clash gets `-2` before the extension, and a name with nothing left is `unnamed`.
