@@ -63,7 +63,6 @@ fn spoiler_counts(tree: Tree, mishandling: Mishandling) -> List<u8> {
 
   var counts = List.filled(tree.entries.size, u8(0))
   for id in tree.top + 1..tree.entries.size {
-    invariant counts.size == tree.entries.size
     invariant every done in 0..id { counts[done] == spoiler_count(tree, done, mishandling) }
 
     above = counts[tree.entries[id].parent]

@@ -113,21 +113,6 @@ proof fn three_are_enough(tree: Tree, id: Id, piece: Piece, rank: Rank, a: Id, b
   require does_at_most(tree, b, tree.top, piece, rank)
   require does_at_most(tree, c, tree.top, piece, rank)
   claim does_at_most(tree, id, tree.top, piece, rank)
-
-  prove every outcome: Outcome {
-    if causes(tree, id, tree.top, piece, outcome) {
-      is_as_bad(tree, id, a, piece, outcome)
-        or is_as_bad(tree, id, b, piece, outcome)
-        or is_as_bad(tree, id, c, piece, outcome)
-    }
-  }
-}
-
-spec fn is_as_bad(tree: Tree, id: Id, other: Id, piece: Piece, outcome: Outcome) -> Bool {
-  causes(tree, other, tree.top, piece, outcome)
-    and if due_rank(tree, other, outcome) is some(there) {
-      due_rank(tree, id, outcome) is some(here) and Int(here) <= Int(there)
-    }
 }
 
 // A path below a name that spoils it is either left to that name, or spoiled twice.
@@ -209,8 +194,6 @@ proof fn covers_cut(
   require are_complete(tree, cuts, tree.entries.size) and reads_at_most(tree, cuts, folder, rank)
   require cuts_do_at_most(tree, folder, rank, id)
   claim does_at_most(tree, id, tree.top, piece, rank)
-
-  prove is_within(tree, id, folder)
 
   if spoils(way, tree, folder) == true { counts_spoilers(tree, folder, id, way) }
   if answers_for(tree, folder, id, way) or is_sampled(cuts, folder, id, way) {

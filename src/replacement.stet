@@ -204,8 +204,6 @@ fn plain_parts(name: [u8]) -> List<u8> {
 
   var kept = List<u8>(), at = 0, has_gap = false
   while at < name.size {
-    invariant has_whole_chars(kept)
-
     (c, size) = name.decode_char(at) else (' ', 1)
     if is_plain_byte(name[at])
         and escape.is_visible(c)

@@ -72,12 +72,6 @@ fn lineage(tree: Tree, id: Id) -> List<Id> {
 
   var ids: List<Id> = [id], at = id
   while at > tree.top {
-    invariant tree.top <= at <= id and ids.last() == at
-    invariant every each in ids { is_within(tree, id, each) and at <= each }
-    invariant every j in 0..ids.size {
-      every i in 0..j { ids[i] > ids[j] }
-    }
-
     proof is_within_parent(tree, id, at)
     at = tree.entries[at].parent
     ids.push(at)
