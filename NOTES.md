@@ -1,10 +1,14 @@
 # Notes
 
 ## Open questions
-None.
+1. Should renaming look outside FOLDER to follow a link? It doesn't, so it can't tell whether a link
+   that leaves the tree works, or whether it comes back. For now such a link is taken to work, and to
+   come back wherever the rest of its target has FOLDER's own name.
+2. Should renaming refuse a disk, such as NFS, that can't rename without replacing in one step? It
+   doesn't. There rules 10 and 11 have the small gaps that README.md gives.
 
 ## Rules that must always hold
-1. The survey changes nothing, and never hands a name to a shell or any other program.
+1. A survey or a dry run changes nothing. No name is ever handed to a shell or any other program.
 2. No name reaches my terminal with a raw control character in it.
 3. When it says that another file would be hit, that file really exists, and isn't the one meant.
 4. A suggested name never collides with a name in its folder, or with another suggestion there.
@@ -14,14 +18,20 @@ None.
 7. What it couldn't look at is never passed off as harmless.
 8. A folder ranks at least as high as the harm of any piece that's cut off in its name.
 9. Whichever name a harm is put down to, the full report lists it, and at no lower a rank.
+10. Renaming and undoing never replace or lose an entry, and change nothing outside FOLDER but LOG. That
+    holds whatever LOG says, and even if a student makes files, or swaps a folder for a link, meanwhile.
+11. If nothing else has touched the tree, undoing brings back every name exactly, even if either run
+    was killed partway.
+12. A link that the survey saw working leads to the same entry after renaming.
+13. LOG is safely on disk before anything is renamed, and only its owner can read it.
 
 ## Other rules
 - The report describes the tree as it was read. An entry that's removed later may still be named.
   One that's made or renamed during the survey may be missed, with all that's in it. A folder that's
   given up halfway is named on standard error, but not the folders in it that were given up with it.
 - The script is taken to run as root, on a disk where case matters. FOLDER's own name isn't surveyed.
-- Nothing outside FOLDER is read. The folders above it are known to exist, so `..` can hit one, and
-  an absolute path can lead back in.
+- Nothing outside FOLDER is read but LOG. The folders above it are known to exist, so `..` can hit one,
+  and an absolute path can lead back in.
 - A piece that names a link hits both the link and what it leads to, since commands differ.
 - A piece with a leading dash counts as an option and is also looked up, since it may follow `--`.
   A lone `-` is an option only when it's the whole name.
@@ -54,7 +64,23 @@ None.
 - A name that no mishandling changes isn't a finding, even if it has a control character in it.
 - A replacement keeps ASCII letters and digits, `._-+` and visible characters beyond ASCII. Words are
   joined with `_`, a clash gets `-2` before the extension, and a name with nothing left is `unnamed`.
-  Names that differ only in ASCII case count as a clash.
+  Names that differ only in ASCII case count as a clash. The number goes before `.tar`, in lower case,
+  if just one more extension follows it and the name doesn't begin with it.
 - In a folder that could be listed only in part, a replacement avoids only the names that were seen,
   and the report warns that it may be taken.
 - The summary counts all findings, including those that `--at-least` leaves out.
+- A link needs each name that's looked up on the way to its target, those of other links included. A
+  broken link needs none, and may begin to work if it names a replacement.
+- A link that leads out of the tree, or into an unread part, needs the names that it passes until then.
+  If a later part of its target is FOLDER's last name, real or as typed, it also needs those from there.
+- Of several links that need a name, the first in the tree is named. A link is the reason that's given
+  even if the name's folder wasn't listed in full.
+- A dry run refuses a LOG that exists or is inside FOLDER, and foresees a folder that it may not change.
+  It doesn't foresee that LOG can't be written.
+- LOG lists the renames that were about to be tried, so it also has any that then failed. It's written
+  even if there are none. It ends with a checksum, so a LOG that was edited counts as damaged.
+- The lines are printed after all the renames, so a run that's killed, or whose reader goes away, may
+  have renamed more than it printed. Totals have commas, as in `186,000 renamed`.
+- If a folder has both its names, undoing looks for each name in it under the new one, and then under
+  the old. It follows no link, so what was below a folder that's now a link is under neither name.
+- With `--rename` or `--undo`, an option that's given twice is refused.
