@@ -181,9 +181,15 @@ fn fitted(name: [u8], suffix: [u8]) -> List<u8> {
 
   var dot = name.find_last('.') else name.size
   if dot == 0 or name.size - dot > max_extension_bytes { dot = name.size }
+  if not suffix.is_empty() and is_tar_before(name, dot) { dot -= ".tar".size }
   var end = min(dot, max_name_bytes - suffix.size - (name.size - dot))
   if end < dot { end -= unfinished_size(name[..end]) }
   name[..end] + suffix + name[dot..]
+}
+
+// Whether an extension begins at `dot`, and follows a stem and .tar, as in thesis.tar.gz.
+fn is_tar_before(name: [u8], dot: Size) -> Bool {
+  ".tar".size < dot < name.size - 1 and name[..dot].ends_with(".tar")
 }
 
 // Keeps the plain characters of a name, in any alphabet, and joins its words with underscores.

@@ -28,6 +28,24 @@ test "a clash gets a number, even one that's only in case" {
     == ["a_b-2.txt", "a_b-4.txt", "", ""]
 }
 
+test "a clash's number goes before .tar if one more extension follows" {
+  (name, taken, numbered) = each(
+    ("thesis v2.tar.gz", "thesis_v2.tar.gz", "thesis_v2-2.tar.gz"),
+    ("a b.tar.tar", "a_b.tar.tar", "a_b-2.tar.tar"),
+    ("a b.tar", "a_b.tar", "a_b-2.tar"),
+    ("a b.tar.gz.gpg", "a_b.tar.gz.gpg", "a_b.tar.gz-2.gpg"),
+    ("a b.tar.old_version", "a_b.tar.old_version", "a_b.tar.old_version-2"),
+    ("a guitar.gz", "a_guitar.gz", "a_guitar-2.gz"),
+    (".tar.gz ", ".tar.gz", ".tar-2.gz"),
+  )
+  expect suggested([name, taken]) == [numbered, ""]
+}
+
+test "a long archive is cut before its number" {
+  stem = "é".repeat(123)
+  expect suggested(["{stem} a.tar.gz", "{stem}_a.tar.gz"]) == ["{stem}-2.tar.gz", ""]
+}
+
 test "the longest names still fit, and no character is cut in two" {
   stem = "é".repeat(124)
   expect suggested(["{stem} a.txt", "{stem}*a.txt"]) == ["{stem}_a.txt", "{stem}_-2.txt"]
