@@ -2,6 +2,7 @@
 //
 // It also has the folders from / down to the tree's top, since a path can pass through them, but it
 // doesn't know what else is in those.
+part tree_links
 
 // These limits are Linux's.
 pub const max_name_bytes = 255

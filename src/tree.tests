@@ -1,4 +1,5 @@
-import ./samples { described, id_of, tree_of }
+import random
+import ./samples { described, id_of, path_of, random_tree, tree_of }
 
 fn sample() -> Tree {
   tree_of([
@@ -79,4 +80,73 @@ test "a name is found just if it was added" (names: List<u8>, wanted: u8) {
   for name in Set.of(names) { _ = flat.add(flat.top, "n{name}", :file, 0) }
   expected = if names.has(wanted) { "n{wanted}" } else { "(missing)" }
   expect described(flat, flat.look_up(flat.top, "n{wanted}")) == expected
+}
+
+// Returns the names in a small tree that are needed once it has this link too.
+fn needed_with(link: Str) -> List<Text> {
+  tree = tree_of([
+    "ann/",
+    "ann/Lab 1/",
+    "ann/Lab 1/data",
+    "ann/locked/",
+    "ann/here -> .",
+    "ann/way out -> /etc",
+    link,
+  ])
+  needed = tree.needed_names([copy "top".bytes]).keys().filter(id => id > tree.top)
+  needed.sorted().map(id => path_of(tree, id))
+}
+
+test "a link needs each name that's looked up on the way to its target" {
+  expect needed_with("ann/x -> Lab 1/data") == ["ann/Lab 1", "ann/Lab 1/data"]
+  expect needed_with("ann/x -> Lab 1/..") == ["ann/Lab 1"]
+  expect needed_with("ann/x -> here/Lab 1/") == ["ann/Lab 1", "ann/here"]
+  expect needed_with("ann/x -> /srv/top/ann") == ["ann"]
+  expect needed_with("ann/Lab 1/x -> ../Lab 1") == ["ann/Lab 1"]
+}
+
+test "a link doesn't need its own name, or those of the folders that it's in" {
+  expect needed_with("ann/Lab 1/x -> data") == ["ann/Lab 1/data"]
+  expect needed_with("ann/Lab 1/x -> {each(".", "..", "..//./..")}") == []
+}
+
+test "a broken link needs no name" {
+  target = each("Lab 1/gone", "Lab 1/data/", "Lab 1/../x", "here/".repeat(40) + "Lab 1")
+  expect needed_with("ann/x -> {target}") == []
+}
+
+test "a link that leads out of sight is taken to work" {
+  expect needed_with("ann/x -> way out/passwd") == ["ann/way out"]
+  expect needed_with("x -> ann/locked/unseen") == ["ann", "ann/locked"]
+  expect needed_with("x -> /elsewhere/ann/Lab 1") == []
+}
+
+test "a link may come back by a name of the top" {
+  way = each("/alias/top", "../other/../top", "/top/alias/top", "/top/top")
+  expect needed_with("x -> {way}/ann/Lab 1") == ["ann", "ann/Lab 1"]
+}
+
+test "a link that may come back to itself is only followed so far" {
+  expect needed_with("x -> /alias/top/x") == ["x"]
+}
+
+test "a working link needs just the names whose change would break it" (seed: Int) {
+  var rng = random.new(seed)
+  tree = random_tree(edit rng, 30)
+  ids = ids_below_top(tree)
+  for changed in ids {
+    var after = Tree.new("/srv/top", 1)
+    for id in ids {
+      Entry { name, parent, kind, owner } = tree.entries[id]
+      _ = after.add(parent, if id == changed { "new".bytes } else { name }, kind, owner)
+    }
+
+    for link in ids.filter(id => tree.follow(id) is :found(_)) {
+      expect tree.needed_by(link, []).has(changed) == (after.follow(link) != tree.follow(link))
+    }
+  }
+}
+
+fn ids_below_top(tree: Tree) -> List<Id> {
+  List.filled_by(tree.entries.size - tree.top - 1, i => Id(tree.top + 1 + i))
 }
