@@ -1,4 +1,4 @@
-// Turns a name's bytes into text that's safe to print.
+// Turns a name's bytes into text that's safe to print, and back.
 import unicode
 
 // Whether a person can see the character for what it is. Spaces other than U+0020 don't count.
@@ -49,4 +49,25 @@ fn hex_digit(value: u8) -> Char {
   require value < 16
 
   Char(if value < 10 { '0' + value } else { 'a' + (value - 10) })
+}
+
+// Reads the quoted name that the text begins with. Returns it and the rest of the text.
+pub fn read_quoted(text: [u8]) -> (List<u8>, [u8])? {
+  var rest = try text.strip_prefix("\""), name = List<u8>()
+  loop {
+    (byte, size): (u8, Size) = match rest {
+      [] => return none
+      ['"', ..] => return (name, rest[1..])
+      ['\\', 'n', ..] => ('\n', 2)
+      ['\\', 'r', ..] => ('\r', 2)
+      ['\\', 't', ..] => ('\t', 2)
+      ['\\', '"' | '\\', ..] => (rest[1], 2)
+      ['\\', 'x', high, low, ..] => (u8((try high.to_digit(16)) * 16 + try low.to_digit(16)), 4)
+      ['\\', ..] => return none
+      [plain, ..] => (plain, 1)
+    }
+
+    name.push(byte)
+    rest = rest[size..]
+  }
 }

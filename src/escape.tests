@@ -38,3 +38,13 @@ test "any bytes can be read back from their quoted form" (name: List<u8>) {
 test "any text can be read back from its quoted form" (name: Text) {
   expect unquoted(quoted(name)) == name.bytes
 }
+
+test "a quoted name reads back, whatever follows it" (name: List<u8>, after: List<u8>) {
+  expect read_quoted(concat([quoted(name), after])) is some((back, rest))
+    and back == name
+    and rest == after
+}
+
+test "a name that isn't properly quoted doesn't read" {
+  expect read_quoted(each("", "a", `"a`, `"a\"`, `"\q"`, `"\x1"`, `"\xg0"`)) is none
+}

@@ -58,7 +58,7 @@ pub type Tree {
   // A link that has been followed still leads there.
   claim every id, target in @followed_links { target == followed_in(@entries, id) }
 
-fn is_name(name: [u8]) -> Bool {
+pub fn is_name(name: [u8]) -> Bool {
   not name.is_empty() and not name.has('/') and name != ".".bytes and name != "..".bytes
 }
 
