@@ -1,4 +1,5 @@
 // misread FOLDER
+// misread --rename LOG FOLDER
 //
 // Shows how careless scripts would misread the names in a tree, and what they would hit instead.
 import cli
@@ -6,35 +7,80 @@ import io
 import system
 import ./effect { Rank }
 import ./escape
+import ./plan
+import ./receipt { Receipt }
+import ./rename_log { RenameLog }
+import ./renaming
 import ./report { Report }
-import ./scan
+import ./scan { Scan }
 
 claim never uses programs
-claim never uses files except [files.read]
 
-// Nothing prints but these, so a name can't get past their quoting.
-claim never uses Stdout except [print_report, complain, cli.read, cli.report]
-claim never uses Log except [print_report, complain, cli.read, cli.report]
+// All that it can do to the disk is to save a new file, and to rename without replacing.
+claim never uses files except [
+  files.read,
+  io.Folder.open_to_edit,
+  io.Folder.rename_new,
+  io.save_new_private,
+]
+
+// Nothing prints but these, so a name can't get past their quoting. Saving the log may say that
+// it's waiting for another run, and knows only the log's own path.
+claim never uses Stdout except [print_report, print_receipt, complain, refuse, cli.read, cli.report]
+
+claim never uses Log except [
+  print_report,
+  print_receipt,
+  complain,
+  refuse,
+  cli.read,
+  cli.report,
+  io.save_new_private,
+]
 
 // Shows how careless scripts would misread the names below FOLDER, and what they would hit instead.
-// It changes nothing.
+// It changes nothing, unless it's given --rename.
 data Options {
   folder: cli.File,
-  at_least: Rank = :harmless,  // list only the findings of this rank or worse
+  at_least: Rank = :harmless,  // take only the findings of this rank or worse
   all: Bool,                   // list all that each name hits, and not just the worst few
-}
+  rename: cli.File?,           // make the suggested renames, and list them in this new file
+} where not all or rename is none, "--all is only for a survey"
 
-Options is cli.Cli { folder as "FOLDER", at_least as "--at-least" }
+Options is cli.Cli {
+  folder as "FOLDER", at_least as "--at-least", rename as "--rename LOG"
+}
 
 table Exit   | code: u8 {
   clean      | 0
   findings   | 1
+  kept       | 1
   failed     | 2
   incomplete | 3
 }
 
 fn complain(path: [u8], reason: system.FsError) {
   io.print_error("misread: can't read {escape.quoted(path)}: {reason}")
+}
+
+fn complain_of_gaps(scanned: Scan) {
+  for gap in scanned.outermost_gaps() { complain(scanned.tree.path(gap.entry), gap.reason) }
+}
+
+fn typed(file: cli.File) -> List<u8> { system.raw_name_bytes(file.text()) }
+
+// Why a log can't be used.
+type Refusal = exists | inside_folder | unsaved(system.FsError)
+
+fn refuse(log: [u8], refusal: Refusal) -> Exit {
+  why = match refusal {
+    :exists => "exists already"
+    :inside_folder => "would be inside the folder"
+    :unsaved(reason) => "can't be saved: {reason}"
+  }
+
+  io.print_error("misread: the log {escape.quoted(log)} {why}")
+  :failed
 }
 
 // Returns whether all of it was printed.
@@ -47,20 +93,28 @@ fn print_report(report: Report) -> Bool {
   true
 }
 
-fn run(options: Options) -> Exit {
+// Returns whether all of it was printed.
+fn print_receipt(receipt: Receipt) -> Bool {
+  io.with_stdout(add => receipt.write(add)) catch e {
+    io.print_error("misread: the run is over, but its output is incomplete: {e.reason}")
+    return false
+  }
+
+  true
+}
+
+fn run_survey(options: Options) -> Exit {
+  claim never uses files except [files.read]
+
   // It only exits with 0 or 1 if the snapshot has nothing marked as unread.
-  claim if result.code < 2 {
+  claim if succeeds and result.code < 2 {
     any scan.read(_) returned scanned {
       every entry in scanned.tree.entries[scanned.tree.top..] { not entry.may_hide_names() }
     }
   }
 
-  scanned = scan.read(options.folder.path()) catch e {
-    complain(system.raw_name_bytes(options.folder.text()), e.reason)
-    return :failed
-  }
-
-  for gap in scanned.outermost_gaps() { complain(scanned.tree.path(gap.entry), gap.reason) }
+  scanned = scan.read(options.folder.path())
+  complain_of_gaps(scanned)
   report = Report(scanned.tree, options.at_least, is_short: not options.all)
   if not print_report(report) { return :failed }
 
@@ -70,6 +124,45 @@ fn run(options: Options) -> Exit {
     :findings
   } else {
     :clean
+  }
+}
+
+fn new_log_refusal(log: Path, folder: Path) -> Refusal? {
+  {
+    if io.exists(log) { return :exists }
+    if io.is_within(log, folder) { :inside_folder } else { none }
+  } catch e {
+    :unsaved(e.reason)
+  }
+}
+
+fn run_rename(options: Options, log_file: cli.File) -> Exit {
+  top = io.Folder.open_to_edit(options.folder.path())
+  top_path = scan.real_path(options.folder.path())
+  if new_log_refusal(log_file.path(), options.folder.path()) is some(refusal) {
+    return refuse(typed(log_file), refusal)
+  }
+
+  scanned = scan.read_open(top, top_path)
+  complain_of_gaps(scanned)
+  steps = plan.steps(scanned.tree, options.at_least, typed(options.folder))
+  log = RenameLog { top: top_path, changes: plan.changes(scanned.tree, steps) }
+  failures = renaming.carry_out(top, log, log_file.path()) catch e {
+    return refuse(typed(log_file), :unsaved(e.reason))
+  }
+
+  receipt = Receipt.of_renaming(scanned.tree, steps, failures)
+  if not print_receipt(receipt) { return :failed }
+  if not scanned.gaps.is_empty() { :incomplete } else if receipt.kept > 0 { :kept } else { :clean }
+}
+
+// Each command fails only if the folder can't be read at all.
+fn run(options: Options) -> Exit {
+  {
+    if options.rename is some(log) { run_rename(options, log) } else { run_survey(options) }
+  } catch e {
+    complain(typed(options.folder), e.reason)
+    :failed
   }
 }
 

@@ -1,7 +1,7 @@
 // These tests run the real main on a simulated machine.
 import file_details
 import sim
-import server/scenarios { CommandResult, main_host, run_command, start_command }
+import server/scenarios { CommandResult, main_host, run_command, start_command, write_file }
 
 // Runs a test's commands on a machine that has these empty files.
 fn with_files(paths: [Str], scene: fn()) {
@@ -245,5 +245,105 @@ test "what can't be checked, and code, rank below a known hit" with scenarios {
 test "whole characters, and a control character alone, make no finding" with scenarios {
   with_files(["t/café", "t/日本/€", "t/Icon\r"], () => {
     expect run_command("t") == CommandResult { stdout: "4 names surveyed, none misread.\n" }
+  })
+}
+
+// Returns each path below the folder, with a file's text or a link's target.
+fn listing(folder: Path = "t") -> List<Text> {
+  top = io.Folder.open_to_read(folder)
+  top.walk(enter: _ => true).map(entry => match entry.stat.kind {
+    :folder => "{entry.name}/"
+    :link => "{entry.name} -> {file_details.link_target_in(top, entry.name).utf8_lossy()}"
+    else => "{entry.name}: {top.read_text(entry.name)}"
+  })
+}
+
+fn with_ticket_tree(scene: fn()) {
+  with_files([], () => {
+    write_file("t/ann/My Docs/a -rf", "one")
+    write_file("t/ann/My Docs/thesis v2.tar.gz", "two")
+    write_file("t/ann/My Docs/thesis_v2.tar.gz", "three")
+    write_file("t/bob/x\ny", "four")
+    scene()
+  })
+}
+
+const ticket_renames = """
+  renamed "bob/x\\ny" to "x_y"
+  renamed "ann/My Docs/a -rf" to "a-rf"
+  renamed "ann/My Docs" to "My_Docs"
+  renamed "ann/My Docs/thesis v2.tar.gz" to "thesis_v2-2.tar.gz"
+  4 renamed, 0 kept.
+
+  """
+
+test "each finding gets its suggested name, and the log is private" with scenarios {
+  with_ticket_tree(() => {
+    expect run_command("--rename first.log t") == CommandResult { stdout: ticket_renames }
+    expect run_command("t") == CommandResult { stdout: "7 names surveyed, none misread.\n" }
+    expect listing() == [
+      "ann/",
+      "ann/My_Docs/",
+      "ann/My_Docs/a-rf: one",
+      "ann/My_Docs/thesis_v2-2.tar.gz: two",
+      "ann/My_Docs/thesis_v2.tar.gz: three",
+      "bob/",
+      "bob/x_y: four",
+    ]
+    expect io.read_text("first.log").contains(`"ann/My Docs" to "My_Docs"`)
+    expect file_details.metadata("first.log", follow: false)?.mode == 0o600
+  })
+}
+
+test "a name that a link needs is kept, and the rest go on" with scenarios {
+  with_files(["t/ann/Lab 1/r 1"], () => {
+    file_details.make_symlink("Lab 1", "t/ann/my lab")
+    expect run_command("--rename log t") == CommandResult {
+      exit_code: 1,
+      stdout: """
+        kept "ann/Lab 1": the link "ann/my lab" needs it
+        renamed "ann/my lab" to "my_lab"
+        renamed "ann/Lab 1/r 1" to "r_1"
+        2 renamed, 1 kept.
+
+        """,
+    }
+
+    expect listing() == ["ann/", "ann/Lab 1/", "ann/Lab 1/r_1: ", "ann/my_lab -> Lab 1"]
+  })
+}
+
+test "a part that can't be read is named, and the rest is renamed" with scenarios {
+  with_files(["t/locked/a b", "t/c d"], () => {
+    main_host().edit_disk(disk => { disk.denied = ["t/locked"] })
+    expect run_command("--rename log t") == CommandResult {
+      exit_code: 3,
+      stdout: "renamed \"c d\" to \"c_d\"\n1 renamed, 0 kept.\n",
+      stderr: "misread: can't read \"locked\": access is denied\n",
+    }
+  })
+}
+
+// Expects the command to exit with 2, to give this reason, and to change nothing.
+fn expect_refusal(command: Str, reason: Str) {
+  before = listing(".")
+  result = run_command(command)
+  expect result.exit_code == 2 and result.stdout == "" and result.stderr.contains(reason)
+  expect listing(".") == before
+}
+
+test "a log that exists, is inside the folder or can't be saved is refused" with scenarios {
+  with_files(["t/a b", "first.log"], () => {
+    file_details.make_symlink("t", "alias")
+    file_details.make_symlink("nowhere", "broken")
+    expect_refusal("--rename first.log t", `the log "first.log" exists already`)
+    expect_refusal("--rename broken t", "exists already")
+    expect_refusal("--rename t/log t", "would be inside the folder")
+    expect_refusal("--rename alias/log t", "would be inside the folder")
+    expect_refusal("--rename t/log alias", "would be inside the folder")
+    expect_refusal("--rename 'gone\u{1b}/log' t", `"gone\x1b/log" can't be saved`)
+    expect_refusal("--rename log gone", `can't read "gone"`)
+    main_host().edit_disk(disk => { disk.free_bytes = 10 })
+    expect_refusal("--rename log t", "can't be saved")
   })
 }

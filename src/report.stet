@@ -12,7 +12,7 @@ const short_list_size = 5
 const may_be_taken = "  that name may be taken, since its folder wasn't listed in full"
 
 // Only Lines are printed, so a name that wasn't quoted can't get a control character past this.
-type Line = Text where it.chars.all(c => not c.is_unsafe_to_print())
+pub type Line = Text where it.chars.all(c => not c.is_unsafe_to_print())
 
 data Section { rank: Rank, lines: List<Line> }
 

@@ -21,9 +21,13 @@ pub type Scan {
     }
   }
 
-pub fn read(top: Path) -> Scan {
-  folder = io.Folder.open_to_read(top)
-  tree = Tree.new(system.raw_name_bytes(io.real_path(top)), file_details.metadata_of(folder).user)
+pub fn read(top: Path) -> Scan { read_open(io.Folder.open_to_read(top), real_path(top)) }
+
+pub fn real_path(top: Path) -> List<u8> { system.raw_name_bytes(io.real_path(top)) }
+
+// Reads the folder that's open, even if its path leads somewhere else by now.
+pub fn read_open(folder: io.Folder, top_path: [u8]) -> Scan {
+  tree = Tree.new(top_path, file_details.metadata_of(folder).user)
   var scan = Scan { trail: [tree.top], tree }
   file_trees.walk_in(folder, entry => {
     match entry.event {

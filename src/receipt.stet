@@ -1,0 +1,56 @@
+// Puts into words what became of each name.
+import io
+import system { FsError }
+import ./escape { quoted }
+import ./plan { Obstacle, Step }
+import ./renaming { Failures }
+import ./report { Line }
+import ./tree { Tree }
+
+pub type Receipt { lines: List<Line> = [], pub readonly kept: Int = 0 }
+
+pub fn Receipt.of_renaming(tree: Tree, steps: [Step], failures: Failures) -> Receipt {
+  var receipt = Receipt {}
+  for step in steps {
+    path = tree.path(step.entry)
+    if step.obstacle is some(obstacle) {
+      receipt.add_kept(path, obstacle_text(tree, obstacle))
+    } else if failures.get(path) is some(reason) {
+      receipt.add_kept(path, failure_text(reason))
+    } else {
+      receipt.lines.push("renamed {quoted(path)} to {quoted(step.new_name)}")
+    }
+  }
+
+  receipt.add_totals("renamed")
+  receipt
+}
+
+fn obstacle_text(tree: Tree, obstacle: Obstacle) -> Text {
+  match obstacle {
+    :link(link) => "the link {quoted(tree.path(link))} needs it"
+    :unlisted => "its folder wasn't listed in full"
+  }
+}
+
+fn failure_text(reason: FsError) -> Text {
+  match reason {
+    :exists => "its new name is taken"
+    :missing | :not_folder => "it has gone"
+    :link => "a folder above it is now a link"
+    else => "it can't be renamed: {reason}"
+  }
+}
+
+fn Receipt.add_kept(edit self, path: [u8], reason: Str) {
+  @lines.push("kept {quoted(path)}: {reason}")
+  @kept += 1
+}
+
+fn Receipt.add_totals(edit self, verb: Str) {
+  @lines.push("{(@lines.size - @kept).with_commas()} {verb}, {@kept.with_commas()} kept.")
+}
+
+pub fn Receipt.write(self, add: fn([u8]) fails io.Error) {
+  for line in @lines { add("{line}\n") }
+}
