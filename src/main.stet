@@ -1,10 +1,11 @@
 // misread FOLDER
-// misread --rename LOG FOLDER
+// misread --rename LOG [--dry-run] FOLDER
 //
 // Shows how careless scripts would misread the names in a tree, and what they would hit instead.
 import cli
 import io
 import system
+import unix { FileControl }
 import ./effect { Rank }
 import ./escape
 import ./plan
@@ -19,6 +20,7 @@ claim never uses programs
 // All that it can do to the disk is to save a new file, and to rename without replacing.
 claim never uses files except [
   files.read,
+  FileControl.check_write_access_in,
   io.Folder.open_to_edit,
   io.Folder.rename_new,
   io.save_new_private,
@@ -45,7 +47,10 @@ data Options {
   at_least: Rank = :harmless,  // take only the findings of this rank or worse
   all: Bool,                   // list all that each name hits, and not just the worst few
   rename: cli.File?,           // make the suggested renames, and list them in this new file
-} where not all or rename is none, "--all is only for a survey"
+  dry_run: Bool,               // only say what --rename would do
+}
+  where not all or rename is none, "--all is only for a survey",
+    not dry_run or rename is not none, "--dry-run is only for --rename"
 
 Options is cli.Cli {
   folder as "FOLDER", at_least as "--at-least", rename as "--rename LOG"
@@ -147,11 +152,15 @@ fn run_rename(options: Options, log_file: cli.File) -> Exit {
   complain_of_gaps(scanned)
   steps = plan.steps(scanned.tree, options.at_least, typed(options.folder))
   log = RenameLog { top: top_path, changes: plan.changes(scanned.tree, steps) }
-  failures = renaming.carry_out(top, log, log_file.path()) catch e {
-    return refuse(typed(log_file), :unsaved(e.reason))
+  failures = if options.dry_run {
+    renaming.foresee(top, log.changes)
+  } else {
+    renaming.carry_out(top, log, log_file.path()) catch e {
+      return refuse(typed(log_file), :unsaved(e.reason))
+    }
   }
 
-  receipt = Receipt.of_renaming(scanned.tree, steps, failures)
+  receipt = Receipt.of_renaming(scanned.tree, steps, failures, options.dry_run)
   if not print_receipt(receipt) { return :failed }
   if not scanned.gaps.is_empty() { :incomplete } else if receipt.kept > 0 { :kept } else { :clean }
 }

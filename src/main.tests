@@ -347,3 +347,39 @@ test "a log that exists, is inside the folder or can't be saved is refused" with
     expect_refusal("--rename log t", "can't be saved")
   })
 }
+
+const dry_run_line = "Dry run: nothing was changed.\n"
+
+test "a dry run prints the same, and changes nothing" with scenarios {
+  with_ticket_tree(() => {
+    before = listing(".")
+    expect run_command("--rename first.log --dry-run t")
+      == CommandResult { stdout: ticket_renames + dry_run_line }
+    expect listing(".") == before
+  })
+}
+
+test "a dry run foresees a folder that may not be changed" with scenarios {
+  with_files(["t/ann/a b", "t/c d"], () => {
+    file_details.chmod("t/ann", each(0o500, 0o600))
+    dry = run_command("--rename log --dry-run t")
+    real = run_command("--rename log t")
+    expect real.stdout.contains("kept \"ann/a b\": it can't be renamed: access is denied\n")
+    expect real.stdout.ends_with("1 renamed, 1 kept.\n")
+    expect dry == CommandResult { ..real, stdout: real.stdout + dry_run_line }
+  })
+}
+
+test "a dry run refuses the logs that a real one would" with scenarios {
+  with_files(["t/a b", "first.log"], () => {
+    expect_refusal("--rename first.log --dry-run t", "exists already")
+    expect_refusal("--rename t/log --dry-run t", "would be inside the folder")
+  })
+}
+
+test "options that don't go together are refused" with scenarios {
+  with_files(["t/a b"], () => {
+    expect_refusal("--dry-run t", "--dry-run is only for --rename")
+    expect_refusal("--rename log --all t", "--all is only for a survey")
+  })
+}

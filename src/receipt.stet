@@ -9,7 +9,12 @@ import ./tree { Tree }
 
 pub type Receipt { lines: List<Line> = [], pub readonly kept: Int = 0 }
 
-pub fn Receipt.of_renaming(tree: Tree, steps: [Step], failures: Failures) -> Receipt {
+pub fn Receipt.of_renaming(
+  tree: Tree,
+  steps: [Step],
+  failures: Failures,
+  is_dry_run: Bool,
+) -> Receipt {
   var receipt = Receipt {}
   for step in steps {
     path = tree.path(step.entry)
@@ -23,6 +28,7 @@ pub fn Receipt.of_renaming(tree: Tree, steps: [Step], failures: Failures) -> Rec
   }
 
   receipt.add_totals("renamed")
+  if is_dry_run { receipt.lines.push("Dry run: nothing was changed.") }
   receipt
 }
 
