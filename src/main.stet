@@ -1,5 +1,6 @@
 // misread FOLDER
 // misread --rename LOG [--dry-run] FOLDER
+// misread --undo LOG FOLDER
 //
 // Shows how careless scripts would misread the names in a tree, and what they would hit instead.
 import cli
@@ -41,19 +42,31 @@ claim never uses Log except [
 ]
 
 // Shows how careless scripts would misread the names below FOLDER, and what they would hit instead.
-// It changes nothing, unless it's given --rename.
+// It changes nothing, unless it's given --rename or --undo.
 data Options {
   folder: cli.File,
-  at_least: Rank = :harmless,  // take only the findings of this rank or worse
-  all: Bool,                   // list all that each name hits, and not just the worst few
-  rename: cli.File?,           // make the suggested renames, and list them in this new file
-  dry_run: Bool,               // only say what --rename would do
+  at_least: Rank?,    // take only the findings of this rank or worse
+  all: Bool,          // list all that each name hits, and not just the worst few
+  rename: cli.File?,  // make the suggested renames, and list them in this new file
+  dry_run: Bool,      // only say what --rename would do
+  undo: cli.File?,    // give back the names that --rename listed in this file
 }
   where not all or rename is none, "--all is only for a survey",
-    not dry_run or rename is not none, "--dry-run is only for --rename"
+    not dry_run or rename is not none, "--dry-run is only for --rename",
+    undo is none or (rename is none and at_least is none and not all),
+    "--undo takes no other option"
 
 Options is cli.Cli {
-  folder as "FOLDER", at_least as "--at-least", rename as "--rename LOG"
+  folder as "FOLDER", at_least as "--at-least", rename as "--rename LOG", undo as "--undo LOG"
+}
+
+fn Options.lowest(self) -> Rank { @at_least else :harmless }
+
+// A survey takes the last of an option that's repeated, but that's too loose for a change.
+fn read_options() -> Options {
+  options = cli.read<Options>("misread")
+  if options.rename is none and options.undo is none { return options }
+  cli.read<Options>("misread", reject_repeats: true)
 }
 
 table Exit   | code: u8 {
@@ -75,13 +88,22 @@ fn complain_of_gaps(scanned: Scan) {
 fn typed(file: cli.File) -> List<u8> { system.raw_name_bytes(file.text()) }
 
 // Why a log can't be used.
-type Refusal = exists | inside_folder | unsaved(system.FsError)
+type Refusal =
+  | exists
+  | inside_folder
+  | unsaved(system.FsError)
+  | unread(system.FsError)
+  | damaged
+  | for_another_folder(List<u8>)
 
 fn refuse(log: [u8], refusal: Refusal) -> Exit {
   why = match refusal {
     :exists => "exists already"
     :inside_folder => "would be inside the folder"
     :unsaved(reason) => "can't be saved: {reason}"
+    :unread(reason) => "can't be read: {reason}"
+    :damaged => "is damaged, or wasn't made by --rename"
+    :for_another_folder(path) => "was made for another folder, {escape.quoted(path)}"
   }
 
   io.print_error("misread: the log {escape.quoted(log)} {why}")
@@ -120,7 +142,7 @@ fn run_survey(options: Options) -> Exit {
 
   scanned = scan.read(options.folder.path())
   complain_of_gaps(scanned)
-  report = Report(scanned.tree, options.at_least, is_short: not options.all)
+  report = Report(scanned.tree, options.lowest(), is_short: not options.all)
   if not print_report(report) { return :failed }
 
   if not scanned.gaps.is_empty() {
@@ -150,7 +172,7 @@ fn run_rename(options: Options, log_file: cli.File) -> Exit {
 
   scanned = scan.read_open(top, top_path)
   complain_of_gaps(scanned)
-  steps = plan.steps(scanned.tree, options.at_least, typed(options.folder))
+  steps = plan.steps(scanned.tree, options.lowest(), typed(options.folder))
   log = RenameLog { top: top_path, changes: plan.changes(scanned.tree, steps) }
   failures = if options.dry_run {
     renaming.foresee(top, log.changes)
@@ -165,10 +187,25 @@ fn run_rename(options: Options, log_file: cli.File) -> Exit {
   if not scanned.gaps.is_empty() { :incomplete } else if receipt.kept > 0 { :kept } else { :clean }
 }
 
+fn run_undo(folder: cli.File, log_file: cli.File) -> Exit {
+  top = io.Folder.open_to_edit(folder.path())
+  text = io.read(log_file.path()) catch e { return refuse(typed(log_file), :unread(e.reason)) }
+  log = rename_log.parse(text) else return refuse(typed(log_file), :damaged)
+  if log.top != scan.real_path(folder.path()) {
+    return refuse(typed(log_file), :for_another_folder(log.top))
+  }
+
+  receipt = Receipt.of_undoing(log.changes, renaming.undo(top, log.changes))
+  if not print_receipt(receipt) { return :failed }
+  if receipt.kept > 0 { :kept } else { :clean }
+}
+
 // Each command fails only if the folder can't be read at all.
 fn run(options: Options) -> Exit {
   {
-    if options.rename is some(log) { run_rename(options, log) } else { run_survey(options) }
+    if options.rename is some(log) { return run_rename(options, log) }
+    if options.undo is some(log) { return run_undo(options.folder, log) }
+    run_survey(options)
   } catch e {
     complain(typed(options.folder), e.reason)
     :failed
@@ -176,6 +213,6 @@ fn run(options: Options) -> Exit {
 }
 
 fn main() -> u8 {
-  options = cli.read<Options>("misread") catch e { return cli.report(e) }
+  options = read_options() catch e { return cli.report(e) }
   run(options).code
 }

@@ -381,5 +381,121 @@ test "options that don't go together are refused" with scenarios {
   with_files(["t/a b"], () => {
     expect_refusal("--dry-run t", "--dry-run is only for --rename")
     expect_refusal("--rename log --all t", "--all is only for a survey")
+    expect_refusal("--rename log --rename other t", "--rename was given twice")
+    expect run_command("--rename log t").exit_code == 0
+    expect_refusal("--undo log --dry-run t", "--dry-run is only for --rename")
+    expect_refusal("--undo log --undo log t", "--undo was given twice")
+    for option in ["--all", "--at-least harmless", "--rename other"] {
+      expect_refusal("--undo log {option} t", "--undo takes no other option")
+    }
+  })
+}
+
+test "the ticket's renames are taken back, and undoing twice does no harm" with scenarios {
+  with_ticket_tree(() => {
+    before = listing()
+    expect run_command("--rename first.log t").exit_code == 0
+    log = io.read("first.log")
+    expect run_command("--undo first.log t") == CommandResult {
+      stdout: """
+        restored "bob/x\\ny"
+        restored "ann/My Docs/a -rf"
+        restored "ann/My Docs"
+        restored "ann/My Docs/thesis v2.tar.gz"
+        4 restored, 0 kept.
+
+        """,
+    }
+
+    expect run_command("--undo first.log t") == CommandResult { stdout: "0 restored, 0 kept.\n" }
+    expect listing() == before and io.read("first.log") == log
+    expect_refusal("--rename first.log t", "first.log")
+
+    expect run_command("--rename second.log --at-least option t") == CommandResult {
+      stdout: """
+        renamed "bob/x\\ny" to "x_y"
+        renamed "ann/My Docs/a -rf" to "a-rf"
+        2 renamed, 0 kept.
+
+        """,
+    }
+
+    write_file("t/bob/x\ny", "five")
+    expect run_command("--undo second.log t") == CommandResult {
+      exit_code: 1,
+      stdout: """
+        kept "bob/x\\ny": its old name is taken
+        restored "ann/My Docs/a -rf"
+        1 restored, 1 kept.
+
+        """,
+    }
+
+    expect listing().last_items(2) == ["bob/x\ny: five", "bob/x_y: four"]
+  })
+}
+
+test "undoing goes by name, and keeps what has gone or can't be renamed" with scenarios {
+  with_files(["t/a 1", "t/b 1/c 1", "t/d/e 1"], () => {
+    expect run_command("--rename log t").exit_code == 0
+    io.save("t/a_1", "edited")
+    io.remove_tree("t/b_1")
+    file_details.chmod("t/d", 0o500)
+    expect run_command("--undo log t") == CommandResult {
+      exit_code: 1,
+      stdout: """
+        restored "a 1"
+        kept "b 1": neither its old name nor its new one exists
+        kept "b 1/c 1": neither its old name nor its new one exists
+        kept "d/e 1": it can't be renamed: access is denied
+        1 restored, 3 kept.
+
+        """,
+    }
+
+    expect listing() == ["a 1: edited", "d/", "d/e_1: "]
+  })
+}
+
+test "the names inside a kept folder are restored where they are" with scenarios {
+  with_files(["t/a 1/plain/b 1/c 1", "t/a 1.txt"], () => {
+    expect run_command("--rename log t").exit_code == 0
+    write_file("t/a 1/plain/b_1", "newcomer")
+    expect run_command("--undo log t").stdout.ends_with("3 restored, 1 kept.\n")
+    expect run_command("--undo log t").stdout
+      == "kept \"a 1\": its old name is taken\n0 restored, 1 kept.\n"
+    expect listing().filter(line => not line.ends_with("/")).sorted()
+      == ["a 1.txt: ", "a 1/plain/b_1: newcomer", "a_1/plain/b 1/c 1: "]
+  })
+}
+
+test "they're also found in a folder that never got its new name" with scenarios {
+  with_files(["t/a 1/b 1"], () => {
+    expect run_command("--rename log t").exit_code == 0
+    io.rename("t/a_1", "t/a 1")
+    if each(true, false) { io.make_folders("t/a_1") } else { write_file("t/a_1", "") }
+    expect run_command("--undo log t").stdout
+      == "kept \"a 1\": its old name is taken\nrestored \"a 1/b 1\"\n1 restored, 1 kept.\n"
+  })
+}
+
+test "a log that's missing, damaged or another folder's is refused" with scenarios {
+  with_files(["t/a b", "u/a_b", "empty"], () => {
+    expect run_command("--rename log t").exit_code == 0
+    write_file("edited", io.read_text("log").replace("a b", "a c"))
+    expect_refusal("--undo gone t", `the log "gone" can't be read`)
+    expect_refusal("--undo empty t", `the log "empty" is damaged`)
+    expect_refusal("--undo edited t", `the log "edited" is damaged`)
+    expect_refusal("--undo log u", `was made for another folder, "/here/t"`)
+
+    file_details.make_symlink("t", "alias")
+    expect run_command("--undo log alias/").stdout.ends_with("1 restored, 0 kept.\n")
+  })
+}
+
+test "a run with nothing to rename can be undone too" with scenarios {
+  with_files(["t/a"], () => {
+    expect run_command("--rename log t") == CommandResult { stdout: "0 renamed, 0 kept.\n" }
+    expect run_command("--undo log t") == CommandResult { stdout: "0 restored, 0 kept.\n" }
   })
 }

@@ -3,7 +3,8 @@ import io
 import system { FsError }
 import ./escape { quoted }
 import ./plan { Obstacle, Step }
-import ./renaming { Failures }
+import ./rename_log { Change }
+import ./renaming { Failures, Undoing }
 import ./report { Line }
 import ./tree { Tree }
 
@@ -29,6 +30,23 @@ pub fn Receipt.of_renaming(
 
   receipt.add_totals("renamed")
   if is_dry_run { receipt.lines.push("Dry run: nothing was changed.") }
+  receipt
+}
+
+pub fn Receipt.of_undoing(changes: [Change], undoings: [Undoing]) -> Receipt {
+  var receipt = Receipt {}
+  for at, change in changes {
+    match undoings[at] {
+      :restored => receipt.lines.push("restored {quoted(change.path)}")
+      :had_old_name => {}
+      :has_both_names => receipt.add_kept(change.path, "its old name is taken")
+      :has_neither_name =>
+        receipt.add_kept(change.path, "neither its old name nor its new one exists")
+      :failed(reason) => receipt.add_kept(change.path, failure_text(reason))
+    }
+  }
+
+  receipt.add_totals("restored")
   receipt
 }
 

@@ -15,7 +15,8 @@ pub fn carry_out(top: io.Folder, log: RenameLog, log_path: Path) -> Failures {
   io.save_new_private(log_path, log.text())
 
   var failures = Failures()
-  for change in reverse folders_first(log.changes) {
+  for at in reverse folders_first(log.changes) {
+    change = log.changes[at]
     rename(top, change.path, change.new_name) catch e { failures[change.path] = e.reason }
   }
 
@@ -39,14 +40,83 @@ fn check_rights(top: io.Folder, path: PathBelow) {
   })
 }
 
-// Sorts the changes so that each folder's comes just before those below it.
-fn folders_first(changes: [Change]) -> List<Change> {
-  changes.sorted_by(change => change.path.replace("/", [0]))
+// Returns the changes' positions, in an order that has each folder just before what's below it.
+fn folders_first(changes: [Change]) -> List<Size> {
+  keys = changes.map(change => change.path.replace("/", [0]))
+  List.filled_by(keys.size, at => Size(at)).sorted_by(at => keys[at][..])
+}
+
+fn rename(top: io.Folder, path: PathBelow, new_name: Name) {
+  top.with_parent(decode_file_name(path), (folder, name) => {
+    rename_in(folder, name, decode_file_name(new_name))
+  })
 }
 
 // It isn't synced, which would take minutes. The log serves whichever renames a power cut leaves.
-fn rename(top: io.Folder, path: PathBelow, name: Name) {
-  top.with_parent(decode_file_name(path), (folder, from) => {
-    folder.rename_new(from, decode_file_name(name), durable: false)
-  })
+fn rename_in(folder: io.Folder, from: Str, to: Str) { folder.rename_new(from, to, durable: false) }
+
+// What came of undoing a change.
+pub type Undoing = restored | had_old_name | has_both_names | has_neither_name | failed(FsError)
+
+// An entry's path in the log, and the paths at which it may be now, the likelier first.
+data Whereabouts { logged: PathBelow, paths: List<PathBelow> }
+
+// Gives back the old names, and returns what came of each change.
+pub fn undo(top: io.Folder, changes: [Change]) -> List<Undoing> {
+  var undoings = List.filled(changes.size, Undoing.has_neither_name)
+  var above = List<Whereabouts>()
+  for at in folders_first(changes) {
+    Change { path, new_name } = changes[at]
+    while above.last() is some(folder) and not is_below(path, folder.logged) { _ = above.pop() }
+
+    var paths = List<PathBelow>()
+    for old_path in possible_paths(above, path) {
+      undoings[at] = restore(top, old_path, new_name)
+      paths = match undoings[at] {
+        :restored | :had_old_name => [old_path]
+        // Either name may be the newcomer, since the log doesn't say if the rename was made.
+        :has_both_names | :failed(_) => [with_name(old_path, new_name), old_path]
+        :has_neither_name => continue
+      }
+
+      break
+    }
+
+    above.push(Whereabouts { logged: path, paths })
+  }
+
+  undoings
+}
+
+fn is_below(path: [u8], folder: [u8]) -> Bool { path.strip_prefix(folder) is some(['/', ..]) }
+
+fn with_name(path: PathBelow, name: Name) -> PathBelow {
+  path[..(path.find_last('/') else -1) + 1] + name
+}
+
+// Where an entry would be under its old name, given where the logged folders above it are.
+fn possible_paths(above: [Whereabouts], logged: PathBelow) -> List<PathBelow> {
+  folder = above.last() else return [logged]
+  folder.paths.map(path => PathBelow(path + logged[folder.logged.size..]))
+}
+
+fn restore(top: io.Folder, old_path: PathBelow, new_name: Name) -> Undoing {
+  from = decode_file_name(new_name)
+  top.with_parent(decode_file_name(old_path), (folder, to) => {
+    match (folder.exists(to), folder.exists(from)) {
+      (true, false) => Undoing.had_old_name
+      (true, true) => :has_both_names
+      (false, false) => :has_neither_name
+      (false, true) => {
+        rename_in(folder, from, to)
+        :restored
+      }
+    }
+  }) catch e {
+    match e.reason {
+      :exists => :has_both_names
+      :missing | :not_folder | :link => :has_neither_name
+      else => :failed(e.reason)
+    }
+  }
 }
