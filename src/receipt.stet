@@ -67,11 +67,13 @@ fn failure_text(reason: FsError) -> Text {
 }
 
 fn Receipt.add_kept(edit self, path: [u8], reason: Str) {
+  // allow(slow-guard): It only reads the one line.
   @lines.push("kept {quoted(path)}: {reason}")
   @kept += 1
 }
 
 fn Receipt.add_totals(edit self, verb: Str) {
+  // allow(slow-guard): It only reads the one line.
   @lines.push("{(@lines.size - @kept).with_commas()} {verb}, {@kept.with_commas()} kept.")
 }
 

@@ -7,6 +7,9 @@ import system { FsError, decode_file_name, raw_name_bytes }
 import unix { FileControl }
 import ./rename_log { Change, Name, PathBelow, RenameLog }
 
+// A path of this many bytes can be opened in one call, even once its bytes are escaped as text.
+const stretch_bytes = 1000
+
 // Why each rename that failed did, by its entry's path.
 pub type Failures = Map<List<u8>, FsError>
 
@@ -34,7 +37,7 @@ pub fn foresee(top: io.Folder, changes: [Change]) -> Failures {
 }
 
 fn check_rights(top: io.Folder, path: PathBelow) {
-  top.with_parent(decode_file_name(path), (folder, name) => {
+  with_parent(top, path, (folder, name) => {
     answer = FileControl.check_write_access_in(folder.handle, raw_name_bytes(name), false)
     if answer is :failed(reason) { fail reason }
   })
@@ -46,10 +49,31 @@ fn folders_first(changes: [Change]) -> List<Size> {
   List.filled_by(keys.size, at => Size(at)).sorted_by(at => keys[at][..])
 }
 
+// Calls `f` with the entry's folder and name. A long path is opened a stretch at a time, since std
+// would go a name at a time, and take minutes over a few thousand nested folders.
+fn with_parent<T: Owned>(
+  top: io.Folder,
+  path: [u8],
+  f: fn(io.Folder, Str) -> T fails FsError | io.Error,
+) -> T {
+  var reached: io.Folder? = none, rest = path
+  while rest.size > stretch_bytes and rest[..stretch_bytes].find_last('/') is some(end) {
+    stretch = decode_file_name(rest[..end])
+    reached = if reached is some(folder) {
+      folder.subfolder(stretch)
+    } else {
+      top.subfolder(stretch)
+    }
+
+    rest = rest[end + 1..]
+  }
+
+  last = decode_file_name(rest)
+  if reached is some(folder) { folder.with_parent(last, f) } else { top.with_parent(last, f) }
+}
+
 fn rename(top: io.Folder, path: PathBelow, new_name: Name) {
-  top.with_parent(decode_file_name(path), (folder, name) => {
-    rename_in(folder, name, decode_file_name(new_name))
-  })
+  with_parent(top, path, (folder, name) => { rename_in(folder, name, decode_file_name(new_name)) })
 }
 
 // It isn't synced, which would take minutes. The log serves whichever renames a power cut leaves.
@@ -102,7 +126,7 @@ fn possible_paths(above: [Whereabouts], logged: PathBelow) -> List<PathBelow> {
 
 fn restore(top: io.Folder, old_path: PathBelow, new_name: Name) -> Undoing {
   from = decode_file_name(new_name)
-  top.with_parent(decode_file_name(old_path), (folder, to) => {
+  with_parent(top, old_path, (folder, to) => {
     match (folder.exists(to), folder.exists(from)) {
       (true, false) => Undoing.had_old_name
       (true, true) => :has_both_names

@@ -82,16 +82,16 @@ def check_random_tree(seed):
 
 
 def check_long_paths():
-    """The paths are far longer than Linux takes in one call."""
+    """The paths are far longer than Linux takes in one call, and too deep to walk a name at a time."""
     start = os.getcwd()
-    for name in ["deep"] + ["a long name with spaces"] * 500:
+    for name in ["deep"] + ["a b"] * 3000:
         os.mkdir(name)
         os.chdir(name)
     os.chdir(start)
     before = run("deep")
-    assert run("--rename", "deep.log", "deep")[1][-1] == "500 renamed, 0 kept."
-    assert run("deep") == (0, ["500 names surveyed, none misread."])
-    assert run("--undo", "deep.log", "deep")[1][-1] == "500 restored, 0 kept."
+    assert run("--rename", "deep.log", "deep")[1][-1] == "3,000 renamed, 0 kept."
+    assert run("deep") == (0, ["3,000 names surveyed, none misread."])
+    assert run("--undo", "deep.log", "deep")[1][-1] == "3,000 restored, 0 kept."
     assert run("deep") == before
     subprocess.run(["rm", "-r", "deep"], check=True)
 
