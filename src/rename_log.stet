@@ -7,7 +7,13 @@ const heading = "misread rename log, version 1"
 
 // Whatever a log says, these can only name something below the top, and keep it in its folder.
 pub type Name = List<u8> where is_name(it) and not it.has(0)
-pub type PathBelow = List<u8> where it.split('/').all(name => is_name(name)) and not it.has(0)
+pub type PathBelow = List<u8> where has_only_names(it) and not it.has(0)
+
+fn has_only_names(path: [u8]) -> Bool {
+  claim result == every name in path.parts('/') { is_name(name) }
+
+  path.split('/').all(name => is_name(name))
+}
 
 // The path is as it was before any of the renames.
 pub data Change { path: PathBelow, new_name: Name }
