@@ -27,6 +27,9 @@ claim never uses files except [
   io.save_new_private,
 ]
 
+// A refusal comes before any rename.
+claim before refuse(_, _) { io.Folder.rename_new never called }
+
 // Nothing prints but these, so a name can't get past their quoting. Saving the log may say that
 // it's waiting for another run, and knows only the log's own path.
 claim never uses Stdout except [print_report, print_receipt, complain, refuse, cli.read, cli.report]
@@ -133,13 +136,6 @@ fn print_receipt(receipt: Receipt) -> Bool {
 fn run_survey(options: Options) -> Exit {
   claim never uses files except [files.read]
 
-  // It only exits with 0 or 1 if the snapshot has nothing marked as unread.
-  claim if succeeds and result.code < 2 {
-    any scan.read(_) returned scanned {
-      every entry in scanned.tree.entries[scanned.tree.top..] { not entry.may_hide_names() }
-    }
-  }
-
   scanned = scan.read(options.folder.path())
   complain_of_gaps(scanned)
   report = Report(scanned.tree, options.lowest(), is_short: not options.all)
@@ -164,6 +160,9 @@ fn new_log_refusal(log: Path, folder: Path) -> Refusal? {
 }
 
 fn run_rename(options: Options, log_file: cli.File) -> Exit {
+  claim before io.Folder.rename_new(_, _, _, _, _) { io.save_new_private returned _ }
+  claim before io.save_new_private(_, _, _) { io.is_within returned false }
+
   top = io.Folder.open_to_edit(options.folder.path())
   top_path = scan.real_path(options.folder.path())
   if new_log_refusal(log_file.path(), options.folder.path()) is some(refusal) {
@@ -188,6 +187,15 @@ fn run_rename(options: Options, log_file: cli.File) -> Exit {
 }
 
 fn run_undo(folder: cli.File, log_file: cli.File) -> Exit {
+  claim never uses files except [files.read, io.Folder.open_to_edit, io.Folder.rename_new]
+  claim before renaming.undo(_, changes) {
+    any rename_log.parse(_) returned parsed {
+      parsed is some(log)
+        and log.changes == changes
+        and any scan.real_path(_) returned path { log.top == path }
+    }
+  }
+
   top = io.Folder.open_to_edit(folder.path())
   text = io.read(log_file.path()) catch e { return refuse(typed(log_file), :unread(e.reason)) }
   log = rename_log.parse(text) else return refuse(typed(log_file), :damaged)
@@ -202,6 +210,17 @@ fn run_undo(folder: cli.File, log_file: cli.File) -> Exit {
 
 // Each command fails only if the folder can't be read at all.
 fn run(options: Options) -> Exit {
+  // A survey or a renaming only exits with 0 or 1 if the snapshot has nothing marked as unread.
+  claim if options.undo is none and result.code < 2 {
+    any scan.read_open(_, _) returned scanned {
+      every entry in scanned.tree.entries[scanned.tree.top..] { not entry.may_hide_names() }
+    }
+  }
+
+  claim if options.dry_run or (options.rename is none and options.undo is none) {
+    io.Folder.rename_new never called and io.save_new_private never called
+  }
+
   {
     if options.rename is some(log) { return run_rename(options, log) }
     if options.undo is some(log) { return run_undo(options.folder, log) }

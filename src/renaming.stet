@@ -15,6 +15,18 @@ pub type Failures = Map<List<u8>, FsError>
 
 // Saves the log as a new file, and then makes its changes. It only fails before it has made any.
 pub fn carry_out(top: io.Folder, log: RenameLog, log_path: Path) -> Failures {
+  claim before io.Folder.rename_new(_, _, _, _, _) {
+    any io.save_new_private(path, saved, _) returned _ {
+      identical(path, log_path) and saved == log.text().bytes
+    }
+  }
+
+  claim before rename(_, path, new_name) {
+    any change in log.changes { change.path == path and change.new_name == new_name }
+  }
+
+  claim if fails { io.Folder.rename_new never called }
+
   io.save_new_private(log_path, log.text())
 
   var failures = Failures()
