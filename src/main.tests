@@ -634,3 +634,21 @@ test "a rename that fails is kept with its reason, and the rest go on" with scen
     }
   })
 }
+
+test "a name in a folder that wasn't listed in full is kept" with scenarios {
+  with_files(["t/ann/a b", "t/ann/a_/{"d/".repeat(70)}file", "t/ann/a_b"], () => {
+    expect run_during("--rename log t", 200, () => io.rename("t/ann", "t/anne")) == CommandResult {
+      exit_code: 3,
+      stdout: "kept \"ann/a b\": its folder wasn't listed in full\n0 renamed, 1 kept.\n",
+      stderr: "misread: can't read \"ann\": it has changed since it was read\n",
+    }
+  })
+}
+
+test "a reader that goes away doesn't stop the renames" with scenarios {
+  with_files(["t/a b"], () => {
+    process = start_command("--rename log t")
+    process.close_output()
+    expect process.wait_for_exit(1m) == 141 and listing() == ["a_b: "]
+  })
+}
