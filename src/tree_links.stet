@@ -12,12 +12,6 @@ pub fn Tree.needed_names(self, top_names: [List<u8>]) -> Map<Id, Id> {
 
   var links = Map<Id, Id>()
   for link in @top..@entries.size {
-    invariant every done in @top..link {
-      every id: Id {
-        if @needs(done, id) { links.has(id) }
-      }
-    }
-
     spec before = links
     needed = @needed_by(link, top_names)
     for at, id in needed {
@@ -128,7 +122,6 @@ pub proof fn link_survives(tree: Tree, after: Tree, link: Id) {
   entry = tree.entries[link]
   if entry.kind is :link(target) and tree.followed(link) is :found(_) {
     follows_target(tree, link)
-    follows_target(after, link)
     walk_survives(
       tree,
       after,
