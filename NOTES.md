@@ -83,4 +83,6 @@
   have renamed more than it printed. Totals have commas, as in `186,000 renamed`.
 - If a folder has both its names, undoing looks for each name in it under the new one, and then under
   the old. It follows no link, so what was below a folder that's now a link is under neither name.
+- A path for FOLDER is refused if it passes through a link that's inside FOLDER itself, even in a survey.
+  So is a path for LOG that leaves FOLDER by a link.
 - With `--rename` or `--undo`, an option that's given twice is refused.
