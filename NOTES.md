@@ -1,11 +1,8 @@
 # Notes
 
 ## Open questions
-1. Should renaming look outside FOLDER to follow a link? It doesn't, so it can't tell whether a link
-   that leaves the tree works, or whether it comes back. For now such a link is taken to work, and to
-   come back wherever the rest of its target has FOLDER's own name.
-2. Should renaming refuse a disk, such as NFS, that can't rename without replacing in one step? It
-   doesn't. There rules 10 and 11 have the small gaps that README.md gives.
+1. Should a part that can't be read still be named, and give exit code 3, if it's skipped? It does, by
+   rule 7: a link in it may need a name that isn't skipped, and a name outside it may hit what's in it.
 
 ## Rules that must always hold
 1. A survey or a dry run changes nothing. No name is ever handed to a shell or any other program.
@@ -17,13 +14,17 @@
    folder is never ranked as anything less.
 7. What it couldn't look at is never passed off as harmless.
 8. A folder ranks at least as high as the harm of any piece that's cut off in its name.
-9. Whichever name a harm is put down to, the full report lists it, and at no lower a rank.
+9. Whichever name a harm is put down to, the full report lists it, and at no lower a rank, unless that
+   name is skipped.
 10. Renaming and undoing never replace or lose an entry, and change nothing outside FOLDER but LOG. That
     holds whatever LOG says, and even if a student makes files, or swaps a folder for a link, meanwhile.
 11. If nothing else has touched the tree, undoing brings back every name exactly, even if either run
     was killed partway.
 12. A link that the survey saw working leads to the same entry after renaming.
 13. LOG is safely on disk before anything is renamed, and only its owner can read it.
+14. A skipped name is never renamed, and never gets a finding.
+
+Renaming doesn't refuse a disk such as NFS, where rules 10 and 11 have the gaps that README.md gives.
 
 ## Other rules
 - The report describes the tree as it was read. An entry that's removed later may still be named.
@@ -69,10 +70,17 @@
 - In a folder that could be listed only in part, a replacement avoids only the names that were seen,
   and the report warns that it may be taken.
 - The summary counts all findings, including those that `--at-least` leaves out.
+- Skipping changes no other name's finding or replacement. So a folder still answers for the skipped
+  paths below it, a clash is numbered as if the skipped names were to be replaced too, and a replacement
+  may be a NAME that's skipped.
+- Skipping a link doesn't skip what it leads to.
+- The argument after `--skip` is its NAME even if it begins with a dash. Only `--skip --dry-run` is
+  refused, since a forgotten NAME would turn a dry run into a real one. `--skip=--dry-run` skips that name.
 - A link needs each name that's looked up on the way to its target, those of other links included. A
   broken link needs none, and may begin to work if it names a replacement.
-- A link that leads out of the tree, or into an unread part, needs the names that it passes until then.
-  If a later part of its target is FOLDER's last name, real or as typed, it also needs those from there.
+- Renaming doesn't look outside FOLDER to follow a link. One that leads out of the tree, or into an unread
+  part, is taken to work, and needs the names that it passes until then. If a later part of its target is
+  FOLDER's last name, real or as typed, it also needs those from there.
 - Of several links that need a name, the first in the tree is named. A link is the reason that's given
   even if the name's folder wasn't listed in full.
 - A dry run refuses a LOG that exists or is inside FOLDER, and foresees a folder that it may not change.
@@ -85,4 +93,4 @@
   the old. It follows no link, so what was below a folder that's now a link is under neither name.
 - A path for FOLDER is refused if it passes through a link that's inside FOLDER itself, even in a survey.
   So is a path for LOG that leaves FOLDER by a link.
-- With `--rename` or `--undo`, an option that's given twice is refused.
+- With `--rename` or `--undo`, an option that's given twice is refused, except `--skip`.
