@@ -1,5 +1,6 @@
 // Builds trees for tests.
 import random
+import ./skipping { Skips }
 import ./tree { Id, Kind, Lookup, Tree }
 
 // Returns a tree at /srv/top that has these entries, each after its folder. "a/" is a folder,
@@ -114,4 +115,17 @@ pub fn partly_seen(whole: Tree, edit rng: random.Rng) -> Tree {
   }
 
   seen
+}
+
+pub fn skips_of(given: [Str]) -> Skips { Set.of(given.map(name => copy name.bytes)) }
+
+// Returns up to three of the names in a tree, which may be the top's own.
+pub fn random_skips(sample: Tree, edit rng: random.Rng) -> Skips {
+  entries = sample.entries[sample.top..]
+  Set.of(List.filled_by(rng.below(4), _ => entries[rng.below(entries.size)].name))
+}
+
+// A model of what's skipped, which goes by the path alone.
+pub fn has_skipped_part(path: [u8], skips: Skips) -> Bool {
+  path.split('/').any(name => skips.has(name))
 }
