@@ -15,6 +15,7 @@ import ./rename_log { RenameLog }
 import ./renaming
 import ./report { Report }
 import ./scan { Scan }
+import ./skipping { Skips }
 
 claim never uses programs
 
@@ -138,7 +139,7 @@ fn run_survey(options: Options) -> Exit {
 
   scanned = scan.read(options.folder.path())
   complain_of_gaps(scanned)
-  report = Report(scanned.tree, options.lowest(), is_short: not options.all)
+  report = Report(scanned.tree, Skips(), options.lowest(), is_short: not options.all)
   if not print_report(report) { return :failed }
 
   if not scanned.gaps.is_empty() {
@@ -171,7 +172,7 @@ fn run_rename(options: Options, log_file: cli.File) -> Exit {
 
   scanned = scan.read_open(top, top_path)
   complain_of_gaps(scanned)
-  steps = plan.steps(scanned.tree, options.lowest(), typed(options.folder))
+  steps = plan.steps(scanned.tree, Skips(), options.lowest(), typed(options.folder))
   log = RenameLog { top: top_path, changes: plan.changes(scanned.tree, steps) }
   failures = if options.dry_run {
     renaming.foresee(top, log.changes)

@@ -2,6 +2,7 @@
 import ./effect { Rank }
 import ./rename_log { Change }
 import ./replacement { is_suggested }
+import ./skipping { Skips }
 import ./survey { Finding }
 import ./tree { Id, Tree, is_name, is_renamed, link_survives }
 
@@ -14,12 +15,12 @@ pub data Step { entry: Id, rank: Rank, new_name: List<u8>, obstacle: Obstacle? }
 
 // Returns a step for each finding that a report would list, in the report's order. `given_path` is
 // the top's path as the user typed it, which the links in the tree may use too.
-pub fn steps(tree: Tree, lowest: Rank, given_path: [u8]) -> List<Step> {
+pub fn steps(tree: Tree, skips: Skips, lowest: Rank, given_path: [u8]) -> List<Step> {
   claim every step in result { is_sound(tree, step) }
 
   needed = tree.needed_names([tree.entries[tree.top].name, last_name(given_path)])
   var planned = List<Step>()
-  survey.each_finding(tree, finding => {
+  survey.each_finding(tree, skips, finding => {
     invariant every step in planned { is_sound(tree, step) }
 
     Finding { entry, rank, replacement, .. } = finding

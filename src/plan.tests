@@ -1,11 +1,13 @@
 import random
 import ./escape { quoted }
 import ./report { Report }
-import ./samples { partly_seen, path_of, random_tree, tree_of }
+import ./samples {
+  has_skipped_part, partly_seen, path_of, random_skips, random_tree, skips_of, tree_of,
+}
 import ./tree { Entry }
 
-fn described(sample: Tree, given_path: Str = "top") -> List<Text> {
-  steps(sample, :harmless, given_path).map(step => {
+fn described(sample: Tree, given_path: Str = "top", skip: [Str] = []) -> List<Text> {
+  steps(sample, skips_of(skip), :harmless, given_path).map(step => {
     "{path_of(sample, step.entry)}: " + match step.obstacle {
       none => step.new_name.utf8_lossy()
       some(:link(link)) => "needed by {path_of(sample, link)}"
@@ -42,6 +44,16 @@ test "a link may spell the top as the user did" {
   expect described(sample, each("/srv/top", ".")) == ["Lab 1: Lab_1"]
 }
 
+test "a skipped link still needs its names" {
+  sample = tree_of(["Lab 1/", "Lab 1/r 1", "bin/", "bin/my lab -> ../Lab 1"])
+  expect described(sample, skip: [each("bin", "my lab")])
+    == ["Lab 1: needed by bin/my lab", "Lab 1/r 1: r_1"]
+}
+
+test "a clash has the same number whether or not the other name is skipped" {
+  expect described(tree_of(["a  b", "a b"]), skip: ["a  b"]) == ["a b: a_b-2"]
+}
+
 fn sample_for(seed: Int) -> Tree {
   var rng = random.new(seed)
   whole = random_tree(edit rng, 30)
@@ -54,11 +66,11 @@ test "the steps are the report's findings, with its names and in its order" (
 ) {
   sample = sample_for(seed)
   var report = List<u8>()
-  Report(sample, lowest, is_short: true).write(bytes => report.extend(bytes))
+  Report(sample, Skips(), lowest, is_short: true).write(bytes => report.extend(bytes))
   listed = report.utf8_lossy()
     .lines()
     .filter(line => line.starts_with("[") or line.starts_with("  rename to "))
-  planned = steps(sample, lowest, "top")
+  planned = steps(sample, Skips(), lowest, "top")
   expect listed.size == 2 * planned.size
   for at, step in planned {
     expect listed[2 * at] == "[{step.rank.name}] {quoted(sample.path(step.entry))}"
@@ -66,10 +78,22 @@ test "the steps are the report's findings, with its names and in its order" (
   }
 }
 
+test "skipping leaves out just the skipped names' steps, and changes no other" (
+  seed: Int,
+  lowest: Rank,
+) {
+  sample = sample_for(seed)
+  var rng = random.new(seed)
+  skips = random_skips(sample, edit rng)
+  all = steps(sample, Skips(), lowest, "top")
+  expect steps(sample, skips, lowest, "top")
+    == all.filter(step => not has_skipped_part(sample.path(step.entry), skips))
+}
+
 test "after the changes, each working link leads where it did" (seed: Int) {
   sample = sample_for(seed)
   new_names = Map.of(
-    changes(sample, steps(sample, :harmless, "top")),
+    changes(sample, steps(sample, Skips(), :harmless, "top")),
     change => (copy change.path[..], copy change.new_name[..]),
   )
   var after = Tree.new("/srv/top", 1)

@@ -3,6 +3,7 @@ import io
 import ./effect { Effect, Rank }
 import ./escape { quoted }
 import ./mishandling { Piece }
+import ./skipping { Skips }
 import ./survey { Finding, Reading }
 import ./tree { Id, Tree }
 
@@ -16,13 +17,13 @@ pub type Line = Text where it.chars.all(c => not c.is_unsafe_to_print())
 
 data Section { rank: Rank, lines: List<Line> }
 
-pub type Report { sections: List<Section>, summary: Line }
+pub type Report { sections: List<Section>, summary: Line, skipped: Line? }
   claim every i in 1..@sections.size { Int(@sections[i - 1].rank) >= Int(@sections[i].rank) }
 
 // Surveys the tree. Findings below `lowest` are only counted.
-pub fn Report.new(tree: Tree, lowest: Rank, is_short: Bool) -> Report {
+pub fn Report.new(tree: Tree, skips: Skips, lowest: Rank, is_short: Bool) -> Report {
   var sections = List<Section>(), counts = Map<Rank, Int>()
-  survey.each_finding(tree, finding => {
+  survey.each_finding(tree, skips, finding => {
     counts.increment(finding.rank)
     if Int(finding.rank) >= Int(lowest) {
       sections.push(Section { rank: finding.rank, lines: finding_lines(tree, finding, is_short) })
@@ -30,7 +31,11 @@ pub fn Report.new(tree: Tree, lowest: Rank, is_short: Bool) -> Report {
   })
 
   sections.sort_by_int(section => -Int(section.rank))
-  Report { sections, summary: summary(tree.entries.size - tree.top - 1, counts) }
+  Report {
+    sections,
+    summary: summary(skipping.surveyed_count(tree, skips), counts),
+    skipped: skipping.count_line(tree, skips),
+  }
 }
 
 pub fn Report.has_findings(self) -> Bool { not @sections.is_empty() }
@@ -42,6 +47,7 @@ pub fn Report.write(self, add: fn([u8]) fails io.Error) {
   }
 
   add("{@summary}\n")
+  if @skipped is some(line) { add("{line}\n") }
 }
 
 fn summary(names: Int, counts: Map<Rank, Int>) -> Line {

@@ -1,9 +1,14 @@
 import random
-import ./samples { id_of, partly_seen, path_of, random_tree, tree_of }
+import ./samples { id_of, partly_seen, path_of, random_tree, skips_of, tree_of }
 
-fn text_of(sample: Tree, lowest: Rank = :harmless, is_short: Bool = true) -> Text {
+fn text_of(
+  sample: Tree,
+  lowest: Rank = :harmless,
+  is_short: Bool = true,
+  skip: [Str] = [],
+) -> Text {
   var out = List<u8>()
-  Report(sample, lowest, is_short).write(bytes => out.extend(bytes))
+  Report(sample, skips_of(skip), lowest, is_short).write(bytes => out.extend(bytes))
   out.into_text() else panic("a report is UTF-8")
 }
 
@@ -34,6 +39,20 @@ test "findings are ranked, and say what's hit and how" {
 test "milder findings can be left out, and are still counted" {
   expect text_of(tree_of(["a b", "-c"]), :code)
     == "2 names surveyed, 2 misread: 1 option, 1 harmless.\n"
+}
+
+test "a skipped name isn't counted, but can still be hit, and its name is still taken" {
+  sample = tree_of(["build/", "build/-rf", "my build", "my_build"])
+  expect text_of(sample, skip: ["build", "my_build"]) == """
+    [folder] "my build"
+      rename to "my_build-2"
+      split, unquoted, xargs, eval: in its folder, "my build" becomes "my" "build"
+        "build" hits the whole folder "build" of user 1
+
+    1 name surveyed, 1 misread: 1 folder.
+    2 skipped.
+
+    """
 }
 
 test "a short report keeps the worst hits, and counts the rest" {
@@ -79,7 +98,7 @@ test "each finding of the rank asked for is printed once, after all that are wor
   var rng = random.new(seed)
   sample = partly_seen(random_tree(edit rng), edit rng)
   var findings = List<Finding>(), expected = List<Text>()
-  survey.each_finding(sample, finding => findings.push(finding))
+  survey.each_finding(sample, Skips(), finding => findings.push(finding))
   for rank in reverse Rank.all[Int(lowest)..] {
     for finding in findings.filter(finding => finding.rank == rank) {
       expected.push("[{rank.name}] {quoted(sample.path(finding.entry))}")
@@ -105,7 +124,7 @@ test "however little was seen, a replacement is free in the whole tree or has a 
     }
 
     seen = partly_seen(whole, edit rng)
-    survey.each_finding(seen, finding => {
+    survey.each_finding(seen, Skips(), finding => {
       folder = id_of(whole, seen.path(seen.entries[finding.entry].parent))
       expect whole.step(folder, finding.replacement) is :missing
         or finding_lines(seen, finding, is_short: true)[2].contains("may be taken")

@@ -8,6 +8,7 @@ import ./effect {
 }
 import ./mishandling { Mishandling, Piece, ends_partway, is_intact, is_plain }
 import ./replacement { is_misread, renames_in }
+import ./skipping { Skips, is_skipped }
 import ./span { Span, is_within, spans_of }
 import ./tree { Id, Lookup, Tree }
 
@@ -42,20 +43,23 @@ data Misreading { mishandlings: List<Mishandling>, pieces: List<Piece> }
 
 // Findings are passed on one at a time, since together they can be far larger than the tree: each
 // of n names may hit all the others.
-pub fn each_finding(tree: Tree, handle: fn(Finding)) {
+pub fn each_finding(tree: Tree, skips: Skips, handle: fn(Finding)) {
   claim before pass_on(finding, _) { is_finding(tree, finding) }
 
-  // No misread name is left out.
+  // No misread name is left out, unless it's skipped.
   claim every id in tree.top + 1..tree.entries.size {
-    if is_misread(tree.entries[id].name) {
+    if is_misread(tree.entries[id].name) and not is_skipped(tree, skips, id) {
       any pass_on(finding, _) returned _ { finding.entry == id }
     }
   }
 
+  skipped = skipping.marks(tree, skips)
   cuts = find_cuts(tree)
   for folder in tree.top..tree.entries.size {
     invariant every id in tree.top + 1..tree.entries.size {
-      if tree.entries[id].parent < folder and is_misread(tree.entries[id].name) {
+      if tree.entries[id].parent < folder
+          and is_misread(tree.entries[id].name)
+          and not skipped[id] {
         any pass_on(finding, _) returned _ { finding.entry == id }
       }
     }
@@ -63,9 +67,10 @@ pub fn each_finding(tree: Tree, handle: fn(Finding)) {
     renames = renames_in(tree, folder)
     for at, rename in renames {
       invariant every done in renames[..at] {
-        any pass_on(finding, _) returned _ { finding.entry == done.entry }
+        skipped[done.entry] or any pass_on(finding, _) returned _ { finding.entry == done.entry }
       }
 
+      if skipped[rename.entry] { continue }
       pass_on(examine(tree, cuts, rename.entry, rename.name), handle)
     }
   }

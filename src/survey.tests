@@ -1,6 +1,8 @@
 import random
 import ./expansion
-import ./samples { id_of, partly_seen, path_of, random_tree, tree_of }
+import ./samples {
+  has_skipped_part, id_of, partly_seen, path_of, random_skips, random_tree, tree_of,
+}
 
 fn victims(sample: Tree, finding: Finding) -> List<Text> {
   var paths = List<Text>()
@@ -19,7 +21,7 @@ fn findings(lines: [Str]) -> List<Text> {
   all.extend(lines)
   sample = tree_of(all)
   var found = List<Text>()
-  each_finding(sample, finding => {
+  each_finding(sample, Skips(), finding => {
     found.push(
       "{path_of(sample, finding.entry)}: {finding.rank.name} [{victims(sample, finding).join(", ")}]"
     )
@@ -156,7 +158,7 @@ test "a folder that ends partway through a character spoils no path below it" {
   }
 
   var all = List<Finding>()
-  each_finding(sample, finding => all.push(finding))
+  each_finding(sample, Skips(), finding => all.push(finding))
   expect all.size == 3 and victims(sample, all[0]) == ["ab", "ab/c\u{fffd}", "ab/c\u{fffd}/menu"]
   for cafe in all[1..] {
     expect cafe.rank == :unchecked and cafe.unread.is_empty() and cafe.readings.size == 1
@@ -215,6 +217,7 @@ test "leaving out repeats loses no victim" (paths: List<List<Name>>) {
   var reported = Set<Id>()
   each_finding(
     sample,
+    Skips(),
     finding => for reading in finding.readings {
       for effect in reading.effects {
         if effect.outcome is :hit(victim) { reported.add(victim) }
@@ -227,7 +230,7 @@ test "leaving out repeats loses no victim" (paths: List<List<Name>>) {
 
 fn ranks_by_path(sample: Tree) -> Map<Text, Rank> {
   var ranks = Map<Text, Rank>()
-  each_finding(sample, finding => ranks[path_of(sample, finding.entry)] = finding.rank)
+  each_finding(sample, Skips(), finding => ranks[path_of(sample, finding.entry)] = finding.rank)
   ranks
 }
 
@@ -239,6 +242,18 @@ test "seeing less of a tree never lowers a name's rank, except to unchecked" (se
     for path, rank in ranks_by_path(partly_seen(whole, edit rng)) {
       expect Int(rank) >= min(Int(true_ranks[path]), Int(Rank.unchecked))
     }
+  }
+}
+
+test "skipping leaves out just the skipped names' findings, and changes no other" (seed: Int) {
+  var rng = random.new(seed)
+  whole = random_tree(edit rng, 30)
+  for sample in [partly_seen(whole, edit rng), whole] {
+    skips = random_skips(sample, edit rng)
+    var all = List<Finding>(), rest = List<Finding>()
+    each_finding(sample, Skips(), finding => all.push(finding))
+    each_finding(sample, skips, finding => rest.push(finding))
+    expect rest == all.filter(finding => not has_skipped_part(sample.path(finding.entry), skips))
   }
 }
 
@@ -276,7 +291,7 @@ fn listed_ranks(sample: Tree, all: [Finding], entry: Id, victim: Id) -> List<Ran
 // This takes every name and every path through every mishandling, and leaves out no piece.
 fn expect_no_hit_played_down(sample: Tree) {
   var all = List<Finding>()
-  each_finding(sample, finding => all.push(finding))
+  each_finding(sample, Skips(), finding => all.push(finding))
   for id in sample.top + 1..sample.entries.size {
     meant = sample.entries[id]
     for (start, text) in [
@@ -334,7 +349,11 @@ test "a path is only misread if some name in it is blamed" (
 
 fn effect_count(sample: Tree) -> Int {
   var count = 0
-  each_finding(sample, finding => count += finding.readings.sum(reading => reading.effects.size))
+  each_finding(
+    sample,
+    Skips(),
+    finding => count += finding.readings.sum(reading => reading.effects.size),
+  )
   count
 }
 
@@ -349,7 +368,7 @@ test "the paths below a folder don't repeat one another's harm, but for each one
 ) {
   var rng = random.new(seed)
   for _ in 0..20 {
-    each_finding(random_tree(edit rng), finding => {
+    each_finding(random_tree(edit rng), Skips(), finding => {
       var listed_for = Map<(Outcome, Rank), Id>()
       for reading in finding.readings.filter(reading => reading.meant != finding.entry) {
         for effect in reading.effects[1..] {
@@ -433,7 +452,7 @@ fn model_harms(sample: Tree) -> Map<Id, Map<Outcome, Rank>> {
 
 fn expect_model_harms(sample: Tree) {
   var listed = Map<Id, Map<Outcome, Rank>>()
-  each_finding(sample, finding => {
+  each_finding(sample, Skips(), finding => {
     edit harms = listed.get_or_insert(finding.entry, Map())
     for reading in finding.readings { note_harms(edit harms, reading.effects) }
   })
