@@ -1,5 +1,5 @@
-// misread FOLDER
-// misread --rename LOG [--dry-run] FOLDER
+// misread [--skip NAME]... FOLDER
+// misread --rename LOG [--skip NAME]... [--dry-run] FOLDER
 // misread --undo LOG FOLDER
 //
 // Shows how careless scripts would misread the names in a tree, and what they would hit instead.
@@ -16,6 +16,7 @@ import ./renaming
 import ./report { Report }
 import ./scan { Scan }
 import ./skipping { Skips }
+import ./tree { is_name }
 
 claim never uses programs
 
@@ -49,28 +50,54 @@ claim never uses Log except [
 // It changes nothing, unless it's given --rename or --undo.
 data Options {
   folder: cli.File,
-  at_least: Rank?,    // take only the findings of this rank or worse
-  all: Bool,          // list all that each name hits, and not just the worst few
-  rename: cli.File?,  // make the suggested renames, and list them in this new file
-  dry_run: Bool,      // only say what --rename would do
-  undo: cli.File?,    // give back the names that --rename listed in this file
+  skip: List<cli.AnyText>,  // skip each entry with exactly this name, and all that's in it
+  at_least: Rank?,          // take only the findings of this rank or worse
+  all: Bool,                // list all that each name hits, and not just the worst few
+  rename: cli.File?,        // make the suggested renames, and list them in this new file
+  dry_run: Bool,            // only say what --rename would do
+  undo: cli.File?,          // give back the names that --rename listed in this file
 }
-  where not all or rename is none, "--all is only for a survey",
+  where skip.is_empty() or undo is none, "--skip can't be used with --undo",
+    skip.all(name => is_name(name.text())),
+    "--skip takes a name that has no slash, and isn't empty, . or ..",
+    not all or rename is none, "--all is only for a survey",
     not dry_run or rename is not none, "--dry-run is only for --rename",
     undo is none or (rename is none and at_least is none and not all),
     "--undo takes no other option"
 
 Options is cli.Cli {
-  folder as "FOLDER", at_least as "--at-least", rename as "--rename LOG", undo as "--undo LOG"
+  folder as "FOLDER",
+  skip as "--skip NAME",
+  at_least as "--at-least",
+  rename as "--rename LOG",
+  undo as "--undo LOG"
 }
 
 fn Options.lowest(self) -> Rank { @at_least else :harmless }
 
+fn Options.skips(self) -> Skips {
+  Set.of(@skip.map(name => system.raw_name_bytes(name.text())))
+}
+
 // A survey takes the last of an option that's repeated, but that's too loose for a change.
 fn read_options() -> Options {
   options = cli.read<Options>("misread")
+  if has_skip_before_dry_run() {
+    fail cli.invalid("misread", "--skip needs a name. To skip that one, write --skip=--dry-run")
+  }
+
   if options.rename is none and options.undo is none { return options }
   cli.read<Options>("misread", reject_repeats: true)
+}
+
+// If a NAME is forgotten there, as by an empty variable, a dry run would become a real one.
+fn has_skip_before_dry_run() -> Bool {
+  words = Env.args()
+  for at in 1..words.size {
+    if words[at - 1] == "--skip" and words[at] == "--dry-run" { return true }
+  }
+
+  false
 }
 
 table Exit   | code: u8 {
@@ -139,7 +166,7 @@ fn run_survey(options: Options) -> Exit {
 
   scanned = scan.read(options.folder.path())
   complain_of_gaps(scanned)
-  report = Report(scanned.tree, Skips(), options.lowest(), is_short: not options.all)
+  report = Report(scanned.tree, options.skips(), options.lowest(), is_short: not options.all)
   if not print_report(report) { return :failed }
 
   if not scanned.gaps.is_empty() {
@@ -172,7 +199,8 @@ fn run_rename(options: Options, log_file: cli.File) -> Exit {
 
   scanned = scan.read_open(top, top_path)
   complain_of_gaps(scanned)
-  steps = plan.steps(scanned.tree, Skips(), options.lowest(), typed(options.folder))
+  skips = options.skips()
+  steps = plan.steps(scanned.tree, skips, options.lowest(), typed(options.folder))
   log = RenameLog { top: top_path, changes: plan.changes(scanned.tree, steps) }
   failures = if options.dry_run {
     renaming.foresee(top, log.changes)
@@ -182,7 +210,7 @@ fn run_rename(options: Options, log_file: cli.File) -> Exit {
     }
   }
 
-  receipt = Receipt.of_renaming(scanned.tree, steps, failures, options.dry_run)
+  receipt = Receipt.of_renaming(scanned.tree, skips, steps, failures, options.dry_run)
   if not print_receipt(receipt) { return :failed }
   if not scanned.gaps.is_empty() { :incomplete } else if receipt.kept > 0 { :kept } else { :clean }
 }

@@ -6,12 +6,14 @@ import ./plan { Obstacle, Step }
 import ./rename_log { Change }
 import ./renaming { Failures, Undoing }
 import ./report { Line }
+import ./skipping { Skips }
 import ./tree { Tree }
 
 pub type Receipt { lines: List<Line> = [], pub readonly kept: Int = 0 }
 
 pub fn Receipt.of_renaming(
   tree: Tree,
+  skips: Skips,
   steps: [Step],
   failures: Failures,
   is_dry_run: Bool,
@@ -29,6 +31,7 @@ pub fn Receipt.of_renaming(
   }
 
   receipt.add_totals("renamed")
+  if skipping.count_line(tree, skips) is some(line) { receipt.lines.push(line) }
   if is_dry_run { receipt.lines.push("Dry run: nothing was changed.") }
   receipt
 }
