@@ -82,7 +82,7 @@ fn Options.skips(self) -> Skips {
 // A survey takes the last of an option that's repeated, but that's too loose for a change.
 fn read_options() -> Options {
   options = cli.read<Options>("misread")
-  if has_skip_before_dry_run() {
+  if not options.dry_run and has_skip_before_dry_run() {
     fail cli.invalid("misread", "--skip needs a name. To skip that one, write --skip=--dry-run")
   }
 

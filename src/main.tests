@@ -735,6 +735,7 @@ test "a skip that isn't a name, or that comes with --undo, is refused" with scen
 test "a skipped name may begin with a dash, but can't swallow --dry-run" with scenarios {
   with_files(["t/-rf", "t/--dry-run", "t/--help"], () => {
     expect_refusal("--rename log --skip --dry-run t", "--skip needs a name")
+    expect run_command("--rename log --skip --skip --dry-run t").stdout.ends_with(dry_run_line)
     expect run_command("--rename log --skip -rf --skip --help --skip=--dry-run t")
       == CommandResult { stdout: "0 renamed, 0 kept.\n3 skipped.\n" }
   })
