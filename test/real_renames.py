@@ -9,6 +9,7 @@ import time
 PROGRAM = os.environ["PROGRAM"]
 NAMES = [b"a", b"a b", b"a_b", b"a  b", b"-a", b"a\nb", b"caf\xe9", b'" to "', b"\x1b[2J\\", b"*",
          b"\xf4\x8f\xbb\xa9 x", b"a b.tar.gz", b"a_b.tar.gz", b"x" * 253 + b" y"]
+MISREAD = set(NAMES) - {b"a", b"a_b", b"a_b.tar.gz"}
 
 
 def run(*arguments):
@@ -81,6 +82,34 @@ def check_random_tree(seed):
     assert run("--undo", log, top)[0] == 0 and inodes(top) == before, seed
 
 
+def check_skipping(seed):
+    """Skips some names in the tree that check_random_tree has made."""
+    top, log = b"tree%d" % seed, f"skipping{seed}"
+    skips = random.Random(seed).sample(NAMES, 3)
+    options = [word for name in skips for word in [b"--skip", name]]
+    before = inodes(top)
+    ends = link_ends(before)
+    skipped = {inode: path for path, inode in before.items() if set(path.split(b"/")) & set(skips)}
+    count = sum(before.get(os.path.dirname(path)) not in skipped for path in skipped.values())
+    totals, count_line = run(*options, top)[1][-2:]
+    assert (int(totals.split()[0]), count_line) == (len(before) - len(skipped), f"{count} skipped."), seed
+
+    code, lines = run("--rename", log, *options, top)
+    after = inodes(top)
+    names = {inode: os.path.basename(path) for path, inode in after.items()}
+    assert all(names[inode] == os.path.basename(path) for inode, path in skipped.items()), seed
+    assert ends.items() <= link_ends(after).items(), seed
+    kept = sum(line.startswith("kept ") for line in lines)
+    assert (code, lines[-1]) == (min(kept, 1), count_line), seed
+    left = [path for path, inode in after.items() if inode not in skipped and names[inode] in MISREAD]
+    assert len(left) == kept, seed
+
+    # A kept name is skipped from now on if a folder above it was given one of the skipped names.
+    findings = sum(line.startswith("[") for line in run(*options, top)[1])
+    assert findings == sum(set(path.split(b"/")).isdisjoint(skips) for path in left), seed
+    assert run("--undo", log, top)[0] == 0 and inodes(top) == before, seed
+
+
 def check_long_paths():
     """The paths are far longer than Linux takes in one call, and too deep to walk a name at a time."""
     start = os.getcwd()
@@ -115,6 +144,8 @@ def check_campus():
         for i in range(185):
             os.link(f"{home}/notes", f"{home}/My Work/essay {i} (final).doc")
     before = inodes("campus")
+    assert run("--rename", "skipped.log", "--skip", "My Work", "--skip", "notes", "campus") == (
+        0, ["0 renamed, 0 kept.", "2,000 skipped."])
     assert run("--rename", "campus.log", "campus")[1][-1] == "186,000 renamed, 0 kept."
     assert run("campus") == (0, ["300,000 names surveyed, none misread."])
     assert run("--undo", "campus.log", "campus")[1][-1] == "186,000 restored, 0 kept."
@@ -129,5 +160,6 @@ def check_campus():
 os.symlink(".", "alias")
 for seed in range(200):
     check_random_tree(seed)
+    check_skipping(seed)
 check_long_paths()
 check_campus()
