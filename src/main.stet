@@ -15,7 +15,7 @@ import ./rename_log { RenameLog }
 import ./renaming
 import ./report { Report }
 import ./scan { Scan }
-import ./skipping { Skips }
+import ./skipping { Skips, is_skipped }
 import ./tree { is_name }
 
 claim never uses programs
@@ -190,6 +190,17 @@ fn new_log_refusal(log: Path, folder: Path) -> Refusal? {
 fn run_rename(options: Options, log_file: cli.File) -> Exit {
   claim before io.Folder.rename_new(_, _, _, _, _) { io.save_new_private returned _ }
   claim before io.save_new_private(_, _, _) { io.is_within returned false }
+
+  // No skipped entry is in the log, whose changes are the only renames that are tried.
+  claim before renaming.carry_out(_, log, _) {
+    any scan.read_open(_, _) returned scanned {
+      every change in log.changes {
+        any id in 0..scanned.tree.entries.size {
+          change.path == scanned.tree.path(id) and not is_skipped(scanned.tree, options.skips(), id)
+        }
+      }
+    }
+  }
 
   top = io.Folder.open_to_edit(options.folder.path())
   top_path = scan.real_path(options.folder.path())

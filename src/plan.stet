@@ -2,7 +2,7 @@
 import ./effect { Rank }
 import ./rename_log { Change }
 import ./replacement { is_suggested }
-import ./skipping { Skips }
+import ./skipping { Skips, is_skipped }
 import ./survey { Finding }
 import ./tree { Id, Tree, is_name, is_renamed, link_survives }
 
@@ -17,11 +17,13 @@ pub data Step { entry: Id, rank: Rank, new_name: List<u8>, obstacle: Obstacle? }
 // the top's path as the user typed it, which the links in the tree may use too.
 pub fn steps(tree: Tree, skips: Skips, lowest: Rank, given_path: [u8]) -> List<Step> {
   claim every step in result { is_sound(tree, step) }
+  claim every step in result { not is_skipped(tree, skips, step.entry) }
 
   needed = tree.needed_names([tree.entries[tree.top].name, last_name(given_path)])
   var planned = List<Step>()
   survey.each_finding(tree, skips, finding => {
     invariant every step in planned { is_sound(tree, step) }
+    invariant every step in planned { not is_skipped(tree, skips, step.entry) }
 
     Finding { entry, rank, replacement, .. } = finding
     if Int(rank) >= Int(lowest) {

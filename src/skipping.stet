@@ -2,6 +2,7 @@
 //
 // They stay in the snapshot, since another name may still hit one or clash with it, and a link
 // among them may need a name that isn't skipped.
+import ./span { is_within }
 import ./tree { Id, Tree }
 
 // The names that were given with --skip.
@@ -17,12 +18,31 @@ pub spec fn is_skipped(tree: Tree, skips: Skips, id: Id) -> Bool {
 
 // For each entry, whether it's skipped.
 pub fn marks(tree: Tree, skips: Skips) -> List<Bool> {
+  claim result.size == tree.entries.size
+  claim every id in 0..result.size { result[id] == is_skipped(tree, skips, id) }
+
   var skipped = List.filled(tree.entries.size, false)
   for id in tree.top + 1..tree.entries.size {
+    invariant every done in 0..id { skipped[done] == is_skipped(tree, skips, done) }
+
     skipped[id] = skipped[tree.entries[id].parent] or skips.has(tree.entries[id].name)
   }
 
   skipped
+}
+
+// Nothing is skipped but an entry with one of the names, and all that's inside it.
+pub proof fn skips_just_what_is_named(tree: Tree, skips: Skips, id: Id) {
+  require tree.top <= id < tree.entries.size
+  claim is_skipped(tree, skips, id) == any named in tree.top + 1..tree.entries.size {
+    is_within(tree, id, named) and skips.has(tree.entries[named].name)
+  }
+
+  decreases id
+
+  if id > tree.top {
+    skips_just_what_is_named(tree, skips, tree.entries[id].parent)
+  }
 }
 
 // How many of the entries below the top aren't skipped.

@@ -45,6 +45,7 @@ data Misreading { mishandlings: List<Mishandling>, pieces: List<Piece> }
 // of n names may hit all the others.
 pub fn each_finding(tree: Tree, skips: Skips, handle: fn(Finding)) {
   claim before pass_on(finding, _) { is_finding(tree, finding) }
+  claim before pass_on(finding, _) { not is_skipped(tree, skips, finding.entry) }
 
   // No misread name is left out, unless it's skipped.
   claim every id in tree.top + 1..tree.entries.size {
