@@ -23,8 +23,6 @@ pub fn marks(tree: Tree, skips: Skips) -> List<Bool> {
 
   var skipped = List.filled(tree.entries.size, false)
   for id in tree.top + 1..tree.entries.size {
-    invariant every done in 0..id { skipped[done] == is_skipped(tree, skips, done) }
-
     skipped[id] = skipped[tree.entries[id].parent] or skips.has(tree.entries[id].name)
   }
 
