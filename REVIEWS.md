@@ -65,3 +65,94 @@ Each of these was seen. None is counted as a bug, but each could hurt.
   files were skipped.
 
 NFS, power cuts, and a folder that's moved out at the moment of a rename weren't tried.
+
+## 2027-01-09, at "Say plainly what the proofs take on trust, and which links renaming can break"
+This looked where the review above didn't, and found three more bugs. That review's bug is still open.
+The commands are for bash.
+
+### Bug 1: a name that bash's `read` turns into another's is ranked `harmless`
+
+    mkdir -p 't/ann lee'
+    touch 't/ann lee/thesis' t/$'ann lee\x01 '
+    misread t
+    (cd t; find . -type f -name 'ann*' | while read f; do rm -r "$f"; done)
+
+**The right answer** for the second name is `folder`, or `unchecked` since shells differ. The last line is
+README.md's own `read` mishandling, in the bash 5.2 that it names. It's given only that file, and it
+removes the whole folder `ann lee`, in both the C and the UTF-8 locale. Bash drops the `\x01` with the blank.
+
+**The program** prints this, and `--at-least own` lists nothing and exits with 0:
+
+    [harmless] "ann lee\x01 "
+      …
+      read: in its folder, "ann lee\x01 " becomes "ann lee\x01"
+        no other entry is hit
+
+In a UTF-8 locale, bash also misreads what follows the first byte of an unfinished character in the
+middle of a name. README.md leaves that out only before a line break.
+
+| Name | What bash does | What the program says |
+|-|-|-|
+| `$'J\\os\xc3\x01\xa9'` | `read f` gives `José`, and that folder was removed | `harmless` |
+| `$'a\xe9\\\\'` | `read f` joins it to the next name, which should rank `unchecked` | `harmless` |
+| `$'\x7f\xe9\x01'` | Even `IFS= read -r f` gives `$'\x7f\xe9'`, and that folder was removed | no finding |
+
+Nobody types these by accident, but a student can make them on purpose.
+
+### Bug 2: one folder with a `*` in its name makes a survey take minutes
+
+    mkdir -p c/s{0..19999} 'c/s0/MNIST 28 * 28/data'
+    (cd c/s0/MNIST*/data; seq -f %g.jpg 100000 | xargs touch)
+    time misread c
+
+**The right answer** is the same report in a few seconds. There are 120,002 names, and just one has a
+wildcard. README.md gives 3 s for half a million, and warns of wildcards only by the thousand. With the
+folder called `MNIST 28 x 28`, it takes 0.6 s.
+
+**The program** takes 150 to 180 s, and prints nothing meanwhile. Its one finding lists no path below the
+folder. With the name `*** OLD ***` it takes 82 s. `--rename LOG --dry-run --skip data` takes 160 s, though
+all the files are skipped. The time grows with the files in the folder: 5,000 take 6 s. The review above
+saw a mild case of this, with `[old]`.
+
+### Bug 3: renaming breaks a link that names FOLDER and goes on from there
+
+    mkdir -p export/hw/hw/hw
+    ln -s export mnt
+    touch 'export/hw/hw/My Notes'
+    ln -s "$PWD/mnt/hw/hw/My Notes" export/hw/hw/link
+    misread --rename log export/hw/hw
+
+**The right answer** is `kept "My Notes": the link "link" needs it`. README.md says that a link which comes
+back through a link outside is safe if "its target names FOLDER itself, by its last name, and goes on from
+there", as this one does. NOTES.md says so too. It's also the answer without the empty, innermost `hw`.
+
+**The program** prints `renamed "My Notes" to "My_Notes"` and exits with 0, and the link is broken. This
+is rare, since the same name has to be above FOLDER and in it.
+
+### For the owner to decide
+Each of these was seen. None is counted as a bug, but each could hurt.
+1. **A clash can pair a file with the wrong partner.** Beside an older `A_B.dbf`, `A B.shp` became `A_B.shp`
+   and `A B.dbf` became `A_B-2.dbf`. So a program that pairs files by name now opens the wrong table.
+   Likewise `My Photo.jpg` became `My_Photo-2.jpg`, but its `._My Photo.jpg` became `._My_Photo.jpg`.
+   Should README.md warn of it?
+2. **Undoing doesn't look at links.** A link that was made to a new name broke, with exit code 0. And a log
+   that's undone again takes back a name that the student has since chosen, if it's the same as the
+   replacement. Should README.md warn of either?
+3. **Shell options aren't modeled, and README.md doesn't list that.** Under bash's `extglob`, the name `!(a)`
+   expands to the rest of its folder, and `+(bob)` to the folder bob. Both rank `harmless`.
+4. **A student can stop a name from being renamed,** even another student's, by making a link to it. It's
+   reported as `kept`, but only removing the link or renaming by hand gets past that.
+
+### What else was tried
+- 3,100 names that the survey calls safe or suggests, with every byte, through seven mishandlings in dash
+  and in bash under both locales. 4,500 more, with control bytes, broken UTF-8, quotes and blanks, each
+  beside a folder with the name that a real shell made of it. Only bug 1 came of those.
+- `eval` on paths from the top, with quotes, braces and wildcards across several names, in 60 random trees.
+  No path hit anything worse than its rank allows.
+- Pipes, sockets, hard links, a link to itself, a 4,095-byte target, the largest user id and file size,
+  and times at both ends of 64 bits. Names, FOLDER, LOG and NAME with the characters that Stet uses to
+  escape bytes. Renaming and then undoing brought back every name.
+- Replacements in Hindi, Thai and Persian, and with emoji or combining accents.
+- A forgotten or empty LOG or FOLDER, `-` for either, and a NAME with a comma, `=` or `@`.
+
+Mount points, NFS, other shells and other versions of bash weren't tried.
