@@ -777,3 +777,23 @@ test "a skipped part that can't be read still makes the run incomplete" with sce
 test "the help describes --skip" with scenarios {
   with_files([], () => { expect run_command("--help").stdout.contains("--skip NAME") })
 }
+
+test "a name that makes eval define a function ranks as code" with scenarios {
+  with_files(["t/ann/()(sh x)", "t/ann/notes", "t/ann/x", "t/bob/thesis"], () => {
+    expect run_command("--at-least other t")
+      == CommandResult { stdout: "6 names surveyed, 1 misread: 1 code.\n" }
+  })
+}
+
+test "other names with parentheses don't" with scenarios {
+  with_files(["t/() sh y", "t/( )(sh z)", "t/essay (1)", "t/(1) essay", "t/f()"], () => {
+    expect run_command("--rename a.log --at-least code t") == CommandResult {
+      stdout: """
+        renamed "( )(sh z)" to "sh_z"
+        renamed "() sh y" to "sh_y"
+        2 renamed, 0 kept.
+
+        """,
+    }
+  })
+}
