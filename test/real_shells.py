@@ -1,9 +1,10 @@
 #!/usr/bin/env python3
 """Compares the survey of random trees with what real shells, xargs and Linux do with their names.
 
-The shells only print the words that they get. `eval` is only given names that can't start a command.
+The shells only print the words that they get. `eval` is only given names that can't start a program.
 An argument sets the number of trees. They have two owners if this runs as root.
 """
+import itertools
 import os
 import random
 import re
@@ -18,6 +19,10 @@ SET_PARTS = [b"a", b"b", b"-", b"-", b"^", b"!", b"[", b"]", b"\\", b":", b"=", 
              "é".encode(), "Ł".encode(), b"[=a=]", b"[.a.]", b"[:alpha:]", b"[:word:]", b"[:no:]"]
 EVAL_PARTS = [b"a", b"b", b"a", b" ", b"'", b"'", b'"', b'"', b"''", b"'a b'", b'"*"', b"\\", b"*", b"?",
               b"[ab]", b"{", b"}", b",", b"{a,b}", b"{a..b}", b"{a}", b"~", b"a=", b":", b"#", b")"]
+# Each number is how many of those parts a name may have.
+GRAMMAR_PARTS = [(5, [b"a", b" ", b"(", b")"]),
+                 (3, [b"a", b" a", b" ", b"\t", b"\r", b"(", b")", b"()", b"(a)", b"{", b"}", b"'", b"\\", b"=",
+                      b"!", b"#", b";", b"&", b"|", b"`", b"$", b"<", b"\n"])]
 LINK_TARGETS = [b".", b"..", b"a", b"../b", b"b/a", b"gone"]
 
 # Each prints the words that a command would get for $f.
@@ -56,6 +61,11 @@ def make_flat(top, names):
     os.makedirs(top)
     for name in set(names) - {b".", b".."}:
         open(os.path.join(top, name), "w").close()
+
+
+def all_names(parts_by_count):
+    return sorted({b"".join(chosen) for most, parts in parts_by_count for count in range(1, most + 1)
+                   for chosen in itertools.product(parts, repeat=count)})
 
 
 def entries(top):
@@ -213,6 +223,21 @@ def check_eval(rng, top):
                 assert reading["has_pattern"] or reading["words"] == words, context
 
 
+def check_code(top):
+    """A name that ranks below code runs no command under eval, and leaves the next command as it was."""
+    names = all_names(GRAMMAR_PARTS)
+    make_flat(top, [])
+    for number, name in enumerate(names):  # Each is alone, so that no hit can raise its rank.
+        make_flat(top + b"/%d" % number, [name])
+    worse = {os.path.basename(entry) for entry, rank in survey(top)[1].items() if rank >= RANKS.index("code")}
+    mild = [name for name in names if name not in worse]
+    script = """(PATH=; exec 3>&1; a() { printf 'RAN\\0' >&3; }
+                 command eval "show $f"; show NEXT; wait) 2> /dev/null"""
+    for shell in SHELLS[:2]:
+        for name, words in zip(mild, real_words(*shell, script, [(top, name) for name in mild]), strict=True):
+            assert b"RAN" not in words and words[-1:] == [b"NEXT"], (shell, name, words)
+
+
 def check_listings(top, readings):
     """A name that gets mixed up with the next one in a listing is reported as unchecked."""
     jobs = [os.path.split(entry) for entry in entries(top)]
@@ -272,6 +297,7 @@ def main():
         check_sets(random.Random(seed), top + b"-sets")
         check_eval(random.Random(seed), top + b"-eval")
     check_endings(os.path.realpath("endings").encode())
+    check_code(os.path.realpath("code").encode())
 
 
 main()
