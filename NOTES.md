@@ -49,7 +49,8 @@ Renaming doesn't refuse a disk such as NFS, where rules 10 and 11 have the gaps 
   with it is listed too. A folder with such a name doesn't spoil the paths below it.
 - To `eval`, a name is code if it has a line break, one of ``$`;&|<>``, a `~` after a blank, `=`, `:`
   or nothing, or a `}` that may close a list, even in quotes. So is a word that has both a wildcard and
-  a quoted sign, as `'*'?` does. The survey doesn't work out what code would do.
+  a quoted sign, as `'*'?` does, and a name that begins with `(` and then `)`, with any blanks before or
+  between them. The survey doesn't work out what code would do.
 - A piece of a path counts against each folder in whose name it's cut off, at its start or its end. It
   also counts against the last name that the mishandling spoils, unless it ends before that name begins.
   A piece that a name's own first blank cuts off, as `./ann/` is in `./ann/ a`, ends in that name.

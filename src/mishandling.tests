@@ -62,6 +62,12 @@ test "a second shell" {
   expect shown(:eval, "notes~") == "<notes~>"
 }
 
+test "empty parentheses are code only at the start" {
+  expect shown(:eval, each("()", "()(sh x)", " \t( \t) y", "()'")) == "code<(>"
+  expect shown(:eval, each("f()", "a ()", "./()a", "(1) a", "(())", "(\r)", "''()", "("))
+    == "broken"
+}
+
 test "a second shell's words" {
   expect shown(:eval, `a 'b (1)'"\"\c"\ d ''`) == `<a><b (1)"\c d><>`
   expect shown(:eval, "'a b'* '*' a#b #c d") == "pattern<a b*><*><a#b>"

@@ -1,6 +1,8 @@
 // What `eval` makes of a name, when a second shell reads it as a part of a command.
 part of mishandling
 
+const blanks = ascii_set(" \t")
+
 fn eval_pieces(text: [u8]) -> List<Piece> {
   claim if is_plain(text) { is_intact(result, text) }
   claim if Mishandling.eval.must_misread(text) { result is [:code(_)] }
@@ -31,7 +33,13 @@ fn first_code(text: [u8]) -> u8? {
     if is_code { return byte }
   }
 
-  none
+  if defines_function(text) { '(' } else { none }
+}
+
+// After a command's name, `()` makes what follows the body of a function that replaces the command.
+fn defines_function(text: [u8]) -> Bool {
+  open = text.skip(0, blanks)
+  text.get(open) == '(' and text.get(text.skip(open + 1, blanks)) == ')'
 }
 
 // Whether the text ends as `{1F-3A` does, so that a `}` after it expands nothing. Any other `}` may
