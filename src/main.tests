@@ -797,3 +797,28 @@ test "other names with parentheses don't" with scenarios {
     }
   })
 }
+
+test "a name that bash's read turns into another's ranks as unchecked" with scenarios {
+  with_files(["t/ann lee/thesis", "t/ann lee\u{1} "], () => {
+    expect run_command("--at-least other t")
+      == CommandResult { stdout: "3 names surveyed, 2 misread: 1 unchecked, 1 harmless.\n" }
+  })
+}
+
+test "such a name is a finding by itself, and the names below it aren't" with scenarios {
+  with_files(
+    ["t/d\u{1}/notes", "t/x\u{1}y", "t/x\u{2}y", "t/x\u{7f}y", "t/Icon\r", `t/é\z`],
+    () => {
+      expect run_command("--rename a.log --dry-run t") == CommandResult {
+        stdout: """
+          renamed "d\\x01" to "d"
+          renamed "x\\x01y" to "x_y"
+          renamed "é\\\\z" to "é_z"
+          3 renamed, 0 kept.
+          Dry run: nothing was changed.
+
+          """,
+      }
+    },
+  )
+}

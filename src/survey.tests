@@ -165,6 +165,18 @@ test "a folder that ends partway through a character spoils no path below it" {
   }
 }
 
+test "a name that bash may garble ranks as unchecked" {
+  name: List<u8> = each(
+    concat([`J\os`, [0xc3, 0x01, 0xa9]]),
+    ['a', 0xe9, '\\', '\\'],
+    [0x7f, 0xe9, 0x01],
+    ['a', 0xe2, 0x82, '\n', 'b'],
+  )
+  var sample = tree_of([])
+  _ = sample.add(sample.top, name, :file, 1)
+  expect ranks_by_path(sample).values() == [:unchecked]
+}
+
 table Name | text: Str {
   plain    | "a"
   spaced   | "a bob"
