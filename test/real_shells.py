@@ -23,6 +23,8 @@ EVAL_PARTS = [b"a", b"b", b"a", b" ", b"'", b"'", b'"', b'"', b"''", b"'a b'", b
 GRAMMAR_PARTS = [(5, [b"a", b" ", b"(", b")"]),
                  (3, [b"a", b" a", b" ", b"\t", b"\r", b"(", b")", b"()", b"(a)", b"{", b"}", b"'", b"\\", b"=",
                       b"!", b"#", b";", b"&", b"|", b"`", b"$", b"<", b"\n"])]
+BYTE_PARTS = [(4, [b"a", b" ", b"\\", b"\x01", b"\x7f", b"\xc3", b"\xe9", b"\xa9"]),
+              (3, [b"a", b"\t", b"\\", b"'", b"\x01", b"\x81", b"\xe2\x82", b"\xf0", b"\xff"])]
 LINK_TARGETS = [b".", b"..", b"a", b"../b", b"b/a", b"gone"]
 
 # Each prints the words that a command would get for $f.
@@ -73,14 +75,14 @@ def entries(top):
                   for folder, folders, files in os.walk(top) for name in folders + files)
 
 
-def real_words(shell, locale, script, jobs):
+def real_words(shell, locale, script, jobs, stdin=None):
     """Returns the words for each job, which is a working folder and the text in $f."""
     program = f"""
         shopt -u globskipdots 2> /dev/null
         show() {{ for word; do printf '%s\\0' "$word"; done; }}
         while [ $# -gt 0 ]; do cd "$1"; f=$2; shift 2; {script}; printf 'END\\0'; done"""
     out = subprocess.run([shell, "-c", program, shell, *(part for job in jobs for part in job)],
-                         env={**os.environ, "LC_ALL": locale}, stdout=subprocess.PIPE, check=True)
+                         env={**os.environ, "LC_ALL": locale}, input=stdin, stdout=subprocess.PIPE, check=True)
     return [[word for word in words.split(b"\0") if word]
             for words in out.stdout.split(b"END\0")[:-1]]
 
@@ -146,6 +148,16 @@ def survey(top):
 
 def reading_in_folder(readings, name, folder, text):
     return readings.get((name, folder, text, os.path.join(folder, text)))
+
+
+def ranks_apart(top, pairs):
+    """Ranks each name with nothing beside it but the folder that it's paired with, if there's one."""
+    for number, (name, folder) in enumerate(pairs):
+        make_flat(top + b"/%d" % number, [name])
+        if folder:
+            os.mkdir(top + b"/%d/" % number + folder)
+    ranks = survey(top)[1]
+    return [ranks.get(top + b"/%d/" % number + name, 0) for number, (name, _) in enumerate(pairs)]
 
 
 def check_ranks(ranks, readings):
@@ -226,11 +238,8 @@ def check_eval(rng, top):
 def check_code(top):
     """A name that ranks below code runs no command under eval, and leaves the next command as it was."""
     names = all_names(GRAMMAR_PARTS)
-    make_flat(top, [])
-    for number, name in enumerate(names):  # Each is alone, so that no hit can raise its rank.
-        make_flat(top + b"/%d" % number, [name])
-    worse = {os.path.basename(entry) for entry, rank in survey(top)[1].items() if rank >= RANKS.index("code")}
-    mild = [name for name in names if name not in worse]
+    ranks = ranks_apart(top, [(name, None) for name in names])
+    mild = [name for name, rank in zip(names, ranks) if rank < RANKS.index("code")]
     script = """(PATH=; exec 3>&1; a() { printf 'RAN\\0' >&3; }
                  command eval "show $f"; show NEXT; wait) 2> /dev/null"""
     for shell in SHELLS[:2]:
@@ -261,6 +270,27 @@ def check_endings(top):
             assert (words != [text, b"NEXT"]) == (RANKS.index("unchecked") in reading["ranks"]), (text, words)
     check_ranks(ranks, readings)
     check_renames(top, renames)
+
+
+def check_reads(top):
+    """A name isn't played down beside a folder whose name any shell reads in its place."""
+    others = [form % bytes([byte]) for byte in range(1, 256) if byte != ord("/")
+              for form in [b"a a%s ", b" %sa", b"a\\%sa", b"a%s\\\\"]]
+    names = all_names(BYTE_PARTS) + others
+    ranks = ranks_apart(top + b"/alone", [(name, None) for name in names])
+    mild = [name for name, rank in zip(names, ranks) if rank < RANKS.index("code")]
+    listing = b"".join(name + b"\nNEXT\n" for name in mild)
+    pairs = set()
+    for way, shell in itertools.product(["lines", "read"], SHELLS):
+        [words] = real_words(*shell, SCRIPTS[way].split(" | ")[1], [(top, b"")], listing)
+        answers = b"\0".join(words + [b""]).split(b"NEXT\0")[:-1]
+        for name, answer in zip(mild, answers, strict=True):
+            assert answer == b"" or answer.endswith(b"\0"), (shell, way, name, "is joined to the next")
+            pairs |= {(name, word) for word in answer.split(b"\0") if word not in (b"", b".", b"..", name)}
+
+    pairs = sorted(pairs)
+    for pair, rank in zip(pairs, ranks_apart(top + b"/beside", pairs)):
+        assert RANKS[rank] == "folder", (pair, RANKS[rank])
 
 
 def check_renames(top, renames):
@@ -298,6 +328,7 @@ def main():
         check_eval(random.Random(seed), top + b"-eval")
     check_endings(os.path.realpath("endings").encode())
     check_code(os.path.realpath("code").encode())
+    check_reads(os.path.realpath("reads").encode())
 
 
 main()
