@@ -23,6 +23,8 @@
 12. A link that the survey saw working leads to the same entry after renaming.
 13. LOG is safely on disk before anything is renamed, and only its owner can read it.
 14. A skipped name is never renamed, and never gets a finding.
+15. Unless skipped, a name that a modeled mishandling runs as code, or turns into another entry's name,
+    ranks above `harmless`.
 
 Renaming doesn't refuse a disk such as NFS, where rules 10 and 11 have the gaps that README.md gives.
 
@@ -47,6 +49,8 @@ Renaming doesn't refuse a disk such as NFS, where rules 10 and 11 have the gaps 
 - So does a name that ends partway through a UTF-8 character, under `lines` and `read`: its last bytes
   are one from C2 to FD, and fewer continuation bytes than that calls for. What other shells would hit
   with it is listed too. A folder with such a name doesn't spoil the paths below it.
+- Bash's `read` is taken to garble a name by that name's own bytes alone, so a folder with such a name
+  makes no findings of the names below it. The hits that other shells would make are listed too.
 - To `eval`, a name is code if it has a line break, one of ``$`;&|<>``, a `~` after a blank, `=`, `:`
   or nothing, or a `}` that may close a list, even in quotes. So is a word that has both a wildcard and
   a quoted sign, as `'*'?` does, and a name that begins with `(` and then `)`, with any blanks before or
@@ -63,7 +67,6 @@ Renaming doesn't refuse a disk such as NFS, where rules 10 and 11 have the gaps 
 - A reading from the top is listed only if it does some harm that the finding doesn't have yet.
   For a path below the name, only that harm and the reading's worst are listed. A hit that's listed
   as `other` may not be listed again for a path to which it's `own`.
-- A name that no mishandling changes isn't a finding, even if it has a control character in it.
 - A replacement keeps ASCII letters and digits, `._-+` and visible characters beyond ASCII. Words are
   joined with `_`, a clash gets `-2` before the extension, and a name with nothing left is `unnamed`.
   Names that differ only in ASCII case count as a clash. The number goes before `.tar`, in lower case,

@@ -4,11 +4,15 @@ part of survey
 pub spec fn is_finding(tree: Tree, finding: Finding) -> Bool {
   tree.top < finding.entry < tree.entries.size
     and replacement.is_suggested(tree, finding.entry, finding.replacement)
-    and not finding.readings.is_empty()
+    and gives_a_reason(finding)
     and lists_only_real_harm(tree, finding)
     and ranks_as_its_worst_harm(finding)
     and plays_nothing_down(tree, finding)
     and answers_for_its_cuts(tree, finding)
+}
+
+spec fn gives_a_reason(finding: Finding) -> Bool {
+  not finding.readings.is_empty() or finding.garbling is not none
 }
 
 // Each reading is of a path that the name answers for, and each of its effects is real.
@@ -19,12 +23,14 @@ pub spec fn lists_only_real_harm(tree: Tree, finding: Finding) -> Bool {
     and every id in finding.unread {
       is_unread(tree, finding.entry, id) or is_at_risk(tree, finding.entry, id)
     }
+    and if finding.garbling is not none { has_garbled_name(tree, finding.entry) }
 }
 
 pub spec fn ranks_as_its_worst_harm(finding: Finding) -> Bool {
   every rank: Rank {
     (Int(finding.rank) <= Int(rank))
-      == ((finding.unread.is_empty() or Int(Rank.unchecked) <= Int(rank))
+      == (((finding.unread.is_empty() and finding.garbling is none)
+          or Int(Rank.unchecked) <= Int(rank))
         and every reading in finding.readings {
           every effect in reading.effects { Int(effect.rank) <= Int(rank) }
         })
@@ -47,6 +53,9 @@ pub spec fn plays_nothing_down(tree: Tree, finding: Finding) -> Bool {
       if is_unread(tree, finding.entry, id) {
         finding.unread.has(id) and Int(finding.rank) >= Int(Rank.unchecked)
       }
+    }
+    and if has_garbled_name(tree, finding.entry) {
+      finding.garbling is not none and Int(finding.rank) >= Int(Rank.unchecked)
     }
 }
 
@@ -78,6 +87,10 @@ pub proof fn unfinished_names_are_unchecked(tree: Tree, finding: Finding) {
     prove pieces.last() is some(piece)
       and causes(tree, finding.entry, start_of(tree, finding.entry, :in_folder), piece, :unchecked)
   }
+}
+
+spec fn has_garbled_name(tree: Tree, id: Id) -> Bool {
+  tree.entries.get(id) is some(entry) and may_be_garbled(entry.name)
 }
 
 spec fn is_folder(tree: Tree, id: Id) -> Bool { tree.entries.get(id)?.kind is some(:folder(_)) }

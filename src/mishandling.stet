@@ -131,6 +131,27 @@ pub fn unfinished_size(text: [u8]) -> Size {
   if text.size - start < full_size { text.size - start } else { 0 }
 }
 
+// What makes bash's `read` turn a name into some other. The survey makes no guess at which, so the
+// pieces are still those that other shells would get.
+pub type Garbling =
+  | escape_byte      // \x01, with which bash marks its own quoting
+  | unfinished_char  // directly before a backslash or a line break
+
+pub spec fn may_be_garbled(name: [u8]) -> Bool {
+  name.has(0x01) or any at in 0..name.size { name[at] is '\\' | '\n' and ends_partway(name[..at]) }
+}
+
+pub fn garbling_of(name: [u8]) -> Garbling? {
+  claim (result is not none) == may_be_garbled(name)
+
+  if name.has(0x01) { return :escape_byte }
+  for at, byte in name {
+    if byte is '\\' | '\n' and unfinished_size(name[..at]) > 0 { return :unfinished_char }
+  }
+
+  none
+}
+
 // The parts between the separators, apart from empty ones.
 fn words(text: [u8], separators: [u8]) -> List<List<u8>> {
   claim if text.size > 0 and text.all(byte => not separators.has(byte)) {

@@ -1,7 +1,8 @@
 // Suggests safe names in place of those that a script would misread.
 import ./escape
 import ./mishandling {
-  Mishandling, ends_partway, is_plain, is_plain_byte, is_short, unfinished_size,
+  Mishandling, ends_partway, garbling_of, is_plain, is_plain_byte, is_short, may_be_garbled,
+  unfinished_size,
 }
 import ./tree { Id, Tree, max_name_bytes }
 
@@ -9,9 +10,12 @@ const max_extension_bytes = 10  // A longer ending is taken for a part of the na
 const longest_suffix = "-9223372036854775807"
 
 pub fn is_misread(name: [u8]) -> Bool {
-  claim result == Mishandling.all.any(mishandling => mishandling.misreads(name))
+  claim result
+    == (Mishandling.all.any(mishandling => mishandling.misreads(name)) or may_be_garbled(name))
 
-  not is_plain(name) and Mishandling.all.any(mishandling => mishandling.misreads(name))
+  not is_plain(name)
+    and (Mishandling.all.any(mishandling => mishandling.misreads(name))
+      or garbling_of(name) is not none)
 }
 
 // Whether the name means nothing to any mishandling, and isn't one that every folder has.
@@ -143,6 +147,7 @@ pub proof fn safe_names_pass(name: [u8], mishandling: Mishandling) {
   require is_safe_name(name)
 
   claim if mishandling.pieces(name) returns pieces { pieces is [:literal(word)] and word == name }
+  claim not may_be_garbled(name)
 }
 
 type Namer {

@@ -2,7 +2,7 @@
 import io
 import ./effect { Effect, Rank }
 import ./escape { quoted }
-import ./mishandling { Piece }
+import ./mishandling { Garbling, Piece }
 import ./skipping { Skips }
 import ./survey { Finding, Reading }
 import ./tree { Id, Tree }
@@ -73,6 +73,7 @@ fn finding_lines(tree: Tree, finding: Finding, is_short: Bool) -> List<Line> {
   lines.push("[{finding.rank.name}] {quoted(tree.path(finding.entry))}")
   lines.push("  rename to {quoted(finding.replacement)}")
   if tree.entries[tree.entries[finding.entry].parent].may_hide_names() { lines.push(may_be_taken) }
+  if finding.garbling is some(garbling) { lines.push("  {garbling_text(garbling)}") }
 
   limit = if is_short { short_list_size } else { Size.max_items() }
   for id in finding.unread.first_items(limit) { lines.push("  {unread_text(tree, id)}") }
@@ -91,6 +92,15 @@ fn finding_lines(tree: Tree, finding: Finding, is_short: Bool) -> List<Line> {
   if finding.readings.size > limit { lines.push("  {more(finding.readings.size - limit)}") }
 
   lines
+}
+
+fn garbling_text(garbling: Garbling) -> Text {
+  cause = match garbling {
+    :escape_byte => `the byte "\x01"`
+    :unfinished_char => "an unfinished character before a backslash or a line break"
+  }
+
+  "bash's read may garble a name with {cause}, so it may hit anything"
 }
 
 fn unread_text(tree: Tree, id: Id) -> Text {

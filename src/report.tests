@@ -148,3 +148,33 @@ test "a name that ends partway through a character joins the next line" {
 
     """
 }
+
+test "a name that bash may garble says why, beside the hits that other shells would make" {
+  var sample = tree_of(["a", "a \u{1}", "x\u{1}y"])
+  _ = sample.add(sample.top, concat([latin_cafe, `\s`]), :file, 1)
+  expect text_of(sample) == """
+    [unchecked] "a \\x01"
+      rename to "a-2"
+      bash's read may garble a name with the byte "\\x01", so it may hit anything
+      split, unquoted, xargs, eval: in its folder, "a \\x01" becomes "a" "\\x01"
+        "a" hits the file "a" of user 1
+
+    [unchecked] "caf\\xe9\\\\s"
+      rename to "caf_s"
+      bash's read may garble a name with an unfinished character before a backslash or a line break, so it may hit anything
+      read, xargs, eval: in its folder, "caf\\xe9\\\\s" becomes "caf\\xe9s"
+        no other entry is hit
+
+    [unchecked] "x\\x01y"
+      rename to "x_y"
+      bash's read may garble a name with the byte "\\x01", so it may hit anything
+
+    4 names surveyed, 3 misread: 3 unchecked.
+
+    """
+}
+
+test "that takes no hit's place in a short report, and lowers no rank" {
+  short = text_of(tree_of(["* \u{1}", "a", "b", "c", "d", "e/"]))
+  expect short.starts_with(`[folder] "* \x01"`) and short.count(" hits ") == 5
+}

@@ -73,6 +73,8 @@ const names: List<Text> = [
   "'*'?",
   "a #b",
   `a\`,
+  "a\u{1}",
+  "a \u{1}",
 ]
 
 const link_targets: List<Text> = [".", "..", "../a", "b/a", "/etc", "/srv/top/a"]

@@ -6,7 +6,9 @@ import ./effect {
   Effect, Outcome, Rank, causes, does_at_most, due_rank, effects_of, is_sound, may_do_harm,
   rank_of_hit, worst_rank,
 }
-import ./mishandling { Mishandling, Piece, ends_partway, is_intact, is_plain }
+import ./mishandling {
+  Garbling, Mishandling, Piece, ends_partway, garbling_of, is_intact, is_plain, may_be_garbled,
+}
 import ./replacement { is_misread, renames_in }
 import ./skipping { Skips, is_skipped }
 import ./span { Span, is_within, spans_of }
@@ -33,6 +35,7 @@ pub data Finding {
   // Worst first. A folder's name also spoils the paths below it, so some may be meant for those.
   readings: List<Reading>,
   unread: List<Id>,  // the entries below which it spoils paths that the snapshot doesn't have
+  garbling: Garbling?,
 }
 
 // An entry whose path is misread in these ways, because of its own name or a folder's above it.
@@ -96,7 +99,7 @@ fn examine(tree: Tree, cuts: Cuts, entry: Id, replacement: [u8]) -> Finding {
   claim ranks_as_its_worst_harm(result)
   claim plays_nothing_down(tree, result)
   claim answers_for_its_cuts(tree, result)
-  claim if is_misread(tree.entries[entry].name) { not result.readings.is_empty() }
+  claim if is_misread(tree.entries[entry].name) { gives_a_reason(result) }
 
   spoiled = spoiled_by(tree, entry)
   own_unread = spoiled.map(path => path.id).filter(id => tree.entries[id].may_hide_names())
@@ -111,7 +114,9 @@ fn examine(tree: Tree, cuts: Cuts, entry: Id, replacement: [u8]) -> Finding {
   readings.sort_by_int(reading => -Int(reading.rank()))
 
   var rank = readings.first()?.rank() else :harmless
-  if not unread.is_empty() and Int(rank) < Int(Rank.unchecked) { rank = :unchecked }
+  garbling = garbling_of(tree.entries[entry].name)
+  is_unchecked = not unread.is_empty() or garbling is not none
+  if is_unchecked and Int(rank) < Int(Rank.unchecked) { rank = :unchecked }
   prove all_at_most(readings, rank)
   prove all_at_most(unsorted, rank)
   prove every way: Mishandling { is_covered(tree, entry, entry, :in_folder, way, rank) }
@@ -120,7 +125,7 @@ fn examine(tree: Tree, cuts: Cuts, entry: Id, replacement: [u8]) -> Finding {
     covers_cuts(tree, cuts, entry, rank, tree.entries.size)
   }
 
-  Finding { entry, replacement, rank, readings, unread }
+  Finding { entry, replacement, rank, readings, unread, garbling }
 }
 
 fn Reading.rank(self) -> Rank { worst_rank(@effects) }

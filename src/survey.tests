@@ -438,6 +438,7 @@ fn model_harms(sample: Tree) -> Map<Id, Map<Outcome, Rank>> {
   var harms = Map<Id, Map<Outcome, Rank>>()
   for meant in sample.top + 1..sample.entries.size {
     tree.Entry { name, parent, .. } = sample.entries[meant]
+    if name.has(0x01) { _ = harms.get_or_insert(meant, Map()) }
     for way in Mishandling.all {
       if way.misreads(name) {
         effects = effects_of(sample, meant, parent, way.pieces(name), 0)

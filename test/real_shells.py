@@ -126,6 +126,9 @@ def survey(top):
             ranks[entry] = RANKS.index(match[1])
         elif match := re.fullmatch(rf"  rename to ({QUOTED})", line):
             renames[entry] = unquote(match[1])
+        elif line.startswith("  bash's read may garble"):
+            readings["garbled", None, None, entry] = {"entry": entry, "victims": set(),
+                                                      "ranks": {RANKS.index("unchecked")}}
         elif match := re.fullmatch(rf"  ([a-z, ]+): (.+?), ({QUOTED}) becomes (.*)", line):
             folder = top if match[2] == "from the top" else os.path.dirname(entry)
             meant = os.path.normpath(os.path.join(folder, unquote(match[3])))
