@@ -177,6 +177,12 @@ test "a name that bash may garble ranks as unchecked" {
   expect ranks_by_path(sample).values() == [:unchecked]
 }
 
+test "what some shell's read makes of a name's quoted end is looked up too" {
+  expect findings(["a b/", `a b \x`]) == ["a b: harmless []", `a b \x: folder [a b]`]
+  expect findings(["a b ", `a b\ `]) == ["a b : harmless []", `a b\ : own [a b ]`]
+  expect findings(["\u{1}", `\  \ `]) == ["\u{1}: unchecked []", "\\  \\ : own [\u{1}]"]
+}
+
 table Name | text: Str {
   plain    | "a"
   spaced   | "a bob"
