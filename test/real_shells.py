@@ -23,7 +23,8 @@ EVAL_PARTS = [b"a", b"b", b"a", b" ", b"'", b"'", b'"', b'"', b"''", b"'a b'", b
 GRAMMAR_PARTS = [(5, [b"a", b" ", b"(", b")"]),
                  (3, [b"a", b" a", b" ", b"\t", b"\r", b"(", b")", b"()", b"(a)", b"{", b"}", b"'", b"\\", b"=",
                       b"!", b"#", b";", b"&", b"|", b"`", b"$", b"<", b"\n"])]
-BYTE_PARTS = [(4, [b"a", b" ", b"\\", b"\x01", b"\x7f", b"\xc3", b"\xe9", b"\xa9"]),
+BYTE_PARTS = [(7, [b"a", b" ", b"\\"]),
+              (4, [b"a", b" ", b"\\", b"\x01", b"\x7f", b"\xc3", b"\xe9", b"\xa9"]),
               (3, [b"a", b"\t", b"\\", b"'", b"\x01", b"\x81", b"\xe2\x82", b"\xf0", b"\xff"])]
 LINK_TARGETS = [b".", b"..", b"a", b"../b", b"b/a", b"gone"]
 
