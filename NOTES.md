@@ -51,6 +51,8 @@ Renaming doesn't refuse a disk such as NFS, where rules 10 and 11 have the gaps 
   with it is listed too. A folder with such a name doesn't spoil the paths below it.
 - Bash's `read` is taken to garble a name by that name's own bytes alone, so a folder with such a name
   makes no findings of the names below it. The hits that other shells would make are listed too.
+- Shells' `read` differ on a name that ends in quoted characters: dash makes `a b` of `a b \x`. The pieces
+  are bash's, and another word is listed too if it does some harm that the finding doesn't have yet.
 - To `eval`, a name is code if it has a line break, one of ``$`;&|<>``, a `~` after a blank, `=`, `:`
   or nothing, or a `}` that may close a list, even in quotes. So is a word that has both a wildcard and
   a quoted sign, as `'*'?` does, and a name that begins with `(` and then `)`, with any blanks before or

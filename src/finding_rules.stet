@@ -149,6 +149,7 @@ spec fn is_right(tree: Tree, entry: Id, reading: Reading) -> Bool {
   not reading.mishandlings.is_empty()
     and every way in reading.mishandlings {
       misread_pieces(tree, reading.meant, reading.place, way) == reading.pieces
+        or (way is :read and is_other_read(tree, reading))
     }
     and every effect in reading.effects {
       is_sound(
@@ -160,6 +161,13 @@ spec fn is_right(tree: Tree, entry: Id, reading: Reading) -> Bool {
       ) and Int(effect.rank) <= Int(reading.rank())
     }
     and do_at_most(tree, entry, reading.meant, reading.place, reading.pieces, reading.rank())
+}
+
+spec fn is_other_read(tree: Tree, reading: Reading) -> Bool {
+  reading.place is :in_folder
+    and reading.pieces is [:literal(word)]
+    and known_other_reads(tree, reading.meant) is some(words)
+    and words.has(word)
 }
 
 spec fn is_covered(
@@ -235,6 +243,8 @@ fn top_path(tree: Tree, id: Id) -> List<u8>? { handed(tree, id, :at_top) }
 fn path_spans(tree: Tree, id: Id, pieces: List<Piece>) -> List<Span>? {
   spans_of(tree, id, handed(tree, id, :at_top), pieces)
 }
+
+fn known_other_reads(tree: Tree, id: Id) -> List<List<u8>>? { other_reads(tree.entries[id].name) }
 
 fn known_at_risk(tree: Tree, id: Id) -> Set<Id>? { folders_at_risk(tree, id) }
 

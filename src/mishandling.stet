@@ -232,6 +232,36 @@ fn Line.finish(take self, edit pieces: List<Piece>) {
   if end > 0 { pieces.push(:literal(@bytes[..end])) }
 }
 
+// Shells differ on a line that ends in quoted characters. These are the words that some `read` may
+// make of a name of one line, in place of its pieces.
+pub fn other_reads(name: [u8]) -> List<List<u8>> {
+  if not name.has('\\') or name.has('\n') { return [] }
+
+  // dash cuts it at the first blank after the last character that isn't quoted.
+  var line = List<u8>(), cut: Size? = none, is_quoted = false
+  for byte in name {
+    if is_quoted {
+      is_quoted = false
+      line.push(byte)
+    } else if byte == '\\' {
+      is_quoted = true
+    } else if byte is not ' ' | '\t' {
+      cut = none
+      line.push(byte)
+    } else if not line.is_empty() {
+      cut = cut else line.size
+      line.push(byte)
+    }
+  }
+
+  if is_quoted { return [] }
+  var others: List<List<u8>> = [line[..cut else line.size]]
+
+  // If bash drops a whole line of quoted blanks, it leaves the mark of its own quoting behind.
+  if read_pieces(name).is_empty() { others.push([0x01]) }
+  others
+}
+
 // xargs splits at blanks and line breaks, and removes quotes and backslashes. It gives up at a line
 // that ends inside quotes, but still passes on the words before.
 fn xargs_pieces(text: [u8]) -> List<Piece> {

@@ -178,3 +178,9 @@ test "that takes no hit's place in a short report, and lowers no rank" {
   short = text_of(tree_of(["* \u{1}", "a", "b", "c", "d", "e/"]))
   expect short.starts_with(`[folder] "* \x01"`) and short.count(" hits ") == 5
 }
+
+test "another shell's read is listed only if it does some new harm" {
+  expect text_of(tree_of([`a b \x`, "a"])).count("read") == 2  // once, and in the summary
+  expect text_of(tree_of([`a b \x`, "a b"]))
+    .contains(`  read: in its folder, "a b \\x" becomes "a b"` + "\n    \"a b\" hits the file")
+}

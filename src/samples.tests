@@ -73,6 +73,7 @@ const names: List<Text> = [
   "'*'?",
   "a #b",
   `a\`,
+  `a b \x`,
   "a\u{1}",
   "a \u{1}",
 ]

@@ -8,6 +8,7 @@ import ./effect {
 }
 import ./mishandling {
   Garbling, Mishandling, Piece, ends_partway, garbling_of, is_intact, is_plain, may_be_garbled,
+  other_reads,
 }
 import ./replacement { is_misread, renames_in }
 import ./skipping { Skips, is_skipped }
@@ -110,6 +111,7 @@ fn examine(tree: Tree, cuts: Cuts, entry: Id, replacement: [u8]) -> Finding {
   var readings = readings_of(tree, entry, entry, :in_folder, Mishandling.all)
   proof readings_cover(tree, entry, entry, :in_folder, Mishandling.all, readings)
   add_path_readings(edit readings, tree, entry, paths)
+  add_other_reads(edit readings, tree, entry)
   spec unsorted = readings
   readings.sort_by_int(reading => -Int(reading.rank()))
 
@@ -129,6 +131,10 @@ fn examine(tree: Tree, cuts: Cuts, entry: Id, replacement: [u8]) -> Finding {
 }
 
 fn Reading.rank(self) -> Rank { worst_rank(@effects) }
+
+fn Reading.lists(self, harm: Effect) -> Bool {
+  @effects.any(effect => effect.outcome == harm.outcome and effect.rank == harm.rank)
+}
 
 // Returns the paths that the entry's name answers for, which are its own and those below it. A path
 // below is left to the finding of the last name in it that the mishandling spoils.
@@ -224,6 +230,29 @@ fn add_path_readings(edit readings: List<Reading>, tree: Tree, entry: Id, spoile
     if path.id != entry { drop_repeats(edit found, harms) }
     proof readings_cover(tree, entry, path.id, :at_top, path.mishandlings, found)
     add_new(edit readings, edit harms, found)
+  }
+}
+
+// Adds what another shell's `read` makes of the name, if that does some new harm.
+fn add_other_reads(edit readings: List<Reading>, tree: Tree, entry: Id) {
+  proved require tree.top < entry < tree.entries.size
+  claim every reading in old readings { readings.has(reading) }
+  claim every reading in readings {
+    (old readings).has(reading)
+      or (reading.meant == entry and reading.place is :in_folder and is_right(tree, entry, reading))
+  }
+
+  for word in other_reads(tree.entries[entry].name) {
+    pieces: List<Piece> = [:literal(word)]
+    effects = effects_of(tree, entry, tree.entries[entry].parent, pieces, 0)
+    if effects.all(effect => readings.any(reading => reading.lists(effect))) { continue }
+    readings.push(Reading {
+      meant: entry,
+      place: :in_folder,
+      mishandlings: [:read],
+      pieces,
+      effects,
+    })
   }
 }
 

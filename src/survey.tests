@@ -180,7 +180,9 @@ test "a name that bash may garble ranks as unchecked" {
 test "what some shell's read makes of a name's quoted end is looked up too" {
   expect findings(["a b/", `a b \x`]) == ["a b: harmless []", `a b \x: folder [a b]`]
   expect findings(["a b ", `a b\ `]) == ["a b : harmless []", `a b\ : own [a b ]`]
-  expect findings(["\u{1}", `\  \ `]) == ["\u{1}: unchecked []", "\\  \\ : own [\u{1}]"]
+
+  // In a plain folder, this name's path would hit the folder.
+  expect findings([`\d/`, "\\d/\u{1}", `\d/\  \ `])[2] == "\\d/\\  \\ : own [\\d/\u{1}]"
 }
 
 table Name | text: Str {
@@ -445,6 +447,11 @@ fn model_harms(sample: Tree) -> Map<Id, Map<Outcome, Rank>> {
   for meant in sample.top + 1..sample.entries.size {
     tree.Entry { name, parent, .. } = sample.entries[meant]
     if name.has(0x01) { _ = harms.get_or_insert(meant, Map()) }
+    for word in other_reads(name) {
+      effects = effects_of(sample, meant, parent, [:literal(word)], 0)
+      note_harms(edit harms.get_or_insert(meant, Map()), effects)
+    }
+
     for way in Mishandling.all {
       if way.misreads(name) {
         effects = effects_of(sample, meant, parent, way.pieces(name), 0)

@@ -116,7 +116,8 @@ def unquote(text):
 def survey(top):
     """Returns each finding's new name and rank, and the readings by (mishandling, folder, text, entry).
 
-    The entry is the finding's, since a path may be listed for several of the names in it."""
+    The entry is the finding's, since a path may be listed for several of the names in it. If shells
+    differ, a name may have more readings, whose keys have a number added."""
     out = subprocess.run([os.environ["PROGRAM"], "--all", top], stdout=subprocess.PIPE)
     assert out.returncode in (0, 1), out
     renames, ranks, readings = {}, {}, {}
@@ -137,7 +138,8 @@ def survey(top):
             reading = {"entry": entry, "words": words, "victims": set(), "ranks": {0},
                        "has_pattern": "pattern " in match[4]}
             for name in match[1].split(", "):
-                readings[name, folder, unquote(match[3]), entry] = reading
+                key = name, folder, unquote(match[3]), entry
+                readings[(*key, len(readings)) if key in readings else key] = reading
         elif match := re.match(rf"    {QUOTED} hits the [a-z ]+ ({QUOTED})(?: of user (\d+))?", line):
             victim = os.path.normpath(os.path.join(top, unquote(match[1])))
             assert os.path.lexists(victim), line
@@ -202,7 +204,7 @@ def check_readings(top, ranks, readings):
                         certain -= other["victims"]
                 assert not certain, (certain, context)
             elif listed:
-                assert certain <= listed[0]["victims"], context
+                assert certain <= set.union(*(each["victims"] for each in listed)), context
             else:
                 assert [text] in words, context
 
