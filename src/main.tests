@@ -822,3 +822,13 @@ test "such a name is a finding by itself, and the names below it aren't" with sc
     },
   )
 }
+
+test "a forgotten NAME doesn't swallow the next option" with scenarios {
+  with_files(["t/a b", "t/-rf"], () => {
+    expect_refusal("--rename a.log --skip --help t", "--skip=")
+    expect_refusal("--rename a.log --skip --at-least=folder t", "--skip=")
+    expect_refusal("--skip -rf t", "--skip=")
+    expect run_command("--rename a.log --skip=-rf t")
+      == CommandResult { stdout: "renamed \"a b\" to \"a_b\"\n1 renamed, 0 kept.\n1 skipped.\n" }
+  })
+}
