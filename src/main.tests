@@ -832,3 +832,24 @@ test "a forgotten NAME doesn't swallow the next option" with scenarios {
       == CommandResult { stdout: "renamed \"a b\" to \"a_b\"\n1 renamed, 0 kept.\n1 skipped.\n" }
   })
 }
+
+// The options come from the help, so one that's added later is tried too.
+test "no option takes a separate word with a dash for its value" with scenarios {
+  with_files(["t/a b"], () => {
+    usages = run_command("--help").stdout
+      .lines()
+      .filter_map(line => "-{(try line.strip_prefix("  -")).cut_text("  ").0}")
+    words = usages.flat_map(usage => usage.replace(",", "").words().map(word => "{word}"))
+    expect words.has("--skip") and words.has("-h")
+    for at, option in words[..words.size - 1] {
+      if not option.starts_with("-") or words[at + 1].starts_with("-") { continue }
+      reason = if option == "--skip" { "--skip=NAME" } else { option }
+      for next in words.filter(word => word.starts_with("-")) + ["-", "--", "-5", "--rename=x"] {
+        for before in ["", "--rename log", "--undo log", "--dry-run --skip a"] {
+          expect_refusal("{before} {option} {next} t", reason)
+          expect_refusal("t {before} {option} {next} folder", reason)
+        }
+      }
+    }
+  })
+}
