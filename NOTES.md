@@ -80,8 +80,6 @@ Renaming doesn't refuse a disk such as NFS, where rules 10 and 11 have the gaps 
   paths below it, a clash is numbered as if the skipped names were to be replaced too, and a replacement
   may be a NAME that's skipped.
 - Skipping a link doesn't skip what it leads to.
-- The argument after `--skip` is its NAME even if it begins with a dash. But it's refused if it's the
-  only `--dry-run`, since a forgotten NAME would turn a dry run into a real one. Write `--skip=--dry-run`.
 - A link needs each name that's looked up on the way to its target, those of other links included. A
   broken link needs none, and may begin to work if it names a replacement.
 - Renaming doesn't look outside FOLDER to follow a link. One that leads out of the tree, or into an unread

@@ -81,20 +81,20 @@ fn Options.skips(self) -> Skips {
 
 // A survey takes the last of an option that's repeated, but that's too loose for a change.
 fn read_options() -> Options {
-  options = cli.read<Options>("misread")
-  if not options.dry_run and has_skip_before_dry_run() {
-    fail cli.invalid("misread", "--skip needs a name. To skip that one, write --skip=--dry-run")
+  if has_dash_after_skip() {
+    fail cli.invalid("misread", "--skip needs a name. If it begins with a dash, write --skip=NAME")
   }
 
+  options = cli.read<Options>("misread")
   if options.rename is none and options.undo is none { return options }
   cli.read<Options>("misread", reject_repeats: true)
 }
 
-// If a NAME is forgotten there, as by an empty variable, a dry run would become a real one.
-fn has_skip_before_dry_run() -> Bool {
+// If a NAME is forgotten, as by an empty variable, the next option would be taken for it.
+fn has_dash_after_skip() -> Bool {
   words = Env.args()
   for at in 1..words.size {
-    if words[at - 1] == "--skip" and words[at] == "--dry-run" { return true }
+    if words[at - 1] == "--skip" and words[at].starts_with("-") { return true }
   }
 
   false

@@ -732,11 +732,11 @@ test "a skip that isn't a name, or that comes with --undo, is refused" with scen
   })
 }
 
-test "a skipped name may begin with a dash, but can't swallow --dry-run" with scenarios {
+test "a skipped name may begin with a dash only if it's joined to --skip" with scenarios {
   with_files(["t/-rf", "t/--dry-run", "t/--help"], () => {
     expect_refusal("--rename log --skip --dry-run t", "--skip needs a name")
-    expect run_command("--rename log --skip --skip --dry-run t").stdout.ends_with(dry_run_line)
-    expect run_command("--rename log --skip -rf --skip --help --skip=--dry-run t")
+    expect run_command("--rename log --skip=--skip --dry-run t").stdout.ends_with(dry_run_line)
+    expect run_command("--rename log --skip=-rf --skip=--help --skip=--dry-run t")
       == CommandResult { stdout: "0 renamed, 0 kept.\n3 skipped.\n" }
   })
 }
@@ -843,7 +843,7 @@ test "no option takes a separate word with a dash for its value" with scenarios 
     expect words.has("--skip") and words.has("-h")
     for at, option in words[..words.size - 1] {
       if not option.starts_with("-") or words[at + 1].starts_with("-") { continue }
-      reason = if option == "--skip" { "--skip=NAME" } else { option }
+      reason = if option == "--skip" { "--skip=NAME" } else { "(see --help)" }
       for next in words.filter(word => word.starts_with("-")) + ["-", "--", "-5", "--rename=x"] {
         for before in ["", "--rename log", "--undo log", "--dry-run --skip a"] {
           expect_refusal("{before} {option} {next} t", reason)

@@ -86,7 +86,8 @@ def check_skipping(seed):
     """Skips some names in the tree that check_random_tree has made."""
     top, log = b"tree%d" % seed, f"skipping{seed}"
     skips = random.Random(seed).sample(NAMES, 3)
-    options = [word for name in skips for word in [b"--skip", name]]
+    options = [word for name in skips
+               for word in ([b"--skip=" + name] if name.startswith(b"-") else [b"--skip", name])]
     before = inodes(top)
     ends = link_ends(before)
     skipped = {inode: path for path, inode in before.items() if set(path.split(b"/")) & set(skips)}
