@@ -313,6 +313,19 @@ test "a name that a link needs is kept, and the rest go on" with scenarios {
   })
 }
 
+test "a link that comes back from outside keeps its name, though FOLDER's comes twice"
+    with scenarios {
+  with_files(["export/hw/hw/My Notes"], () => {
+    io.make_folders("export/hw/hw/hw")
+    file_details.make_symlink("export", "mnt")
+    file_details.make_symlink("/here/mnt/hw/hw/My Notes", "export/hw/hw/link")
+    expect run_command("--rename log export/hw/hw") == CommandResult {
+      exit_code: 1,
+      stdout: "kept \"My Notes\": the link \"link\" needs it\n0 renamed, 1 kept.\n",
+    }
+  })
+}
+
 test "a part that can't be read is named, and the rest is renamed" with scenarios {
   with_files(["t/locked/a b", "t/c d"], () => {
     main_host().edit_disk(disk => { disk.denied = ["t/locked"] })
