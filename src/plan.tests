@@ -90,19 +90,79 @@ test "skipping leaves out just the skipped names' steps, and changes no other" (
     == all.filter(step => not has_skipped_part(sample.path(step.entry), skips))
 }
 
-test "after the changes, each working link leads where it did" (seed: Int) {
-  sample = sample_for(seed)
+// Returns the tree as it is after all the planned changes.
+fn renamed(sample: Tree, top_path: Str) -> Tree {
   new_names = Map.of(
-    changes(sample, steps(sample, Skips(), :harmless, "top")),
+    changes(sample, steps(sample, Skips(), :harmless, top_path)),
     change => (copy change.path[..], copy change.new_name[..]),
   )
-  var after = Tree.new("/srv/top", 1)
+  var after = Tree.new(top_path, 1)
   for id in sample.top + 1..sample.entries.size {
     Entry { name, parent, kind, owner } = sample.entries[id]
     _ = after.add(parent, new_names.get(sample.path(id)) else name, kind, owner)
   }
 
+  after
+}
+
+test "after the changes, each working link leads where it did" (seed: Int) {
+  sample = sample_for(seed)
+  after = renamed(sample, "/srv/top")
   for id in sample.top + 1..sample.entries.size {
     if sample.follow(id) is :found(target) { expect after.follow(id) == :found(target) }
+  }
+}
+
+// These lead to /export/hw/hw through links outside it, and end with its last name.
+const ways_back: List<Text> = ["/mnt/hw/hw", "/mnt/hw/../hw/hw", "/far/hw/hw/hw/../mnt/hw/hw"]
+
+const home_names: List<Text> = ["hw", "hw", "a b", "c d", "e f", "link"]
+
+// Returns a whole disk, whose entries after /export/hw/hw are those below the top of `seen`.
+fn disk_around(seen: Tree) -> Tree {
+  var disk = Tree.new("/", 1)
+  _ = disk.add(disk.top, "mnt", :link("export".bytes), 1)
+  _ = disk.add(disk.add(disk.top, "far", :folder(true), 1), "hw", :link(".".bytes), 1)
+  var top = disk.top
+  for name in ["export", "hw", "hw"] { top = disk.add(top, name, :folder(true), 1) }
+  for entry in seen.entries[seen.top + 1..] {
+    _ = disk.add(entry.parent - seen.top + top, entry.name, entry.kind, 1)
+  }
+
+  disk
+}
+
+// Each of its links is one that README.md calls safe, unless it's broken.
+fn tree_with_ways_back(edit rng: random.Rng) -> Tree {
+  var seen = Tree.new("/export/hw/hw", 1), folders: List<Id> = [seen.top]
+  for _ in 0..rng.below(20) {
+    folder = folders[rng.below(folders.size)]
+    name = home_names[rng.below(home_names.size)]
+    if seen.step(folder, name) is :found(_) { continue }
+    if rng.below(2) == 0 {
+      folders.push(seen.add(folder, name, :folder(true), 1))
+      continue
+    }
+
+    var target = if rng.below(3) == 0 { "." } else { copy ways_back[rng.below(ways_back.size)] }
+    for _ in 0..rng.below(4) {
+      target += if rng.below(6) == 0 { "/.." } else { "/{home_names[rng.below(home_names.size)]}" }
+    }
+
+    _ = seen.add(folder, name, :link(target.bytes), 1)
+  }
+
+  seen
+}
+
+test "so does each link that leaves the tree, and comes back by the top's last name" (seed: Int) {
+  var rng = random.new(seed)
+  for _ in 0..30 {
+    seen = tree_with_ways_back(edit rng)
+    before = disk_around(seen)
+    after = disk_around(renamed(seen, "/export/hw/hw"))
+    for id in 0..before.entries.size {
+      if before.follow(id) is :found(target) { expect after.follow(id) == :found(target) }
+    }
   }
 }
