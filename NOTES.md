@@ -83,8 +83,8 @@ Renaming doesn't refuse a disk such as NFS, where rules 10 and 11 have the gaps 
 - A link needs each name that's looked up on the way to its target, those of other links included. A
   broken link needs none, and may begin to work if it names a replacement.
 - Renaming doesn't look outside FOLDER to follow a link. One that leads out of the tree, or into an unread
-  part, is taken to work, and needs the names that it passes until then. If a later part of its target is
-  FOLDER's last name, real or as typed, it also needs those from there.
+  part, is taken to work, and needs the names that it passes until then. From each later part of its target
+  that's FOLDER's last name, real or as typed, it also needs those that it would pass from there.
 - Of several links that need a name, the first in the tree is named. A link is the reason that's given
   even if the name's folder wasn't listed in full.
 - A dry run refuses a LOG that exists or is inside FOLDER, and foresees a folder that it may not change.

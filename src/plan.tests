@@ -44,6 +44,11 @@ test "a link may spell the top as the user did" {
   expect described(sample, each("/srv/top", ".")) == ["Lab 1: Lab_1"]
 }
 
+test "a doubled slash is no name of the top, even if the user gave none" {
+  sample = tree_of(["a b", "ann/", "current -> /alias/top/ann//a b"])
+  expect described(sample, ".") == ["a b: a_b"]
+}
+
 test "a skipped link still needs its names" {
   sample = tree_of(["Lab 1/", "Lab 1/r 1", "bin/", "bin/my lab -> ../Lab 1"])
   expect described(sample, skip: [each("bin", "my lab")])

@@ -130,6 +130,21 @@ test "a link that may come back to itself is only followed so far" {
   expect needed_with("x -> /alias/top/x") == ["x"]
 }
 
+test "a wrong guess at where it comes back doesn't hide the right one" {
+  decoy = each("top/", "top -> top", "top -> ann", "top -> /etc")
+  tree = tree_of(["a b", decoy, "way -> /alias/top/top", "x -> way/a b", "y -> /alias/top/top/a b"])
+  expect tree.needed_names([copy "top".bytes]).get(id_of(tree, "a b")) == id_of(tree, "x")
+}
+
+test "a link with the top's name may itself lead back to the top" {
+  tree = tree_of(["a b", "top -> /alias", "x -> top/a b"])
+  expect tree.needed_names([copy "top".bytes]).has(id_of(tree, "a b"))
+}
+
+test "guesses that lead to more guesses don't multiply the work" {
+  expect needed_with("x -> /alias{"/top/x".repeat(600)}/top/ann") == ["ann", "x"]
+}
+
 test "a working link needs just the names whose change would break it" (seed: Int) {
   var rng = random.new(seed)
   tree = random_tree(edit rng, 30)
@@ -142,7 +157,7 @@ test "a working link needs just the names whose change would break it" (seed: In
     }
 
     for link in ids.filter(id => tree.follow(id) is :found(_)) {
-      expect tree.needed_by(link, []).has(changed) == (after.follow(link) != tree.follow(link))
+      expect tree.needed_by(link).has(changed) == (after.follow(link) != tree.follow(link))
     }
   }
 }

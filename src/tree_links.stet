@@ -10,10 +10,11 @@ pub fn Tree.needed_names(self, top_names: [List<u8>]) -> Map<Id, Id> {
     }
   }
 
-  var links = Map<Id, Id>()
+  var links = Map<Id, Id>(), guesses = Guesses { top_names }
   for link in @top..@entries.size {
     spec before = links
-    needed = @needed_by(link, top_names)
+    var needed = @needed_by(link)
+    if @follow(link) is :unknown { _ = guesses.follow(self, link, 1, edit needed) }
     for at, id in needed {
       invariant every known: Id {
         if before.has(known) or needed[..at].has(known) { links.has(known) }
@@ -26,47 +27,83 @@ pub fn Tree.needed_names(self, top_names: [List<u8>]) -> Map<Id, Id> {
   links
 }
 
-// Returns the entries whose names are looked up on the way from a link to its target.
-//
-// A link that leads where the snapshot can't see may well work. It may also come back, as
-// /home/students/ann does if /home is itself a link, so it's picked up again at a name of the top.
-fn Tree.needed_by(self, link: Id, top_names: [List<u8>]) -> List<Id> {
+// Returns the entries whose names are looked up on the way from a working link to its target.
+fn Tree.needed_by(self, link: Id) -> List<Id> {
   claim every id: Id {
     if @needs(link, id) { result.has(id) }
   }
 
   :link(target) = @entries[link].kind else return []
-  if @follow(link) is :missing { return [] }
+  if @follow(link) is not :found(_) { return [] }
 
-  var at: Lookup = :found(if target.starts_with("/") { root } else { @entries[link].parent })
+  var at = if target.starts_with("/") { root } else { @entries[link].parent }
   var pending = target.split('/').list().reversed(), links = 1, needed = List<Id>()
   while pending.pop() is some(name) {
     invariant 1 <= links <= 40
     invariant every id: Id {
       if @needs(link, id) {
-        needed.has(id)
-          or (at is :found(folder) and looks_up(@entries, folder, pending.reversed(), links, id))
+        needed.has(id) or looks_up(@entries, at, pending.reversed(), links, id)
       }
     }
 
-    next = if at is :found(folder) { @step(folder, name) } else { at }
-    :found(id) = next else {
-      at = if top_names.any(known => known == name) { :found(@top) } else { :unknown }
-      continue
-    }
-
+    :found(id) = @step(at, name) else panic("a working link leads somewhere")
     if is_name(name) { needed.push(id) }
     if @entries[id].kind is :link(onward) {
       links += 1
-      if links > max_links { break }
-      if onward.starts_with("/") { at = :found(root) }
+      if onward.starts_with("/") { at = root }
       pending.append(onward.split('/').list().reversed())
     } else {
-      at = next
+      at = id
     }
   }
 
   needed
+}
+
+// A link that leads where the snapshot can't see may well work. It may also come back, as
+// /home/students/ann does if /home is itself a link. Any later name of the top may be where it
+// does, so it's followed on from all of them at once.
+type Guesses {
+  top_names: [List<u8>],
+  ends: Map<(Id, Int), Places> = Map(),  // by link, and how many links deep it was met
+}
+
+// Where a path may have got to.
+type Places { ids: Set<Id> = Set(), is_out_of_sight: Bool = false }
+
+// Returns where the link may lead, and adds the names on the way there to `needed`. It leaves out
+// those of any link that an earlier call has followed.
+fn Guesses.follow(edit self, tree: Tree, link: Id, depth: Int, edit needed: List<Id>) -> Places {
+  :link(target) = tree.entries[link].kind else panic("only a link is followed")
+  var places = Places {}
+  places.ids.add(if target.starts_with("/") { root } else { tree.entries[link].parent })
+  for name in target.split('/') {
+    var next = Places { is_out_of_sight: places.is_out_of_sight }
+    for folder in places.ids {
+      :found(id) = tree.step(folder, name) else {
+        next.is_out_of_sight = true
+        continue
+      }
+
+      if is_name(name) { needed.push(id) }
+      if tree.entries[id].kind is not :link(_) {
+        next.ids.add(id)
+      } else if depth < max_links {
+        key = (id, depth + 1)
+        if not @ends.has(key) { @ends[key] = @follow(tree, id, depth + 1, edit needed) }
+        next.ids.add_all(@ends[key].ids)
+        if @ends[key].is_out_of_sight { next.is_out_of_sight = true }
+      }
+    }
+
+    if next.is_out_of_sight and is_name(name) and @top_names.any(known => known == name) {
+      next.ids.add(tree.top)
+    }
+
+    places = next
+  }
+
+  places
 }
 
 // Whether the link works, and Linux looks up the entry's name in following it.
