@@ -45,7 +45,30 @@ def check_ticket():
     shutil.rmtree("campus/s0/large")
 
 
+def check_kind():
+    """Wherever the wildcard is, however the files are laid out and owned, and whatever else they hit."""
+    for student in range(20000):
+        os.mkdir(f"campus/s{student}/data")
+    make_files("campus/s1", [f"{i}.jpg" for i in range(5000)])
+    make_files("campus/s0/large", [f"{i}.jpg" for i in range(5000)])
+    make_files("campus/s0/large/data", [form % i for form in ["%d.png", "img %d.png"] for i in range(5000)])
+    for i in range(5000):
+        make_files(f"campus/s0/large/d{i}", ["index.html"])
+        make_files(f"campus/s0/large/week{i} notes", ["a", "b", "c"])
+        if os.geteuid() == 0:
+            os.chown(f"campus/s0/large/d{i}/index.html", 1000 + i, -1)
+
+    seconds = time_allowed("campus/s0")
+    for name in ["a * b", "a *", "* *", "a s?*", "a [!a]* b", "a [old] b", "a * #b", "a * s1", "a * ", "a\n*"]:
+        run("campus/s0", name, ["--at-least", "folder"], seconds)
+
+    os.rename("campus/s0/large", "campus/large")
+    for name in ["*", "*** OLD ***", "[old]"]:
+        run("campus", name, ["--at-least", "folder"], seconds)
+
+
 for student in range(20000):
     os.makedirs(f"campus/s{student}")
 check_ticket()
+check_kind()
 shutil.rmtree("campus")
