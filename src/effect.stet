@@ -1,5 +1,5 @@
 // What the pieces of a misread name would do in the tree, and how bad that is.
-import ./expansion { Expansion }
+import ./expansion { Expander, Expansion, expanded }
 import ./mishandling { Piece }
 import ./tree { Entry, Id, Lookup, Tree }
 
@@ -59,9 +59,6 @@ spec fn operand(tree: Tree, start: Id, piece: Piece) -> [u8]? {
 spec fn is_passed_on(tree: Tree, start: Id, piece: Piece, lookup: Lookup) -> Bool {
   operand(tree, start, piece) is some(word) and tree.resolved(start, word, false) == lookup
 }
-
-// To a proof, this is none if the expansion doesn't return.
-fn expanded(tree: Tree, start: Id, word: [u8]) -> Expansion? { expansion.expand(tree, start, word) }
 
 // Whether the piece has this outcome, when it's given in place of the entry `meant`.
 pub spec fn causes(tree: Tree, meant: Id, start: Id, piece: Piece, outcome: Outcome) -> Bool {
@@ -123,7 +120,16 @@ pub fn worst_rank(effects: [Effect]) -> Rank { effects.first()?.rank else :harml
 // Returns what a command would do, worst first, if it ran in the folder `start` and got these
 // pieces in place of the entry `meant`. It leaves out the pieces before `first`, and any that are
 // harmless.
-pub fn effects_of(tree: Tree, meant: Id, start: Id, pieces: [Piece], first: Size) -> List<Effect> {
+pub fn effects_of(
+  edit expander: Expander,
+  tree: Tree,
+  meant: Id,
+  start: Id,
+  pieces: [Piece],
+  first: Size,
+) -> List<Effect> {
+  proved require expander.is_true_of(tree)
+  claim expander.is_true_of(tree)
   claim every effect in result { is_sound(tree, meant, start, pieces, effect) }
   claim every effect in result { Int(effect.rank) <= Int(result[0].rank) }
   claim every at in first..pieces.size {
@@ -132,6 +138,7 @@ pub fn effects_of(tree: Tree, meant: Id, start: Id, pieces: [Piece], first: Size
 
   var effects = List<Effect>(), seen = Set<Outcome>(), tried = Set<Piece>()
   for piece in first..pieces.size {
+    invariant expander.is_true_of(tree)
     invariant every done in tried {
       any at in first..piece { pieces[at] == done }
     }
@@ -147,7 +154,7 @@ pub fn effects_of(tree: Tree, meant: Id, start: Id, pieces: [Piece], first: Size
     }
 
     if not tried.add(pieces[piece]) { continue }
-    outcomes = outcomes_of(tree, meant, start, pieces[piece])
+    outcomes = outcomes_of(edit expander, tree, meant, start, pieces[piece])
     for outcome in outcomes {
       invariant every effect in effects { is_sound(tree, meant, start, pieces, effect) }
       invariant every done in seen { has_rank_of(effects, tree, meant, done) }
@@ -185,7 +192,15 @@ spec fn has_rank_of(effects: [Effect], tree: Tree, meant: Id, outcome: Outcome) 
   any effect in effects { due_rank(tree, meant, outcome) == effect.rank }
 }
 
-fn outcomes_of(tree: Tree, meant: Id, start: Id, piece: Piece) -> Set<Outcome> {
+fn outcomes_of(
+  edit expander: Expander,
+  tree: Tree,
+  meant: Id,
+  start: Id,
+  piece: Piece,
+) -> Set<Outcome> {
+  proved require expander.is_true_of(tree)
+  claim expander.is_true_of(tree)
   claim every outcome: Outcome {
     result.has(outcome) == causes(tree, meant, start, piece, outcome)
   }
@@ -193,7 +208,10 @@ fn outcomes_of(tree: Tree, meant: Id, start: Id, piece: Piece) -> Set<Outcome> {
   var outcomes = Set<Outcome>()
   match piece {
     :literal(word) => add_word(edit outcomes, tree, meant, start, word)
-    :pattern(word) => add_pattern(edit outcomes, tree, meant, start, word)
+    :pattern(word) => {
+      found = expander.expand(tree, start, word)
+      add_pattern(edit outcomes, tree, meant, start, word, found)
+    }
     :option(_) => outcomes.add(:option)
     :code(_) => outcomes.add(:code)
     :joined | :unfinished(_) => outcomes.add(:unchecked)
@@ -226,14 +244,20 @@ fn add_word(edit outcomes: Set<Outcome>, tree: Tree, meant: Id, start: Id, word:
   }
 }
 
-fn add_pattern(edit outcomes: Set<Outcome>, tree: Tree, meant: Id, start: Id, word: [u8]) {
+fn add_pattern(
+  edit outcomes: Set<Outcome>,
+  tree: Tree,
+  meant: Id,
+  start: Id,
+  word: [u8],
+  found: Expansion,
+) {
+  proved require expanded(tree, start, word) is some(same) and identical(same, found)
   claim every outcome: Outcome {
     outcomes.has(outcome)
       == ((old outcomes).has(outcome) or causes(tree, meant, start, :pattern(word), outcome))
   }
 
-  found = expansion.expand(tree, start, word)
-  prove expanded(tree, start, word) is some(same) and identical(same, found)
   if found.is_partial { outcomes.add(:unchecked) }
 
   // The shell passes on a pattern that matches nothing as it is.

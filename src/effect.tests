@@ -1,5 +1,5 @@
 import ./mishandling { Mishandling }
-import ./samples { id_of, path_of, tree_of }
+import ./samples { fresh_effects, id_of, path_of, tree_of }
 
 // What an unquoted variable does with a name in ann's folder.
 fn effects(name: Str) -> Text {
@@ -17,7 +17,7 @@ fn effects(name: Str) -> Text {
   ])
 
   pieces = Mishandling.unquoted.pieces(name)
-  found = effects_of(sample, id_of(sample, "ann/{name}"), id_of(sample, "ann"), pieces, 0)
+  found = fresh_effects(sample, id_of(sample, "ann/{name}"), id_of(sample, "ann"), pieces)
   found
     .map(effect => match effect.outcome {
       :hit(id) | :expands_to_option(id) => "{effect.rank.name} {path_of(sample, id)}"

@@ -16,43 +16,130 @@ pub fn has_wildcard(word: [u8]) -> Bool {
 // make the work grow exponentially.
 pub fn expand(tree: Tree, start: Id, word: [u8]) -> Expansion {
   claim every id in result.matches {
-    reaches(tree, tree.resolved(start, origin_of(word), false), patterns_of(word), id)
+    reaches(tree, tree.resolved(start, origin_of(word), false), word, id)
   }
 
   // A shell expands even a word that's too long for a path, and its matches may be short enough.
   if word.size > max_path_bytes { return Expansion { is_partial: true } }
 
-  var reached = Expansion {}
-  origin = tree.look_up(start, origin_of(word))
-  reached.add(origin)
-  patterns = patterns_of(word)
-  for index, pattern in patterns {
-    invariant every id in reached.matches { reaches(tree, origin, patterns[..index], id) }
-
-    var next = Expansion { is_partial: reached.is_partial }
-    for id in reached.matches {
-      invariant every found in next.matches { reaches(tree, origin, patterns[..index + 1], found) }
-
-      match tree.follow(id) {
-        :found(folder) => next.add_matches(tree, folder, pattern)
-        :missing => {}
-        :unknown => next.is_partial = true
-      }
-    }
-
-    reached = next
-  }
-
-  reached
+  (stem, last) = split_last(word)
+  folders_at(tree, tree.look_up(start, origin_of(word)), stem).matches(tree, last)
 }
 
-// Whether some path from `origin` to the entry has a part that matches each pattern in turn.
-spec fn reaches(tree: Tree, origin: Lookup, patterns: [Pattern], id: Id) -> Bool {
-  last = patterns.last() else return origin == :found(id)
-  any previous: Id {
-    reaches(tree, origin, patterns[..patterns.size - 1], previous)
-      and tree.followed(previous) is :found(folder)
-      and selects(tree, folder, last, id)
+// Where the next part of a word is looked for, once the links before it have been followed.
+type Folders { ids: Set<Id> = Set(), is_partial: Bool = false }
+
+// A stem is the start of a word, as far as one of its slashes. It may be empty.
+fn folders_at(tree: Tree, origin: Lookup, stem: [u8]) -> Folders {
+  claim every folder in result.ids { leads_into(tree, origin, stem, folder) }
+
+  if stem.is_empty() { return Folders.of_origin(tree, origin) }
+  (shorter, part) = split_last(without_slash(stem))
+  Folders.of(tree, folders_at(tree, origin, shorter).matches(tree, part))
+}
+
+// Remembers where stems lead. The paths below a folder share the wildcards in its name, and to try
+// those again for each would take the number of paths times the number of names at the top.
+pub type Expander {
+  folders: Map<(Lookup, List<u8>), Folders> = Map(),  // by origin and stem
+  load: Int = 0,                                      // roughly how many ids and bytes those hold
+}
+
+pub fn Expander.new() -> Expander { Expander {} }
+
+// Beyond the tree's own size, this is how much an Expander holds before it starts afresh.
+const spare_load = 1_000_000
+
+pub spec fn Expander.is_true_of(self, tree: Tree) -> Bool {
+  every key, folders in @folders {
+    known_folders(tree, key.0, key.1) is some(same) and identical(same, folders)
+  }
+}
+
+// To a proof, each of these is none if its call doesn't return.
+fn known_folders(tree: Tree, origin: Lookup, stem: [u8]) -> Folders? {
+  folders_at(tree, origin, stem)
+}
+
+pub fn expanded(tree: Tree, start: Id, word: [u8]) -> Expansion? { expand(tree, start, word) }
+
+pub fn Expander.expand(edit self, tree: Tree, start: Id, word: [u8]) -> Expansion {
+  proved require @is_true_of(tree)
+  claim @is_true_of(tree)
+  claim expanded(tree, start, word) is some(same) and identical(same, result)
+
+  (stem, last) = split_last(word)
+  if stem.is_empty() or word.size > max_path_bytes { return expand(tree, start, word) }
+  if @load > 4 * tree.entries.size + spare_load { self = Expander() }
+  at = @learn(tree, tree.look_up(start, origin_of(word)), stem)
+  @folders.value_at(at).matches(tree, last)
+}
+
+// Returns the stem's position in `folders`.
+fn Expander.learn(edit self, tree: Tree, origin: Lookup, stem: [u8]) -> Int {
+  key = (origin, copy stem)
+  if @folders.position(key) is some(at) { return at }
+  folders = if stem.is_empty() {
+    Folders.of_origin(tree, origin)
+  } else {
+    (shorter, part) = split_last(without_slash(stem))
+    at = @learn(tree, origin, shorter)
+    Folders.of(tree, @folders.value_at(at).matches(tree, part))
+  }
+
+  @load += stem.size + folders.ids.size
+  @folders.position_or_insert(key, folders)
+}
+
+fn Folders.of_origin(tree: Tree, origin: Lookup) -> Folders {
+  var reached = Expansion {}
+  reached.add(origin)
+  Folders.of(tree, reached)
+}
+
+fn Folders.of(tree: Tree, reached: Expansion) -> Folders {
+  claim every folder in result.ids {
+    any id in reached.matches { tree.followed(id) == :found(folder) }
+  }
+
+  var followed = Expansion { is_partial: reached.is_partial }
+  for id in reached.matches { followed.add(tree.follow(id)) }
+  Folders { ids: followed.matches, is_partial: followed.is_partial }
+}
+
+fn Folders.matches(self, tree: Tree, part: [u8]) -> Expansion {
+  claim every id in result.matches {
+    any folder in @ids { selects(tree, folder, Pattern(part), id) }
+  }
+
+  pattern = Pattern(part)
+  var found = Expansion { is_partial: @is_partial }
+  for folder in @ids { found.add_matches(tree, folder, pattern) }
+  found
+}
+
+// Whether some path from `origin` to the entry has a part that matches each of the word's in turn.
+spec fn reaches(tree: Tree, origin: Lookup, word: [u8], id: Id) -> Bool {
+  (stem, last) = split_last(word)
+  any folder: Id {
+    leads_into(tree, origin, stem, folder) and selects(tree, folder, Pattern(last), id)
+  }
+}
+
+spec fn leads_into(tree: Tree, origin: Lookup, stem: [u8], folder: Id) -> Bool {
+  decreases stem.size
+
+  if stem.is_empty() {
+    return origin is :found(id) and tree.followed(id) == :found(folder)
+  }
+
+  (shorter, part) = split_last(without_slash(stem))
+  any above: Id {
+    any id: Id {
+      leads_into(tree, origin, shorter, above)
+        and selects(tree, above, Pattern(part), id)
+        and tree.followed(id) == :found(folder)
+    }
   }
 }
 
@@ -73,22 +160,17 @@ fn origin_of(word: [u8]) -> Str {
   if word.starts_with("/") or word.starts_with(`\/`) { "/" } else { "." }
 }
 
-// One pattern for each part of the path.
-fn patterns_of(word: [u8]) -> List<Pattern> {
-  parts = word.split('/').list()
-  List.filled_by(
-    parts.size,
-    index => Pattern(
-      if index + 1 < parts.size { without_slash_quote(parts[index]) } else { parts[index] }
-    ),
-  )
+// Returns the word's longest stem, and the part after it.
+fn split_last(word: [u8]) -> ([u8], [u8]) {
+  end = (word.find_last('/') else -1) + 1
+  (word[..end], word[end..])
 }
 
-// Drops a final backslash that only quotes the slash after it.
-fn without_slash_quote(part: [u8]) -> [u8] {
-  var plain_size = part.size
-  while plain_size > 0 and part[plain_size - 1] == '\\' { plain_size -= 1 }
-  part[..part.size - (part.size - plain_size) % 2]
+// Drops a stem's final slash, and a backslash that only quotes it.
+fn without_slash(stem: [u8]) -> [u8] {
+  word = stem[..stem.size - 1]
+  plain_size = (word.find_last_where(byte => byte != '\\') else -1) + 1
+  word[..word.size - (word.size - plain_size) % 2]
 }
 
 fn Expansion.add(edit self, lookup: Lookup) {

@@ -1,7 +1,8 @@
-import ./samples { id_of, path_of, tree_of }
+import random
+import ./samples { id_of, partly_seen, path_of, random_tree, tree_of }
 
 // Expands the word in ann's folder.
-fn expanded(word: Str) -> Text {
+fn shown(word: Str) -> Text {
   sample = tree_of([
     "ann/",
     "ann/.hidden",
@@ -25,36 +26,83 @@ expect has_wildcard("a/b?") and has_wildcard("[a]")
 expect not has_wildcard(each("a", "[a/b]", `a\*`))
 
 test "in one folder" {
-  expect expanded("*") == "ann/a ann/ab ann/b ann/broken ann/friend"
-  expect expanded("a*") == "ann/a ann/ab"
-  expect expanded("c*") == ""
-  expect expanded(".*") == "ann . ann/.hidden"
+  expect shown("*") == "ann/a ann/ab ann/b ann/broken ann/friend"
+  expect shown("a*") == "ann/a ann/ab"
+  expect shown("c*") == ""
+  expect shown(".*") == "ann . ann/.hidden"
 }
 
 test "across folders and links" {
-  expect expanded("*/") == "bob"
-  expect expanded("*/thesis") == "bob/thesis"
-  expect expanded(`../b?b\/th\esis`) == "bob/thesis"
-  expect expanded("/srv/top/*/a") == "ann/a"
+  expect shown("*/") == "bob"
+  expect shown("*/thesis") == "bob/thesis"
+  expect shown(`../b?b\/th\esis`) == "bob/thesis"
+  expect shown("/srv/top/*/a") == "ann/a"
 }
 
 test "where the snapshot can't see" {
-  expect expanded("friend/*/*") == "(partial)"
-  expect expanded("/etc/*") == "(partial)"
-  expect expanded(each("/*", `\/*`)) == "/srv (partial)"
-  expect expanded("/e/../*") == "(partial)"
+  expect shown("friend/*/*") == "(partial)"
+  expect shown("/etc/*") == "(partial)"
+  expect shown(each("/*", `\/*`)) == "/srv (partial)"
+  expect shown("/e/../*") == "(partial)"
 
   away = tree_of(["away -> /etc"])
   expect expand(away, away.top, "aw*/passwd").is_partial
 }
 
 test "a pattern that's too long to try isn't taken to match nothing" {
-  expect expanded("b" + "*".repeat(4094)) == "ann/b ann/broken"
-  expect expanded("b" + "*".repeat(4095)) == "(partial)"
+  expect shown("b" + "*".repeat(4094)) == "ann/b ann/broken"
+  expect shown("b" + "*".repeat(4095)) == "(partial)"
 }
 
 test "links that lead back don't multiply the work" {
   sample = tree_of(["a -> .", "b -> .", "c -> .", "file"])
   expansion = expand(sample, sample.top, "*/".repeat(35) + "f*")
   expect expansion.matches.keys() == [id_of(sample, "file")]
+}
+
+const parts: List<Text> = [
+  "*",
+  "*",
+  "*",
+  ".*",
+  "?",
+  "[^b]",
+  "a*",
+  "a",
+  "b",
+  "a b",
+  `\a`,
+  `a\`,
+  "..",
+  "",
+]
+
+fn random_word(edit rng: random.Rng) -> Text {
+  List.filled_by(1 + rng.below(4), _ => parts[rng.below(parts.size)]).join("/")
+}
+
+test "what's remembered changes no word's matches, or their order" (seed: Int) {
+  var rng = random.new(seed)
+  whole = random_tree(edit rng, 60)
+  for sample in [partly_seen(whole, edit rng), whole] {
+    var expander = Expander()
+    for _ in 0..50 {
+      start = sample.entries[sample.top + rng.below(sample.entries.size - sample.top)].parent
+      word = random_word(edit rng)
+      found = expander.expand(sample, start, word)
+      plain = expand(sample, start, word)
+      expect found.matches.keys() == plain.matches.keys() and found.is_partial == plain.is_partial
+    }
+  }
+}
+
+test "an expander doesn't keep every stem that it has seen" {
+  sample = tree_of(["a/", "a/b"])
+  var expander = Expander()
+  for i in 0..1000 {
+    _ = expander.expand(sample, sample.top, "*/{"x".repeat(4000)}{i}/b")
+    expect expander.expand(sample, sample.top, "*/b").matches.keys() == [id_of(sample, "a/b")]
+  }
+
+  expect expander.folders.size < 300
 }

@@ -1,5 +1,8 @@
 // Builds trees for tests.
 import random
+import ./effect { Effect, effects_of }
+import ./expansion { Expander }
+import ./mishandling { Piece }
 import ./skipping { Skips }
 import ./tree { Id, Kind, Lookup, Tree }
 
@@ -131,4 +134,10 @@ pub fn random_skips(sample: Tree, edit rng: random.Rng) -> Skips {
 // A model of what's skipped, which goes by the path alone.
 pub fn has_skipped_part(path: [u8], skips: Skips) -> Bool {
   path.split('/').any(name => skips.has(name))
+}
+
+// What the pieces do, worked out with nothing remembered.
+pub fn fresh_effects(sample: Tree, meant: Id, start: Id, pieces: [Piece]) -> List<Effect> {
+  var expander = Expander()
+  effects_of(edit expander, sample, meant, start, pieces, 0)
 }

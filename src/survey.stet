@@ -6,6 +6,7 @@ import ./effect {
   Effect, Outcome, Rank, causes, does_at_most, due_rank, effects_of, is_sound, may_do_harm,
   rank_of_hit, worst_rank,
 }
+import ./expansion { Expander }
 import ./mishandling {
   Garbling, Mishandling, Piece, ends_partway, garbling_of, is_intact, is_plain, may_be_garbled,
   other_reads,
@@ -60,7 +61,9 @@ pub fn each_finding(tree: Tree, skips: Skips, handle: fn(Finding)) {
 
   skipped = skipping.marks(tree, skips)
   cuts = find_cuts(tree)
+  var expander = Expander()
   for folder in tree.top..tree.entries.size {
+    invariant expander.is_true_of(tree)
     invariant every id in tree.top + 1..tree.entries.size {
       if tree.entries[id].parent < folder
           and is_misread(tree.entries[id].name)
@@ -71,12 +74,13 @@ pub fn each_finding(tree: Tree, skips: Skips, handle: fn(Finding)) {
 
     renames = renames_in(tree, folder)
     for at, rename in renames {
+      invariant expander.is_true_of(tree)
       invariant every done in renames[..at] {
         skipped[done.entry] or any pass_on(finding, _) returned _ { finding.entry == done.entry }
       }
 
       if skipped[rename.entry] { continue }
-      pass_on(examine(tree, cuts, rename.entry, rename.name), handle)
+      pass_on(examine(edit expander, tree, cuts, rename.entry, rename.name), handle)
     }
   }
 }
@@ -92,7 +96,15 @@ pub fn handed(tree: Tree, id: Id, place: Place) -> List<u8> {
   }
 }
 
-fn examine(tree: Tree, cuts: Cuts, entry: Id, replacement: [u8]) -> Finding {
+fn examine(
+  edit expander: Expander,
+  tree: Tree,
+  cuts: Cuts,
+  entry: Id,
+  replacement: [u8],
+) -> Finding {
+  proved require expander.is_true_of(tree)
+  claim expander.is_true_of(tree)
   proved require tree.top < entry < tree.entries.size
   proved require are_real(tree, cuts) and are_complete(tree, cuts, tree.entries.size)
   claim result.entry == entry and result.replacement == replacement
@@ -108,10 +120,10 @@ fn examine(tree: Tree, cuts: Cuts, entry: Id, replacement: [u8]) -> Finding {
   unread = cuts.with_unread(tree, entry, own_unread)
   paths = cuts.with_paths(tree, entry, spoiled)
 
-  var readings = readings_of(tree, entry, entry, :in_folder, Mishandling.all)
+  var readings = readings_of(edit expander, tree, entry, entry, :in_folder, Mishandling.all)
   proof readings_cover(tree, entry, entry, :in_folder, Mishandling.all, readings)
-  add_path_readings(edit readings, tree, entry, paths)
-  add_other_reads(edit readings, tree, entry)
+  add_path_readings(edit readings, edit expander, tree, entry, paths)
+  add_other_reads(edit readings, edit expander, tree, entry)
   spec unsorted = readings
   readings.sort_by_int(reading => -Int(reading.rank()))
 
@@ -212,7 +224,15 @@ fn add_children(edit pending: List<Spoiled>, tree: Tree, path: Spoiled) {
 
 // Adds the readings of these paths. Most of them only repeat one another, so one is kept only if it
 // does some harm that none before it does.
-fn add_path_readings(edit readings: List<Reading>, tree: Tree, entry: Id, spoiled: [Spoiled]) {
+fn add_path_readings(
+  edit readings: List<Reading>,
+  edit expander: Expander,
+  tree: Tree,
+  entry: Id,
+  spoiled: [Spoiled],
+) {
+  proved require expander.is_true_of(tree)
+  claim expander.is_true_of(tree)
   proved require tree.top < entry and every path in spoiled { entry <= path.id < tree.entries.size }
   proved require every reading in readings { is_right(tree, entry, reading) }
   claim every reading in readings { is_right(tree, entry, reading) }
@@ -226,7 +246,7 @@ fn add_path_readings(edit readings: List<Reading>, tree: Tree, entry: Id, spoile
   for reading in readings { _ = add_harms(edit harms, reading) }
 
   for path in spoiled {
-    var found = readings_of(tree, entry, path.id, :at_top, path.mishandlings)
+    var found = readings_of(edit expander, tree, entry, path.id, :at_top, path.mishandlings)
     if path.id != entry { drop_repeats(edit found, harms) }
     proof readings_cover(tree, entry, path.id, :at_top, path.mishandlings, found)
     add_new(edit readings, edit harms, found)
@@ -234,7 +254,9 @@ fn add_path_readings(edit readings: List<Reading>, tree: Tree, entry: Id, spoile
 }
 
 // Adds what another shell's `read` makes of the name, if that does some new harm.
-fn add_other_reads(edit readings: List<Reading>, tree: Tree, entry: Id) {
+fn add_other_reads(edit readings: List<Reading>, edit expander: Expander, tree: Tree, entry: Id) {
+  proved require expander.is_true_of(tree)
+  claim expander.is_true_of(tree)
   proved require tree.top < entry < tree.entries.size
   claim every reading in old readings { readings.has(reading) }
   claim every reading in readings {
@@ -244,7 +266,7 @@ fn add_other_reads(edit readings: List<Reading>, tree: Tree, entry: Id) {
 
   for word in other_reads(tree.entries[entry].name) {
     pieces: List<Piece> = [:literal(word)]
-    effects = effects_of(tree, entry, tree.entries[entry].parent, pieces, 0)
+    effects = effects_of(edit expander, tree, entry, tree.entries[entry].parent, pieces, 0)
     if effects.all(effect => readings.any(reading => reading.lists(effect))) { continue }
     readings.push(Reading {
       meant: entry,
@@ -336,12 +358,15 @@ fn misreadings(text: [u8], mishandlings: [Mishandling]) -> List<Misreading> {
 
 // The effects are only those of the pieces that count against the name of `entry`.
 fn readings_of(
+  edit expander: Expander,
   tree: Tree,
   entry: Id,
   meant: Id,
   place: Place,
   mishandlings: [Mishandling],
 ) -> List<Reading> {
+  proved require expander.is_true_of(tree)
+  claim expander.is_true_of(tree)
   proved require tree.top < entry <= meant < tree.entries.size
   claim are_readings_of(tree, entry, meant, place, mishandlings, result)
 
@@ -349,7 +374,7 @@ fn readings_of(
   found = misreadings(text, mishandlings)
   var readings = List<Reading>()
   for at, misreading in found {
-    invariant readings.size == at
+    invariant expander.is_true_of(tree) and readings.size == at
     invariant every i in 0..at { readings[i].pieces == found[i].pieces }
     invariant every reading in readings {
       reading.meant == meant and reading.place == place and is_right(tree, entry, reading)
@@ -357,8 +382,8 @@ fn readings_of(
 
     Misreading { mishandlings: ways, pieces } = misreading
     effects = match place {
-      :in_folder => effects_of(tree, meant, tree.entries[meant].parent, pieces, 0)
-      :at_top => path_effects(tree, entry, meant, text, misreading)
+      :in_folder => effects_of(edit expander, tree, meant, tree.entries[meant].parent, pieces, 0)
+      :at_top => path_effects(edit expander, tree, entry, meant, text, misreading)
     }
 
     reading = Reading { meant, place, mishandlings: ways, pieces, effects }
@@ -385,12 +410,15 @@ fn readings_of(
 
 // Returns the effects of those pieces of the path to `meant` that have a part in the entry's name.
 fn path_effects(
+  edit expander: Expander,
   tree: Tree,
   entry: Id,
   meant: Id,
   path: [u8],
   misreading: Misreading,
 ) -> List<Effect> {
+  proved require expander.is_true_of(tree)
+  claim expander.is_true_of(tree)
   proved require tree.top < entry <= meant < tree.entries.size and top_path(tree, meant) == path
   claim every effect in result { is_sound(tree, meant, tree.top, misreading.pieces, effect) }
   claim every effect in result { Int(effect.rank) <= Int(result[0].rank) }
@@ -402,7 +430,7 @@ fn path_effects(
   first = spans.find_where(span => span.touches(entry)) else return []
   end = (spans.find_last_where(span => span.touches(entry)) else first) + 1
   own = first_own(tree, entry, meant, mishandlings[0], pieces[..end], spans, first)
-  effects_of(tree, meant, tree.top, pieces[..end], own)
+  effects_of(edit expander, tree, meant, tree.top, pieces[..end], own)
 }
 
 // The pieces that a path shares with its folder's path are reported for that. This passes over them

@@ -1,7 +1,7 @@
 import random
 import ./expansion
 import ./samples {
-  has_skipped_part, id_of, partly_seen, path_of, random_skips, random_tree, tree_of,
+  fresh_effects, has_skipped_part, id_of, partly_seen, path_of, random_skips, random_tree, tree_of,
 }
 
 fn victims(sample: Tree, finding: Finding) -> List<Text> {
@@ -222,7 +222,7 @@ fn every_victim(sample: Tree) -> Set<Id> {
       (sample.top, concat(["./", sample.path(id)])),
     ] {
       for mishandling in Mishandling.all {
-        for effect in effects_of(sample, id, start, mishandling.pieces(text), 0) {
+        for effect in fresh_effects(sample, id, start, mishandling.pieces(text)) {
           if effect.outcome is :hit(victim) { found.add(victim) }
         }
       }
@@ -448,13 +448,13 @@ fn model_harms(sample: Tree) -> Map<Id, Map<Outcome, Rank>> {
     tree.Entry { name, parent, .. } = sample.entries[meant]
     if name.has(0x01) { _ = harms.get_or_insert(meant, Map()) }
     for word in other_reads(name) {
-      effects = effects_of(sample, meant, parent, [:literal(word)], 0)
+      effects = fresh_effects(sample, meant, parent, [:literal(word)])
       note_harms(edit harms.get_or_insert(meant, Map()), effects)
     }
 
     for way in Mishandling.all {
       if way.misreads(name) {
-        effects = effects_of(sample, meant, parent, way.pieces(name), 0)
+        effects = fresh_effects(sample, meant, parent, way.pieces(name))
         note_harms(edit harms.get_or_insert(meant, Map()), effects)
       }
 
@@ -463,7 +463,7 @@ fn model_harms(sample: Tree) -> Map<Id, Map<Outcome, Rank>> {
       while entry != sample.top {
         spoils = spoils_path(way, sample, entry)
         for at in model_blame(sample, entry, meant, way, is_last and spoils) {
-          effects = effects_of(sample, meant, sample.top, [pieces[at]], 0)
+          effects = fresh_effects(sample, meant, sample.top, [pieces[at]])
           note_harms(edit harms.get_or_insert(entry, Map()), effects)
         }
 
