@@ -1,5 +1,5 @@
 // Expands a word's wildcards in a tree, as a shell does.
-import ./tree { Id, Lookup, Tree, max_path_bytes }
+import ./tree { Id, Lookup, Tree, is_name, max_path_bytes }
 import ./wildcard { Pattern }
 
 pub type Expansion {
@@ -7,9 +7,10 @@ pub type Expansion {
   pub is_partial: Bool = false,  // It couldn't try every name or every shell, so more may match.
 }
 
+pub fn may_have_wildcard(text: [u8]) -> Bool { text.any(byte => byte is '*' | '?' | '[') }
+
 pub fn has_wildcard(word: [u8]) -> Bool {
-  word.any(byte => byte is '*' | '?' | '[')
-    and word.split('/').any(part => Pattern(part).has_wildcard)
+  may_have_wildcard(word) and word.split('/').any(part => Pattern(part).has_wildcard)
 }
 
 // Each step keeps a set of entries and not their paths, so links that lead back to a folder can't
@@ -27,7 +28,11 @@ pub fn expand(tree: Tree, start: Id, word: [u8]) -> Expansion {
 }
 
 // Where the next part of a word is looked for, once the links before it have been followed.
-type Folders { ids: Set<Id> = Set(), is_partial: Bool = false }
+type Folders {
+  ids: Set<Id>,
+  unread: List<Id>,  // those of them that may hide names
+  is_partial: Bool,
+}
 
 // A stem is the start of a word, as far as one of its slashes. It may be empty.
 fn folders_at(tree: Tree, origin: Lookup, stem: [u8]) -> Folders {
@@ -104,7 +109,8 @@ fn Folders.of(tree: Tree, reached: Expansion) -> Folders {
 
   var followed = Expansion { is_partial: reached.is_partial }
   for id in reached.matches { followed.add(tree.follow(id)) }
-  Folders { ids: followed.matches, is_partial: followed.is_partial }
+  unread = followed.matches.keys().filter(id => tree.entries[id].may_hide_names())
+  Folders { ids: followed.matches, unread, is_partial: followed.is_partial }
 }
 
 fn Folders.matches(self, tree: Tree, part: [u8]) -> Expansion {
@@ -114,8 +120,25 @@ fn Folders.matches(self, tree: Tree, part: [u8]) -> Expansion {
 
   pattern = Pattern(part)
   var found = Expansion { is_partial: @is_partial }
-  for folder in @ids { found.add_matches(tree, folder, pattern) }
+  for at in @worth_trying(tree, pattern) { found.add_matches(tree, @ids.key_at(at), pattern) }
   found
+}
+
+// Returns the positions of the folders that can make a difference. A plain name is seldom in many
+// of them, so it's quicker to start from where the tree has it.
+fn Folders.worth_trying(self, tree: Tree, pattern: Pattern) -> List<Int> {
+  name = pattern.prefix
+  holders = if pattern.has_wildcard or not is_name(name) {
+    none
+  } else {
+    tree.folders_with(name, @ids.size)
+  }
+
+  var few = holders else return List.filled_by(@ids.size, at => at)
+
+  // One folder that may hide the name is enough to make the answer partial.
+  if @unread.first_where(id => tree.step(id, name) is :unknown) is some(id) { few.push(id) }
+  few.filter_map(id => @ids.position(id)).sorted()
 }
 
 // Whether some path from `origin` to the entry has a part that matches each of the word's in turn.

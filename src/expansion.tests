@@ -81,19 +81,30 @@ fn random_word(edit rng: random.Rng) -> Text {
   List.filled_by(1 + rng.below(4), _ => parts[rng.below(parts.size)]).join("/")
 }
 
-test "what's remembered changes no word's matches, or their order" (seed: Int) {
+test "neither the index nor what's remembered changes a word's matches, or their order" (
+  seed: Int,
+) {
   var rng = random.new(seed)
   whole = random_tree(edit rng, 60)
   for sample in [partly_seen(whole, edit rng), whole] {
-    var expander = Expander()
+    var expander = Expander(), indexed = copy sample
+    indexed.index_names()
     for _ in 0..50 {
       start = sample.entries[sample.top + rng.below(sample.entries.size - sample.top)].parent
       word = random_word(edit rng)
-      found = expander.expand(sample, start, word)
+      found = expander.expand(indexed, start, word)
       plain = expand(sample, start, word)
       expect found.matches.keys() == plain.matches.keys() and found.is_partial == plain.is_partial
     }
   }
+}
+
+test "a name that's looked up by the index keeps the folders' order, and may be hidden" {
+  var sample = tree_of(["z/", "z/x", "a/", "a/x", "b/", "c/", "d -> z", "locked/"])
+  sample.index_names()
+  found = expand(sample, sample.top, "*/x")
+  expect found.matches.map(id => path_of(sample, id)) == ["a/x", "z/x"] and found.is_partial
+  expect not expand(sample, sample.top, "?/x").is_partial
 }
 
 test "an expander doesn't keep every stem that it has seen" {

@@ -3,6 +3,7 @@ import file_details
 import file_trees { WalkEntry }
 import io
 import system { FsError }
+import ./expansion { may_have_wildcard }
 import ./tree { Id, Kind, Tree }
 
 // An entry that couldn't be examined, or a folder that couldn't be listed in full.
@@ -44,6 +45,12 @@ pub fn read_open(folder: io.Folder, top_path: [u8]) -> Scan {
   // The walk says nothing when it gives up on a folder that has moved, or on those inside it.
   for id in scan.unfinished.keys().sorted() { scan.add_gap_at(id, :changed) }
   scan.tree.follow_links()
+
+  // Only a folder's wildcard can make a path look for one name in many folders.
+  if scan.tree.entries.any(entry => entry.kind is :folder(_) and may_have_wildcard(entry.name)) {
+    scan.tree.index_names()
+  }
+
   scan
 }
 

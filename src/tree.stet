@@ -4,6 +4,8 @@
 // doesn't know what else is in those.
 part tree_links
 
+import fnv
+
 // These limits are Linux's.
 pub const max_name_bytes = 255
 pub const max_path_bytes = 4095
@@ -28,8 +30,9 @@ pub fn Entry.may_hide_names(self) -> Bool { @kind is :folder(false) | :unexamine
 pub type Tree {
   pub readonly entries: List<Entry>,  // Each comes after its parent, and / is its own parent.
   pub readonly top: Id,
-  contents: List<List<Id>>,                 // for each entry, the entries in it, sorted by name
+  contents: List<List<Id>>,  // for each entry, the entries in it, sorted by name
   followed_links: Map<Id, Lookup> = Map(),  // what `follow` gives, since `follow_links` was called
+  by_hash: List<(u32, Id)> = [],  // each entry and its name's hash, sorted, since `index_names` was
 }
   claim @top < @entries.size and @contents.size == @entries.size
   claim @entries[root].parent == root and @entries[root].name.is_empty()
@@ -118,6 +121,24 @@ pub fn Tree.follow_links(edit self) {
   }
 
   @followed_links = targets
+}
+
+// Makes `folders_with` work, for when the tree is complete.
+pub fn Tree.index_names(edit self) {
+  claim @entries == old @entries and @top == old @top
+
+  @by_hash = List.filled_by(@entries.size, id => (fnv.hash_32(@entries[id].name), Id(id)))
+  @by_hash.sort_by_int(pair => Int(pair.0))
+}
+
+// Returns the folders that may have this name in them, which are all that do and seldom any other.
+// It's none unless they're known, and fewer than `limit`.
+pub fn Tree.folders_with(self, name: [u8], limit: Size) -> List<Id>? {
+  if @by_hash.size != @entries.size { return none }
+  hash = fnv.hash_32(name)
+  later = @by_hash[@by_hash.partition_point(pair => pair.0 < hash)..]
+  count = later.first_items(limit).partition_point(pair => pair.0 == hash)
+  if count < limit { later[..count].map(pair => @entries[pair.1].parent) } else { none }
 }
 
 // Returns each entry in the folder once.
