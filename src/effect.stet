@@ -221,6 +221,27 @@ fn outcomes_of(
   outcomes
 }
 
+// Whether the piece leads to the entry, directly or through a link.
+pub spec fn touches(tree: Tree, start: Id, piece: Piece, id: Id) -> Bool {
+  leads_to(tree, start, piece, id) or any link: Id {
+    leads_to(tree, start, piece, link) and tree.followed(link) == :found(id)
+  }
+}
+
+// These are the entries that the piece would hit in place of one that isn't in the tree.
+pub fn touched_by(edit expander: Expander, tree: Tree, start: Id, piece: Piece) -> Set<Id> {
+  proved require expander.is_true_of(tree)
+  claim expander.is_true_of(tree)
+  claim every id: Id { result.has(id) == touches(tree, start, piece, id) }
+
+  var touched = Set<Id>()
+  for outcome in outcomes_of(edit expander, tree, tree.entries.size, start, piece) {
+    if outcome is :hit(id) | :hit_through(_, id) { touched.add(id) }
+  }
+
+  touched
+}
+
 // A quick test, which is false only if the piece is harmless whatever entry it's given in place of.
 pub fn may_do_harm(tree: Tree, start: Id, piece: Piece) -> Bool {
   claim result or every meant: Id {

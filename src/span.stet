@@ -13,6 +13,9 @@ pub fn Span.is_cut_in(self, folder: Id) -> Bool { @start == folder or @end == fo
 // Whether a piece has any part in the name of an entry on its path, where ids only grow.
 pub fn Span.touches(self, entry: Id) -> Bool { @start <= entry and entry <= (@end else entry) }
 
+// Whether a piece ends in the name of an entry on its path, or before it.
+pub fn Span.ends_by(self, entry: Id) -> Bool { @end is some(end) and end <= entry }
+
 // `path` leads from the top to the entry `id`, and may go on with one more name.
 pub fn spans_of(tree: Tree, id: Id, path: [u8], pieces: [Piece]) -> List<Span> {
   require tree.top <= id < tree.entries.size

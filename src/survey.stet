@@ -11,6 +11,7 @@ import ./mishandling {
   Garbling, Mishandling, Piece, ends_partway, garbling_of, is_intact, is_plain, may_be_garbled,
   other_reads,
 }
+import ./repeats { Repeats }
 import ./replacement { is_misread, renames_in }
 import ./skipping { Skips, is_skipped }
 import ./span { Span, is_within, spans_of }
@@ -120,9 +121,11 @@ fn examine(
   unread = cuts.with_unread(tree, entry, own_unread)
   paths = cuts.with_paths(tree, entry, spoiled)
 
-  var readings = readings_of(edit expander, tree, entry, entry, :in_folder, Mishandling.all)
+  var repeats = Repeats()
+  var readings =
+    readings_of(edit expander, edit repeats, tree, entry, entry, :in_folder, Mishandling.all)
   proof readings_cover(tree, entry, entry, :in_folder, Mishandling.all, readings)
-  add_path_readings(edit readings, edit expander, tree, entry, paths)
+  add_path_readings(edit readings, edit expander, edit repeats, tree, entry, paths)
   add_other_reads(edit readings, edit expander, tree, entry)
   spec unsorted = readings
   readings.sort_by_int(reading => -Int(reading.rank()))
@@ -227,12 +230,13 @@ fn add_children(edit pending: List<Spoiled>, tree: Tree, path: Spoiled) {
 fn add_path_readings(
   edit readings: List<Reading>,
   edit expander: Expander,
+  edit repeats: Repeats,
   tree: Tree,
   entry: Id,
   spoiled: [Spoiled],
 ) {
-  proved require expander.is_true_of(tree)
-  claim expander.is_true_of(tree)
+  proved require expander.is_true_of(tree) and repeats.is_true_of(tree)
+  claim expander.is_true_of(tree) and repeats.is_true_of(tree)
   proved require tree.top < entry and every path in spoiled { entry <= path.id < tree.entries.size }
   proved require every reading in readings { is_right(tree, entry, reading) }
   claim every reading in readings { is_right(tree, entry, reading) }
@@ -246,7 +250,8 @@ fn add_path_readings(
   for reading in readings { _ = add_harms(edit harms, reading) }
 
   for path in spoiled {
-    var found = readings_of(edit expander, tree, entry, path.id, :at_top, path.mishandlings)
+    var found =
+      readings_of(edit expander, edit repeats, tree, entry, path.id, :at_top, path.mishandlings)
     if path.id != entry { drop_repeats(edit found, harms) }
     proof readings_cover(tree, entry, path.id, :at_top, path.mishandlings, found)
     add_new(edit readings, edit harms, found)
@@ -359,14 +364,15 @@ fn misreadings(text: [u8], mishandlings: [Mishandling]) -> List<Misreading> {
 // The effects are only those of the pieces that count against the name of `entry`.
 fn readings_of(
   edit expander: Expander,
+  edit repeats: Repeats,
   tree: Tree,
   entry: Id,
   meant: Id,
   place: Place,
   mishandlings: [Mishandling],
 ) -> List<Reading> {
-  proved require expander.is_true_of(tree)
-  claim expander.is_true_of(tree)
+  proved require expander.is_true_of(tree) and repeats.is_true_of(tree)
+  claim expander.is_true_of(tree) and repeats.is_true_of(tree)
   proved require tree.top < entry <= meant < tree.entries.size
   claim are_readings_of(tree, entry, meant, place, mishandlings, result)
 
@@ -374,7 +380,8 @@ fn readings_of(
   found = misreadings(text, mishandlings)
   var readings = List<Reading>()
   for at, misreading in found {
-    invariant expander.is_true_of(tree) and readings.size == at
+    invariant expander.is_true_of(tree) and repeats.is_true_of(tree)
+    invariant readings.size == at
     invariant every i in 0..at { readings[i].pieces == found[i].pieces }
     invariant every reading in readings {
       reading.meant == meant and reading.place == place and is_right(tree, entry, reading)
@@ -383,7 +390,7 @@ fn readings_of(
     Misreading { mishandlings: ways, pieces } = misreading
     effects = match place {
       :in_folder => effects_of(edit expander, tree, meant, tree.entries[meant].parent, pieces, 0)
-      :at_top => path_effects(edit expander, tree, entry, meant, text, misreading)
+      :at_top => path_effects(edit expander, edit repeats, tree, entry, meant, text, misreading)
     }
 
     reading = Reading { meant, place, mishandlings: ways, pieces, effects }
@@ -411,14 +418,15 @@ fn readings_of(
 // Returns the effects of those pieces of the path to `meant` that have a part in the entry's name.
 fn path_effects(
   edit expander: Expander,
+  edit repeats: Repeats,
   tree: Tree,
   entry: Id,
   meant: Id,
   path: [u8],
   misreading: Misreading,
 ) -> List<Effect> {
-  proved require expander.is_true_of(tree)
-  claim expander.is_true_of(tree)
+  proved require expander.is_true_of(tree) and repeats.is_true_of(tree)
+  claim expander.is_true_of(tree) and repeats.is_true_of(tree)
   proved require tree.top < entry <= meant < tree.entries.size and top_path(tree, meant) == path
   claim every effect in result { is_sound(tree, meant, tree.top, misreading.pieces, effect) }
   claim every effect in result { Int(effect.rank) <= Int(result[0].rank) }
@@ -430,6 +438,11 @@ fn path_effects(
   first = spans.find_where(span => span.touches(entry)) else return []
   end = (spans.find_last_where(span => span.touches(entry)) else first) + 1
   own = first_own(tree, entry, meant, mishandlings[0], pieces[..end], spans, first)
+  shared_end = spans[..end].find_where(span => not span.ends_by(entry)) else end
+  if own < shared_end and pieces[own..shared_end].any(piece => piece is :pattern(_)) {
+    return repeats.effects_of(edit expander, tree, meant, pieces[..end], own, shared_end)
+  }
+
   effects_of(edit expander, tree, meant, tree.top, pieces[..end], own)
 }
 

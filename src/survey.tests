@@ -400,6 +400,55 @@ test "the paths below a folder don't repeat one another's harm, but for each one
   }
 }
 
+// This reads each path in full, with nothing remembered from those before it.
+fn plain_path_readings(sample: Tree, finding: Finding) -> List<Reading> {
+  entry = finding.entry
+  var readings = List<Reading>(), harms = Set<(Outcome, Rank)>()
+  for reading in finding.readings.filter(reading => reading.place is :in_folder) {
+    if reading.pieces == reading.mishandlings[0].pieces(sample.entries[entry].name) {
+      _ = add_harms(edit harms, reading)
+    }
+  }
+
+  for path in find_cuts(sample).with_paths(sample, entry, spoiled_by(sample, entry)) {
+    var expander = Expander(), repeats = Repeats()
+    var found =
+      readings_of(edit expander, edit repeats, sample, entry, path.id, :at_top, path.mishandlings)
+    if path.id != entry { drop_repeats(edit found, harms) }
+    readings += found.filter(reading => add_harms(edit harms, reading))
+  }
+
+  readings.sorted_by(reading => -Int(reading.rank()))
+}
+
+const wild_names: List<Text> = [
+  "* a", "a *", "a * b", "a * a", "? .* b", "a ? #b", "* '?' a", "a * ",
+]
+
+test "sparing the paths below a wildcard changes no reading" (seed: Int) {
+  var rng = random.new(seed)
+  var sample = random_tree(edit rng, 30, owners: 3)
+  folders = sample.entries.size
+  for _ in 0..4 {
+    var folder = sample.entries[sample.top + 1 + rng.below(folders - sample.top - 1)].parent
+    for name in [wild_names[rng.below(wild_names.size)], "a", "b", "c", "a b", "a", "b", "c"] {
+      if sample.step(folder, name) is :found(_) { continue }
+      is_folder = name.size > 3 or rng.below(4) == 0 or name.has('*')
+      id = sample.add(folder, name, if is_folder { :folder(true) } else { :file }, 1 + rng.below(4))
+      if is_folder { folder = id }
+      if rng.below(10) == 0 {
+        _ = sample.add(sample.top, "z{id}", :link(sample.path(id)), 1)
+      }
+    }
+  }
+
+  sample.index_names()
+  each_finding(sample, Skips(), finding => {
+    expect finding.readings.filter(reading => reading.place is :at_top)
+      == plain_path_readings(sample, finding)
+  })
+}
+
 // The rest is a slow model of whom a piece counts against. It tries every piece of every path.
 fn is_word(piece: Piece) -> Bool { piece is :literal(_) | :pattern(_) | :code('*' | '?' | '[') }
 
