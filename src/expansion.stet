@@ -47,12 +47,13 @@ fn folders_at(tree: Tree, origin: Lookup, stem: [u8]) -> Folders {
 // those again for each would take the number of paths times the number of names at the top.
 pub type Expander {
   folders: Map<(Lookup, List<u8>), Folders> = Map(),  // by origin and stem
-  load: Int = 0,                                      // roughly how many ids and bytes those hold
+  load: Int = 0,                                      // roughly how much those hold, in ids
 }
 
 pub fn Expander.new() -> Expander { Expander {} }
 
-// Beyond the tree's own size, this is how much an Expander holds before it starts afresh.
+// An Expander starts afresh once it holds this much more than a few times the tree's size. That
+// leaves room for all the stems of the longest word.
 const spare_load = 1_000_000
 
 pub spec fn Expander.is_true_of(self, tree: Tree) -> Bool {
@@ -92,7 +93,7 @@ fn Expander.learn(edit self, tree: Tree, origin: Lookup, stem: [u8]) -> Int {
     Folders.of(tree, @folders.value_at(at).matches(tree, part))
   }
 
-  @load += stem.size + folders.ids.size
+  @load += stem.size / 8 + folders.ids.size + 1
   @folders.position_or_insert(key, folders)
 }
 

@@ -110,10 +110,10 @@ test "a name that's looked up by the index keeps the folders' order, and may be 
 test "an expander doesn't keep every stem that it has seen" {
   sample = tree_of(["a/", "a/b"])
   var expander = Expander()
-  for i in 0..1000 {
+  for i in 0..5000 {
     _ = expander.expand(sample, sample.top, "*/{"x".repeat(4000)}{i}/b")
     expect expander.expand(sample, sample.top, "*/b").matches.keys() == [id_of(sample, "a/b")]
   }
 
-  expect expander.folders.size < 300
+  expect expander.folders.size < 2500
 }
