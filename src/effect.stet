@@ -130,10 +130,25 @@ pub fn effects_of(
 ) -> List<Effect> {
   proved require expander.is_true_of(tree)
   claim expander.is_true_of(tree)
-  claim every effect in result { is_sound(tree, meant, start, pieces, effect) }
-  claim every effect in result { Int(effect.rank) <= Int(result[0].rank) }
+  claim every effect in result {
+    first <= effect.piece and is_sound(tree, meant, start, pieces, effect)
+  }
+
+  claim every j in 0..result.size {
+    every i in 0..j { Int(result[j].rank) <= Int(result[i].rank) }
+  }
+
   claim every at in first..pieces.size {
     does_at_most(tree, meant, start, pieces[at], worst_rank(result))
+  }
+
+  // No harm is put down to a later piece than the first that causes it.
+  claim every at in first..pieces.size {
+    every outcome: Outcome {
+      if causes(tree, meant, start, pieces[at], outcome) {
+        has_rank_of(result, tree, meant, outcome, at)
+      }
+    }
   }
 
   var effects = List<Effect>(), seen = Set<Outcome>(), tried = Set<Piece>()
@@ -143,12 +158,15 @@ pub fn effects_of(
       any at in first..piece { pieces[at] == done }
     }
 
-    invariant every effect in effects { is_sound(tree, meant, start, pieces, effect) }
-    invariant every outcome in seen { has_rank_of(effects, tree, meant, outcome) }
+    invariant every effect in effects {
+      first <= effect.piece and is_sound(tree, meant, start, pieces, effect)
+    }
+
+    invariant every outcome in seen { has_rank_of(effects, tree, meant, outcome, piece) }
     invariant every at in first..piece {
       every outcome: Outcome {
         if causes(tree, meant, start, pieces[at], outcome) {
-          has_rank_of(effects, tree, meant, outcome)
+          has_rank_of(effects, tree, meant, outcome, at)
         }
       }
     }
@@ -156,16 +174,19 @@ pub fn effects_of(
     if not tried.add(pieces[piece]) { continue }
     outcomes = outcomes_of(edit expander, tree, meant, start, pieces[piece])
     for outcome in outcomes {
-      invariant every effect in effects { is_sound(tree, meant, start, pieces, effect) }
-      invariant every done in seen { has_rank_of(effects, tree, meant, done) }
+      invariant every effect in effects {
+        first <= effect.piece and is_sound(tree, meant, start, pieces, effect)
+      }
+
+      invariant every done in seen { has_rank_of(effects, tree, meant, done, piece) }
       invariant every done in outcomes {
-        _rest.has(done) or has_rank_of(effects, tree, meant, done)
+        _rest.has(done) or has_rank_of(effects, tree, meant, done, piece)
       }
 
       invariant every at in first..piece {
         every done: Outcome {
           if causes(tree, meant, start, pieces[at], done) {
-            has_rank_of(effects, tree, meant, done)
+            has_rank_of(effects, tree, meant, done, at)
           }
         }
       }
@@ -188,8 +209,10 @@ pub fn effects_of(
   effects
 }
 
-spec fn has_rank_of(effects: [Effect], tree: Tree, meant: Id, outcome: Outcome) -> Bool {
-  any effect in effects { due_rank(tree, meant, outcome) == effect.rank }
+spec fn has_rank_of(effects: [Effect], tree: Tree, meant: Id, outcome: Outcome, last: Int) -> Bool {
+  any effect in effects {
+    effect.piece <= last and due_rank(tree, meant, outcome) == effect.rank
+  }
 }
 
 fn outcomes_of(
@@ -235,8 +258,24 @@ pub fn touched_by(edit expander: Expander, tree: Tree, start: Id, piece: Piece) 
   claim every id: Id { result.has(id) == touches(tree, start, piece, id) }
 
   var touched = Set<Id>()
-  for outcome in outcomes_of(edit expander, tree, tree.entries.size, start, piece) {
+  outcomes = outcomes_of(edit expander, tree, tree.entries.size, start, piece)
+  for outcome in outcomes {
+    invariant every id in touched { touches(tree, start, piece, id) }
+    invariant every done in outcomes {
+      _rest.has(done) or if done is :hit(id) | :hit_through(_, id) { touched.has(id) }
+    }
+
     if outcome is :hit(id) | :hit_through(_, id) { touched.add(id) }
+  }
+
+  prove every id: Id {
+    if leads_to(tree, start, piece, id) { id < tree.entries.size and outcomes.has(:hit(id)) }
+  }
+
+  prove every link: Id {
+    if leads_to(tree, start, piece, link) and tree.followed(link) is :found(id) {
+      id == link or outcomes.has(:hit_through(link, id))
+    }
   }
 
   touched
@@ -273,7 +312,7 @@ fn add_pattern(
   word: [u8],
   found: Expansion,
 ) {
-  proved require expanded(tree, start, word) is some(same) and identical(same, found)
+  proved require expanded(tree, start, word) == found
   claim every outcome: Outcome {
     outcomes.has(outcome)
       == ((old outcomes).has(outcome) or causes(tree, meant, start, :pattern(word), outcome))
@@ -284,7 +323,7 @@ fn add_pattern(
   // The shell passes on a pattern that matches nothing as it is.
   if found.matches.is_empty() { add_word(edit outcomes, tree, meant, start, word) }
   spec before = outcomes
-  for id in found.matches {
+  for at, id in found.matches {
     invariant every outcome: Outcome {
       if outcomes.has(outcome) {
         (old outcomes).has(outcome) or causes(tree, meant, start, :pattern(word), outcome)
@@ -292,11 +331,10 @@ fn add_pattern(
     }
 
     invariant every outcome in before { outcomes.has(outcome) }
-    invariant every done in found.matches {
-      _rest.has(done)
-        or (has_hit(outcomes, tree, meant, done)
-          and (outcomes.has(:expands_to_option(done))
-            or not causes(tree, meant, start, :pattern(word), :expands_to_option(done))))
+    invariant every done in found.matches[..at] {
+      has_hit(outcomes, tree, meant, done)
+        and (outcomes.has(:expands_to_option(done))
+          or not causes(tree, meant, start, :pattern(word), :expands_to_option(done)))
     }
 
     add_hit(edit outcomes, tree, meant, id)

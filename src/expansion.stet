@@ -2,10 +2,13 @@
 import ./tree { Id, Lookup, Tree, is_name, max_path_bytes }
 import ./wildcard { Pattern }
 
-pub type Expansion {
-  pub matches: Set<Id> = Set(),
-  pub is_partial: Bool = false,  // It couldn't try every name or every shell, so more may match.
+pub data Expansion {
+  matches: List<Id>,
+  is_partial: Bool,  // It couldn't try every name or every shell, so more may match.
 }
+
+// An Expansion while it's being worked out.
+type Reached { ids: Set<Id> = Set(), is_partial: Bool = false }
 
 pub fn may_have_wildcard(text: [u8]) -> Bool { text.any(byte => byte is '*' | '?' | '[') }
 
@@ -13,18 +16,12 @@ pub fn has_wildcard(word: [u8]) -> Bool {
   may_have_wildcard(word) and word.split('/').any(part => Pattern(part).has_wildcard)
 }
 
-// Each step keeps a set of entries and not their paths, so links that lead back to a folder can't
-// make the work grow exponentially.
-pub fn expand(tree: Tree, start: Id, word: [u8]) -> Expansion {
-  claim every id in result.matches {
-    reaches(tree, tree.resolved(start, origin_of(word), false), word, id)
-  }
-
-  // A shell expands even a word that's too long for a path, and its matches may be short enough.
-  if word.size > max_path_bytes { return Expansion { is_partial: true } }
-
-  (stem, last) = split_last(word)
-  folders_at(tree, tree.look_up(start, origin_of(word)), stem).matches(tree, last)
+// Expands words, and remembers where their stems lead. A stem is the start of a word, as far as one
+// of its slashes, and may be empty. The paths below a folder share the wildcards in its name, and
+// to try those again for each would take the number of paths times the number of names at the top.
+pub type Expander {
+  folders: Map<(Lookup, List<u8>), Folders> = Map(),  // by origin and stem
+  load: Int = 0,                                      // roughly how much those hold, in ids
 }
 
 // Where the next part of a word is looked for, once the links before it have been followed.
@@ -34,55 +31,37 @@ type Folders {
   is_partial: Bool,
 }
 
-// A stem is the start of a word, as far as one of its slashes. It may be empty.
-fn folders_at(tree: Tree, origin: Lookup, stem: [u8]) -> Folders {
-  claim every folder in result.ids { leads_into(tree, origin, stem, folder) }
-
-  if stem.is_empty() { return Folders.of_origin(tree, origin) }
-  (shorter, part) = split_last(without_slash(stem))
-  Folders.of(tree, folders_at(tree, origin, shorter).matches(tree, part))
-}
-
-// Remembers where stems lead. The paths below a folder share the wildcards in its name, and to try
-// those again for each would take the number of paths times the number of names at the top.
-pub type Expander {
-  folders: Map<(Lookup, List<u8>), Folders> = Map(),  // by origin and stem
-  load: Int = 0,                                      // roughly how much those hold, in ids
-}
-
-pub fn Expander.new() -> Expander { Expander {} }
-
 // An Expander starts afresh once it holds this much more than a few times the tree's size. That
 // leaves room for all the stems of the longest word.
 const spare_load = 1_000_000
 
-pub spec fn Expander.is_true_of(self, tree: Tree) -> Bool {
-  every key, folders in @folders {
-    known_folders(tree, key.0, key.1) is some(same) and identical(same, folders)
-  }
-}
+pub fn Expander.new() -> Expander { Expander {} }
 
-// To a proof, each of these is none if its call doesn't return.
-fn known_folders(tree: Tree, origin: Lookup, stem: [u8]) -> Folders? {
-  folders_at(tree, origin, stem)
-}
-
-pub fn expanded(tree: Tree, start: Id, word: [u8]) -> Expansion? { expand(tree, start, word) }
-
+// Each step keeps a set of entries and not their paths, so links that lead back to a folder can't
+// make the work grow exponentially.
 pub fn Expander.expand(edit self, tree: Tree, start: Id, word: [u8]) -> Expansion {
   proved require @is_true_of(tree)
   claim @is_true_of(tree)
-  claim expanded(tree, start, word) is some(same) and identical(same, result)
+  claim expanded(tree, start, word) == result
+  claim every id in result.matches {
+    reaches(tree, tree.resolved(start, origin_of(word), false), word, id)
+  }
 
-  (stem, last) = split_last(word)
-  if stem.is_empty() or word.size > max_path_bytes { return expand(tree, start, word) }
+  // A shell expands even a word that's too long for a path, and its matches may be short enough.
+  if word.size > max_path_bytes { return Expansion { matches: [], is_partial: true } }
+
   if @load > 4 * tree.entries.size + spare_load { self = Expander() }
+  (stem, last) = split_last(word)
   at = @learn(tree, tree.look_up(start, origin_of(word)), stem)
   @folders.value_at(at).matches(tree, last)
 }
 
 // Returns the stem's position in `folders`.
 fn Expander.learn(edit self, tree: Tree, origin: Lookup, stem: [u8]) -> Int {
+  proved require @is_true_of(tree)
+  claim @is_true_of(tree)
+  claim 0 <= result < @folders.size and are_at(tree, origin, stem, @folders.value_at(result))
+
   key = (origin, copy stem)
   if @folders.position(key) is some(at) { return at }
   folders = if stem.is_empty() {
@@ -93,36 +72,39 @@ fn Expander.learn(edit self, tree: Tree, origin: Lookup, stem: [u8]) -> Int {
     Folders.of(tree, @folders.value_at(at).matches(tree, part))
   }
 
+  prove every folder in folders.ids { leads_into(tree, origin, stem, folder) }
   @load += stem.size / 8 + folders.ids.size + 1
   @folders.position_or_insert(key, folders)
 }
 
 fn Folders.of_origin(tree: Tree, origin: Lookup) -> Folders {
-  var reached = Expansion {}
-  reached.add(origin)
-  Folders.of(tree, reached)
+  Folders.of(tree, Expansion {
+    matches: if origin is :found(id) { [id] } else { [] },
+    is_partial: origin is :unknown,
+  })
 }
 
-fn Folders.of(tree: Tree, reached: Expansion) -> Folders {
+fn Folders.of(tree: Tree, found: Expansion) -> Folders {
   claim every folder in result.ids {
-    any id in reached.matches { tree.followed(id) == :found(folder) }
+    any id in found.matches { tree.followed(id) == :found(folder) }
   }
 
-  var followed = Expansion { is_partial: reached.is_partial }
-  for id in reached.matches { followed.add(tree.follow(id)) }
-  unread = followed.matches.keys().filter(id => tree.entries[id].may_hide_names())
-  Folders { ids: followed.matches, unread, is_partial: followed.is_partial }
+  var reached = Reached { is_partial: found.is_partial }
+  for id in found.matches { reached.add(tree.follow(id)) }
+  Reached { ids, is_partial } = take reached
+  unread = ids.keys().filter(id => tree.entries[id].may_hide_names())
+  Folders { ids, unread, is_partial }
 }
 
 fn Folders.matches(self, tree: Tree, part: [u8]) -> Expansion {
   claim every id in result.matches {
-    any folder in @ids { selects(tree, folder, Pattern(part), id) }
+    id < tree.entries.size and any folder in @ids { selects(tree, folder, Pattern(part), id) }
   }
 
   pattern = Pattern(part)
-  var found = Expansion { is_partial: @is_partial }
-  for at in @worth_trying(tree, pattern) { found.add_matches(tree, @ids.key_at(at), pattern) }
-  found
+  var reached = Reached { is_partial: @is_partial }
+  for at in @worth_trying(tree, pattern) { reached.add_matches(tree, @ids.key_at(at), pattern) }
+  Expansion { matches: reached.ids.keys(), is_partial: reached.is_partial }
 }
 
 // Returns the positions of the folders that can make a difference. A plain name is seldom in many
@@ -140,6 +122,50 @@ fn Folders.worth_trying(self, tree: Tree, pattern: Pattern) -> List<Int> {
   // One folder that may hide the name is enough to make the answer partial.
   if @unread.first_where(id => tree.step(id, name) is :unknown) is some(id) { few.push(id) }
   few.filter_map(id => @ids.position(id)).sorted()
+}
+
+// What a word expands to, which doesn't depend on what's remembered.
+pub spec fn expanded(tree: Tree, start: Id, word: [u8]) -> Expansion? {
+  opaque
+
+  claim if result is some(found) {
+    every id in found.matches { id < tree.entries.size }
+  }
+
+  if word.size > max_path_bytes { return Expansion { matches: [], is_partial: true } }
+  (stem, last) = split_last(word)
+  known_matches(
+    tree,
+    try folders_at(tree, tree.resolved(start, origin_of(word), false), stem),
+    last,
+  )
+}
+
+spec fn folders_at(tree: Tree, origin: Lookup, stem: [u8]) -> Folders? {
+  decreases stem.size
+
+  if stem.is_empty() { return known_origin(tree, origin) }
+  (shorter, part) = split_last(without_slash(stem))
+  known_folders(tree, try known_matches(tree, try folders_at(tree, origin, shorter), part))
+}
+
+// These call code. To a proof, each is none if that doesn't return.
+fn known_origin(tree: Tree, origin: Lookup) -> Folders? { Folders.of_origin(tree, origin) }
+
+fn known_folders(tree: Tree, found: Expansion) -> Folders? { Folders.of(tree, found) }
+
+fn known_matches(tree: Tree, folders: Folders, part: [u8]) -> Expansion? {
+  folders.matches(tree, part)
+}
+
+pub spec fn Expander.is_true_of(self, tree: Tree) -> Bool {
+  every key, folders in @folders { are_at(tree, key.0, key.1, folders) }
+}
+
+spec fn are_at(tree: Tree, origin: Lookup, stem: [u8], folders: Folders) -> Bool {
+  folders_at(tree, origin, stem) is some(same)
+    and identical(same, folders)
+    and every folder in folders.ids { leads_into(tree, origin, stem, folder) }
 }
 
 // Whether some path from `origin` to the entry has a part that matches each of the word's in turn.
@@ -197,16 +223,16 @@ fn without_slash(stem: [u8]) -> [u8] {
   word[..word.size - (word.size - plain_size) % 2]
 }
 
-fn Expansion.add(edit self, lookup: Lookup) {
+fn Reached.add(edit self, lookup: Lookup) {
   match lookup {
-    :found(id) => _ = @matches.add(id)
+    :found(id) => _ = @ids.add(id)
     :missing => {}
     :unknown => @is_partial = true
   }
 }
 
-fn Expansion.add_matches(edit self, tree: Tree, folder: Id, pattern: Pattern) {
-  claim every id in @matches { (old @matches).has(id) or selects(tree, folder, pattern, id) }
+fn Reached.add_matches(edit self, tree: Tree, folder: Id, pattern: Pattern) {
+  claim every id in @ids { (old @ids).has(id) or selects(tree, folder, pattern, id) }
 
   if not pattern.has_wildcard { return @add(tree.step(folder, pattern.prefix)) }
   if tree.entries[folder].may_hide_names() or pattern.is_disputed { @is_partial = true }

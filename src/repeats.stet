@@ -2,7 +2,8 @@
 // among them may hit thousands of entries. So they're tried on one path, which stands for all that
 // are like it.
 import ./effect {
-  Effect, causes, does_at_most, effects_of, is_sound, touched_by, touches, worst_rank,
+  Effect, Outcome, causes, does_at_most, due_rank, effects_of, is_sound, touched_by, touches,
+  worst_rank,
 }
 import ./expansion { Expander }
 import ./mishandling { Piece }
@@ -52,19 +53,32 @@ pub fn Repeats.effects_of(
   if head.reach is some(reach)
       and head.trials.first_where(trial => reach.is_alike(tree, trial.meant, meant))
         is some(trial) {
-    var effects = effects_of(edit expander, tree, meant, tree.top, pieces, end)
-    effects.retain(effect => not reach.has_victim_of(effect))
+    proof holds_for_alike(tree, pieces[..end], first, reach, trial, meant)
+    later = effects_of(edit expander, tree, meant, tree.top, pieces, end)
+    var effects = later.filter(effect => not reach.has_victim_of(effect))
     if trial.worst is some(worst) { effects.insert(0, worst) }
     effects.sort_by_int(effect => -Int(effect.rank))
+    prove Int(trial.worst?.rank else :harmless) <= Int(worst_rank(effects))
+    prove every effect in later { Int(effect.rank) <= Int(worst_rank(effects)) }
+    prove every at in first..end {
+      pieces[..end][at] == pieces[at]
+        and does_at_most(tree, meant, tree.top, pieces[at], worst_rank(effects))
+    }
+
     return effects
   }
 
   effects = effects_of(edit expander, tree, meant, tree.top, pieces, first)
-  head.trials.push(Trial { meant, worst: effects.first_where(effect => effect.piece < end) })
+  trial = Trial { meant, worst: effects.first_where(effect => effect.piece < end) }
+  prove is_trial_of(tree, pieces[..end], first, trial)
+  head.trials.push(trial)
   effects
 }
 
 fn reach_of(edit expander: Expander, tree: Tree, pieces: [Piece]) -> Reach {
+  proved require expander.is_true_of(tree)
+  claim expander.is_true_of(tree) and is_reach_of(tree, pieces, result)
+
   var touched = Set<Id>(), owners = Set<Int>()
   for piece in pieces {
     touched.add_all(touched_by(edit expander, tree, tree.top, piece))
@@ -122,4 +136,52 @@ spec fn is_reach_of(tree: Tree, pieces: [Piece], reach: Reach) -> Bool {
       tree.entries.get(id) is some(entry)
         and if entry.kind is not :folder(_) and entry.owner is some(user) { reach.owners.has(user) }
     }
+}
+
+proof fn holds_for_alike(
+  tree: Tree,
+  pieces: [Piece],
+  first: Size,
+  reach: Reach,
+  trial: Trial,
+  meant: Id,
+) {
+  require first <= pieces.size and meant < tree.entries.size
+  require is_trial_of(tree, pieces, first, trial) and is_reach_of(tree, pieces[first..], reach)
+  require reach.is_alike(tree, trial.meant, meant)
+  claim is_trial_of(tree, pieces, first, Trial { meant, worst: trial.worst })
+  claim every id in reach.touched {
+    due_rank(tree, meant, :hit(id)) is some(due)
+      and Int(due) <= Int(trial.worst?.rank else :harmless)
+  }
+
+  prove every id in reach.touched {
+    due_rank(tree, meant, :hit(id)) == due_rank(tree, trial.meant, :hit(id))
+  }
+
+  prove every at in first..pieces.size {
+    every id: Id {
+      if touches(tree, tree.top, pieces[at], id) { reach.touched.has(id) }
+    }
+  }
+
+  prove every at in first..pieces.size {
+    every outcome: Outcome {
+      causes(tree, meant, tree.top, pieces[at], outcome)
+          == causes(tree, trial.meant, tree.top, pieces[at], outcome)
+        and if causes(tree, meant, tree.top, pieces[at], outcome) {
+          due_rank(tree, meant, outcome) == due_rank(tree, trial.meant, outcome)
+        }
+    }
+  }
+
+  prove every at in first..pieces.size {
+    every id: Id {
+      if touches(tree, tree.top, pieces[at], id) {
+        causes(tree, meant, tree.top, pieces[at], :hit(id)) or any link: Id {
+          causes(tree, meant, tree.top, pieces[at], :hit_through(link, id))
+        }
+      }
+    }
+  }
 }

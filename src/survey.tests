@@ -1,5 +1,4 @@
 import random
-import ./expansion
 import ./samples {
   fresh_effects, has_skipped_part, id_of, partly_seen, path_of, random_skips, random_tree, tree_of,
 }
@@ -280,8 +279,8 @@ test "skipping leaves out just the skipped names' findings, and changes no other
 // The other entries that a command could touch if it got this piece in place of `meant`.
 fn model_victims(sample: Tree, meant: Id, start: Id, piece: Piece) -> List<Id> {
   (:literal(word) | :pattern(word)) = piece else return []
-  var named = List<Id>()
-  if piece is :pattern(_) { named = expansion.expand(sample, start, word).matches.keys() }
+  var named = List<Id>(), expander = Expander()
+  if piece is :pattern(_) { named = expander.expand(sample, start, word).matches }
   if named.is_empty() and sample.look_up(start, word) is :found(id) { named.push(id) }
 
   var found = List<Id>()

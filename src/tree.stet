@@ -345,6 +345,7 @@ spec fn walk(
   links: Int,
 ) -> Lookup {
   decreases (max(41 - links, 0), parts.size)
+  claim if result is :found(id) and (at < entries.size or parts.size > 0) { id < entries.size }
 
   if parts.is_empty() { return :found(at) }
   next = stepped_in(entries, at, parts[0])

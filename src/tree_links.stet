@@ -39,7 +39,6 @@ fn Tree.needed_by(self, link: Id) -> List<Id> {
   var at = if target.starts_with("/") { root } else { @entries[link].parent }
   var pending = target.split('/').list().reversed(), links = 1, needed = List<Id>()
   while pending.pop() is some(name) {
-    invariant 1 <= links <= 40
     invariant every id: Id {
       if @needs(link, id) {
         needed.has(id) or looks_up(@entries, at, pending.reversed(), links, id)
