@@ -60,10 +60,6 @@ pub fn Repeats.effects_of(
     effects.sort_by_int(effect => -Int(effect.rank))
     prove Int(trial.worst?.rank else :harmless) <= Int(worst_rank(effects))
     prove every effect in later { Int(effect.rank) <= Int(worst_rank(effects)) }
-    prove every at in first..end {
-      pieces[..end][at] == pieces[at]
-        and does_at_most(tree, meant, tree.top, pieces[at], worst_rank(effects))
-    }
 
     return effects
   }

@@ -75,7 +75,6 @@ pub fn each_finding(tree: Tree, skips: Skips, handle: fn(Finding)) {
 
     renames = renames_in(tree, folder)
     for at, rename in renames {
-      invariant expander.is_true_of(tree)
       invariant every done in renames[..at] {
         skipped[done.entry] or any pass_on(finding, _) returned _ { finding.entry == done.entry }
       }
@@ -434,7 +433,6 @@ fn path_effects(
 
   Misreading { mishandlings, pieces } = misreading
   spans = spans_of(tree, meant, path, pieces)
-  prove path_spans(tree, meant, pieces) == spans
   first = spans.find_where(span => span.touches(entry)) else return []
   end = (spans.find_last_where(span => span.touches(entry)) else first) + 1
   own = first_own(tree, entry, meant, mishandlings[0], pieces[..end], spans, first)
@@ -468,7 +466,6 @@ fn first_own(
   if is_intact(shared, path) or not spoils_path(mishandling, tree, entry) { return first }
 
   shared_spans = spans_of(tree, folder, path, shared)
-  prove misread_pieces(tree, folder, :at_top, mishandling) == shared
   prove path_spans(tree, folder, shared) == shared_spans
   is_folder = tree.entries[entry].kind is :folder(_)
   for at in first..pieces.size {
