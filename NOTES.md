@@ -1,8 +1,7 @@
 # Notes
 
 ## Open questions
-1. Should a part that can't be read still be named, and give exit code 3, if it's skipped? It does, by
-   rule 7: a link in it may need a name that isn't skipped, and a name outside it may hit what's in it.
+None.
 
 ## Rules that must always hold
 1. A survey or a dry run changes nothing. No name is ever handed to a shell or any other program.
@@ -79,7 +78,6 @@ Renaming doesn't refuse a disk such as NFS, where rules 10 and 11 have the gaps 
 - Skipping changes no other name's finding or replacement. So a folder still answers for the skipped
   paths below it, a clash is numbered as if the skipped names were to be replaced too, and a replacement
   may be a NAME that's skipped.
-- Skipping a link doesn't skip what it leads to.
 - A link needs each name that's looked up on the way to its target, those of other links included. A
   broken link needs none, and may begin to work if it names a replacement.
 - Renaming doesn't look outside FOLDER to follow a link. One that leads out of the tree, or into an unread
@@ -95,6 +93,5 @@ Renaming doesn't refuse a disk such as NFS, where rules 10 and 11 have the gaps 
   have renamed more than it printed. Totals have commas, as in `186,000 renamed`.
 - If a folder has both its names, undoing looks for each name in it under the new one, and then under
   the old. It follows no link, so what was below a folder that's now a link is under neither name.
-- A path for FOLDER is refused if it passes through a link that's inside FOLDER itself, even in a survey.
-  So is a path for LOG that leaves FOLDER by a link.
+- A path for LOG is refused if it leaves FOLDER by a link.
 - With `--rename` or `--undo`, an option that's given twice is refused, except `--skip`.
