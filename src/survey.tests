@@ -420,6 +420,13 @@ fn plain_path_readings(sample: Tree, finding: Finding) -> List<Reading> {
   readings.sorted_by(reading => -Int(reading.rank()))
 }
 
+fn expect_plain_readings(sample: Tree) {
+  each_finding(sample, Skips(), finding => {
+    expect finding.readings.filter(reading => reading.place is :at_top)
+      == plain_path_readings(sample, finding)
+  })
+}
+
 const wild_names: List<Text> = [
   "* a", "a *", "a * b", "a * a", "? .* b", "a ? #b", "* '?' a", "a * ",
 ]
@@ -442,10 +449,14 @@ test "sparing the paths below a wildcard changes no reading" (seed: Int) {
   }
 
   sample.index_names()
-  each_finding(sample, Skips(), finding => {
-    expect finding.readings.filter(reading => reading.place is :at_top)
-      == plain_path_readings(sample, finding)
-  })
+  expect_plain_readings(sample)
+}
+
+test "nor does it when a path is read twice, or the wildcard leads to the path itself" {
+  var twice = tree_of(["f", "g", "bb/", "bb/y", "a * 'b'?/", "a * 'b'?/x"])
+  _ = twice.add(id_of(twice, "a * 'b'?"), "y", :file, 2)
+  expect_plain_readings(twice)
+  expect_plain_readings(tree_of(["a z* ?/", "a z* ?/x", "a z* ?/y/", "z -> a z* ?/y", "b/", "b/y"]))
 }
 
 // The rest is a slow model of whom a piece counts against. It tries every piece of every path.

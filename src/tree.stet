@@ -32,7 +32,7 @@ pub type Tree {
   pub readonly top: Id,
   contents: List<List<Id>>,  // for each entry, the entries in it, sorted by name
   followed_links: Map<Id, Lookup> = Map(),  // what `follow` gives, since `follow_links` was called
-  by_hash: List<(u32, Id)> = [],  // each entry and its name's hash, sorted, since `index_names` was
+  by_hash: List<(u32, Id)> = [],  // each name's hash and entry, as `index_names` sorted them
 }
   claim @top < @entries.size and @contents.size == @entries.size
   claim @entries[root].parent == root and @entries[root].name.is_empty()
