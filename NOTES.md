@@ -51,7 +51,8 @@ Renaming doesn't refuse a disk such as NFS, where rules 10 and 11 have the gaps 
 - Bash's `read` is taken to garble a name by that name's own bytes alone, so a folder with such a name
   makes no findings of the names below it. The hits that other shells would make are listed too.
 - Shells' `read` differ on a name that ends in quoted characters: dash makes `a b` of `a b \x`. The pieces
-  are bash's, and another word is listed too if it does some harm that the finding doesn't have yet.
+  are bash's. The other word is tried only for a name of one line, and only in its folder, never on a path
+  from the top. It's listed if it does some harm that the finding doesn't have yet.
 - To `eval`, a name is code if it has a line break, one of ``$`;&|<>``, a `~` after a blank, `=`, `:`
   or nothing, or a `}` that may close a list, even in quotes. So is a word that has both a wildcard and
   a quoted sign, as `'*'?` does, and a name that begins with `(` and then `)`, with any blanks before or
@@ -86,7 +87,7 @@ Renaming doesn't refuse a disk such as NFS, where rules 10 and 11 have the gaps 
 - Of several links that need a name, the first in the tree is named. A link is the reason that's given
   even if the name's folder wasn't listed in full.
 - A dry run refuses a LOG that exists or is inside FOLDER, and foresees a folder that it may not change.
-  It doesn't foresee that LOG can't be written.
+  It doesn't foresee that LOG can't be written, or that a sticky folder will refuse a rename.
 - LOG lists the renames that were about to be tried, so it also has any that then failed. It's written
   even if there are none. It ends with a checksum, so a LOG that was edited counts as damaged.
 - The lines are printed after all the renames, so a run that's killed, or whose reader goes away, may
