@@ -866,3 +866,136 @@ test "no option takes a separate word with a dash for its value" with scenarios 
     }
   })
 }
+
+test "a final backslash, an ampersand and an open quote each get their own rank" with scenarios {
+  with_files(["t/Q&A", "t/Bob's", `t/a\`], () => {
+    expect run_command("t") == CommandResult {
+      exit_code: 1,
+      stdout: """
+        [unchecked] "a\\\\"
+          rename to "a"
+          read: in its folder, "a\\\\" becomes (a word that runs on)
+            "\\\\" joins it to whatever comes next, so it may hit anything
+          xargs: in its folder, "a\\\\" becomes "a\\n" (a word that runs on)
+            "\\\\" joins it to whatever comes next, so it may hit anything
+          eval: in its folder, "a\\\\" becomes "a\\\\" (a word that runs on)
+            "\\\\" joins it to whatever comes next, so it may hit anything
+
+        [code] "Q&A"
+          rename to "Q_A"
+          eval: in its folder, "Q&A" becomes shell syntax "&"
+            "&" may make the shell run or expand what follows
+
+        [harmless] "Bob's"
+          rename to "Bobs"
+          xargs, eval: in its folder, "Bob's" becomes (a broken command)
+            no other entry is hit
+
+        3 names surveyed, 3 misread: 1 unchecked, 1 code, 1 harmless.
+
+        """,
+    }
+  })
+}
+
+test "a disputed set and a garbled name each say why they're unchecked" with scenarios {
+  with_files(["t/[^b]x", "t/x\u{1}y"], () => {
+    expect run_command("--all t") == CommandResult {
+      exit_code: 1,
+      stdout: """
+        [unchecked] "[^b]x"
+          rename to "b_x"
+          wildcard, unquoted, eval: in its folder, "[^b]x" becomes pattern "[^b]x"
+            "[^b]x" may reach more than could be checked, so it may hit anything
+
+        [unchecked] "x\\x01y"
+          rename to "x_y"
+          bash's read may garble a name with the byte "\\x01", so it may hit anything
+
+        2 names surveyed, 2 misread: 2 unchecked.
+
+        """,
+    }
+  })
+}
+
+test "a dry run shows each kind of replacement" with scenarios {
+  paths: List<Str> = [
+    "t/()",
+    "t/(.txt",
+    "t/.old profile",
+    "t/A b.txt",
+    "t/a_B.txt",
+    "t/Artist - Song.mp3",
+    "t/résumé 李明.pdf",
+  ]
+  with_files(paths, () => {
+    expect run_command("--rename a.log --dry-run t") == CommandResult {
+      stdout: """
+        renamed "()" to "unnamed"
+        renamed "(.txt" to "unnamed.txt"
+        renamed ".old profile" to ".old_profile"
+        renamed "A b.txt" to "A_b-2.txt"
+        renamed "Artist - Song.mp3" to "Artist-Song.mp3"
+        renamed "résumé 李明.pdf" to "résumé_李明.pdf"
+        6 renamed, 0 kept.
+        Dry run: nothing was changed.
+
+        """,
+    }
+  })
+}
+
+test "a name that dash's read turns into a folder's ranks as folder" with scenarios {
+  with_files(["t/ann lee/thesis", `t/ann lee \x`], () => {
+    expect run_command("--rename a.log --dry-run --at-least folder t") == CommandResult {
+      stdout: """
+        renamed "ann lee \\\\x" to "ann_lee_x"
+        1 renamed, 0 kept.
+        Dry run: nothing was changed.
+
+        """,
+    }
+  })
+}
+
+test "a log can't be undone in a subfolder, or saved in one" with scenarios {
+  paths: List<Str> = [
+    "t/s0/MNIST 28 * 28/data/1.jpg",
+    "t/s0/MNIST 28 * 28/data/2.jpg",
+    "t/s1/My Site [old]/index.html",
+  ]
+  with_files(paths, () => {
+    expect run_command("--rename a.log --at-least own t") == CommandResult {
+      stdout: "renamed \"s0/MNIST 28 * 28\" to \"MNIST_28_28\"\n1 renamed, 0 kept.\n",
+    }
+
+    expect_refusal("--undo a.log t/s0", "another")
+    expect_refusal("--rename t/s1/b.log t", "inside")
+  })
+}
+
+test "a log with no folder and no checksum is refused as damaged" with scenarios {
+  with_files(["t/a_b"], () => {
+    write_file("old.log", "misread rename log, version 1\n\"a b\" to \"a_b\"\n")
+    expect_refusal("--undo old.log t", "damaged")
+  })
+}
+
+// Users keep their logs, so this text mustn't be brought up to date.
+const earlier_log = """
+  misread rename log, version 1
+  in "/here/t"
+  "My Docs/x\\ny" to "x_y"
+  "My Docs" to "My_Docs"
+  end, with the checksum f0f66e2a
+
+  """
+
+test "a log that an earlier version wrote still undoes" with scenarios {
+  with_files(["t/My_Docs/x_y"], () => {
+    write_file("log", earlier_log)
+    expect run_command("--undo log t").exit_code == 0
+    expect listing() == ["My Docs/", "My Docs/x\ny: "]
+  })
+}
