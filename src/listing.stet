@@ -5,49 +5,46 @@ part of survey
 // does some harm that none before it does.
 fn add_path_readings(
   edit readings: List<Reading>,
-  edit expander: Expander,
-  edit repeats: Repeats,
-  tree: Tree,
+  edit reader: Reader,
   entry: Id,
   spoiled: [Spoiled],
 ) {
-  proved require expander.is_true_of(tree) and repeats.is_true_of(tree)
-  claim expander.is_true_of(tree) and repeats.is_true_of(tree)
-  proved require tree.top < entry and every path in spoiled { entry <= path.id < tree.entries.size }
-  proved require every reading in readings { is_right(tree, entry, reading) }
-  claim every reading in readings { is_right(tree, entry, reading) }
+  proved require reader.tree.top < entry
+    and every path in spoiled { entry <= path.id < reader.tree.entries.size }
+  proved require every reading in readings { is_right(reader.tree, entry, reading) }
+  claim every reading in readings { is_right(reader.tree, entry, reading) }
   claim every reading in old readings { readings.has(reading) }
   claim every reading in readings { (old readings).has(reading) or is_of_path(spoiled, reading) }
   claim every rank: Rank {
-    if all_at_most(readings, rank) { all_covered(tree, entry, spoiled, rank) }
+    if all_at_most(readings, rank) { all_covered(reader.tree, entry, spoiled, rank) }
   }
 
+  reader.repeats = Repeats()
   var harms = Set<(Outcome, Rank)>()
   for reading in readings { _ = add_harms(edit harms, reading) }
 
   for path in spoiled {
-    var found =
-      readings_of(edit expander, edit repeats, tree, entry, path.id, :at_top, path.mishandlings)
+    var found = reader.readings_of(entry, path.id, :at_top, path.mishandlings)
     if path.id != entry { drop_repeats(edit found, harms) }
-    proof readings_cover(tree, entry, path.id, :at_top, path.mishandlings, found)
+    proof readings_cover(reader.tree, entry, path.id, :at_top, path.mishandlings, found)
     add_new(edit readings, edit harms, found)
   }
 }
 
 // Adds what another shell's `read` makes of the name, if that does some new harm.
-fn add_other_reads(edit readings: List<Reading>, edit expander: Expander, tree: Tree, entry: Id) {
-  proved require expander.is_true_of(tree)
-  claim expander.is_true_of(tree)
-  proved require tree.top < entry < tree.entries.size
+fn add_other_reads(edit readings: List<Reading>, edit reader: Reader, entry: Id) {
+  proved require reader.tree.top < entry < reader.tree.entries.size
   claim every reading in old readings { readings.has(reading) }
   claim every reading in readings {
     (old readings).has(reading)
-      or (reading.meant == entry and reading.place is :in_folder and is_right(tree, entry, reading))
+      or (reading.meant == entry
+        and reading.place is :in_folder
+        and is_right(reader.tree, entry, reading))
   }
 
-  for word in other_reads(tree.entries[entry].name) {
+  for word in other_reads(reader.tree.entries[entry].name) {
     pieces: List<Piece> = [:literal(word)]
-    effects = effects_of(edit expander, tree, entry, tree.entries[entry].parent, pieces, 0)
+    effects = reader.name_effects(entry, pieces)
     if effects.all(effect => readings.any(reading => reading.lists(effect))) { continue }
     readings.push(Reading {
       meant: entry,

@@ -20,6 +20,14 @@ fn Reading.rank(self) -> Rank { worst_rank(@effects) }
 // The pieces that all of these mishandlings make of a name or a path.
 data Misreading { mishandlings: List<Mishandling>, pieces: List<Piece> }
 
+// A tree, and what's remembered from reading its names and paths.
+type Reader {
+  tree: read Tree,
+  expander: Expander = Expander(),  // for the whole survey
+  repeats: Repeats = Repeats(),     // for the paths of one finding
+}
+  claim @expander.is_true_of(@tree) and @repeats.is_true_of(@tree)
+
 // The name or the path that a script is handed.
 pub fn handed(tree: Tree, id: Id, place: Place) -> List<u8> {
   match place {
@@ -50,25 +58,21 @@ fn misreadings(text: [u8], mishandlings: [Mishandling]) -> List<Misreading> {
 }
 
 // The effects are only those of the pieces that count against the name of `entry`.
-fn readings_of(
-  edit expander: Expander,
-  edit repeats: Repeats,
-  tree: Tree,
+fn Reader.readings_of(
+  edit self,
   entry: Id,
   meant: Id,
   place: Place,
   mishandlings: [Mishandling],
 ) -> List<Reading> {
-  proved require expander.is_true_of(tree) and repeats.is_true_of(tree)
-  claim expander.is_true_of(tree) and repeats.is_true_of(tree)
-  proved require tree.top < entry <= meant < tree.entries.size
-  claim are_readings_of(tree, entry, meant, place, mishandlings, result)
+  proved require @tree.top < entry <= meant < @tree.entries.size
+  claim are_readings_of(@tree, entry, meant, place, mishandlings, result)
 
+  tree = @tree
   text = handed(tree, meant, place)
   found = misreadings(text, mishandlings)
   var readings = List<Reading>()
   for at, misreading in found {
-    invariant expander.is_true_of(tree) and repeats.is_true_of(tree)
     invariant readings.size == at
     invariant every i in 0..at { readings[i].pieces == found[i].pieces }
     invariant every reading in readings {
@@ -77,8 +81,8 @@ fn readings_of(
 
     Misreading { mishandlings: ways, pieces } = misreading
     effects = match place {
-      :in_folder => effects_of(edit expander, tree, meant, tree.entries[meant].parent, pieces, 0)
-      :at_top => path_effects(edit expander, edit repeats, tree, entry, meant, text, misreading)
+      :in_folder => @name_effects(meant, pieces)
+      :at_top => @path_effects(entry, meant, text, misreading)
     }
 
     reading = Reading { meant, place, mishandlings: ways, pieces, effects }
@@ -103,23 +107,25 @@ fn readings_of(
   readings
 }
 
+// Returns what the pieces of an entry's name do in its folder.
+fn Reader.name_effects(edit self, meant: Id, pieces: [Piece]) -> List<Effect> {
+  effects_of(edit @expander, @tree, meant, @tree.entries[meant].parent, pieces, 0)
+}
+
 // Returns the effects of those pieces of the path to `meant` that have a part in the entry's name.
-fn path_effects(
-  edit expander: Expander,
-  edit repeats: Repeats,
-  tree: Tree,
+fn Reader.path_effects(
+  edit self,
   entry: Id,
   meant: Id,
   path: [u8],
   misreading: Misreading,
 ) -> List<Effect> {
-  proved require expander.is_true_of(tree) and repeats.is_true_of(tree)
-  claim expander.is_true_of(tree) and repeats.is_true_of(tree)
-  proved require tree.top < entry <= meant < tree.entries.size and top_path(tree, meant) == path
-  claim every effect in result { is_sound(tree, meant, tree.top, misreading.pieces, effect) }
+  proved require @tree.top < entry <= meant < @tree.entries.size and top_path(@tree, meant) == path
+  claim every effect in result { is_sound(@tree, meant, @tree.top, misreading.pieces, effect) }
   claim every effect in result { Int(effect.rank) <= Int(result[0].rank) }
-  claim do_at_most(tree, entry, meant, :at_top, misreading.pieces, worst_rank(result))
+  claim do_at_most(@tree, entry, meant, :at_top, misreading.pieces, worst_rank(result))
 
+  tree = @tree
   Misreading { mishandlings, pieces } = misreading
   spans = spans_of(tree, meant, path, pieces)
   first = spans.find_where(span => span.touches(entry)) else return []
@@ -127,10 +133,10 @@ fn path_effects(
   own = first_own(tree, entry, meant, mishandlings[0], pieces[..end], spans, first)
   shared_end = spans[..end].find_where(span => not span.ends_by(entry)) else end
   if own < shared_end and pieces[own..shared_end].any(piece => piece is :pattern(_)) {
-    return repeats.effects_of(edit expander, tree, meant, pieces[..end], own, shared_end)
+    return @repeats.effects_of(edit @expander, tree, meant, pieces[..end], own, shared_end)
   }
 
-  effects_of(edit expander, tree, meant, tree.top, pieces[..end], own)
+  effects_of(edit @expander, tree, meant, tree.top, pieces[..end], own)
 }
 
 // The pieces that a path shares with its folder's path are reported for that. This passes over them

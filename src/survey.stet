@@ -47,9 +47,9 @@ pub fn each_finding(tree: Tree, skips: Skips, handle: fn(Finding)) {
 
   skipped = skipping.marks(tree, skips)
   cuts = find_cuts(tree)
-  var expander = Expander()
+  var reader = Reader { tree }
   for folder in tree.top..tree.entries.size {
-    invariant expander.is_true_of(tree)
+    invariant identical(reader.tree, tree)
     invariant every id in tree.top + 1..tree.entries.size {
       if tree.entries[id].parent < folder
           and is_misread(tree.entries[id].name)
@@ -65,7 +65,7 @@ pub fn each_finding(tree: Tree, skips: Skips, handle: fn(Finding)) {
       }
 
       if skipped[rename.entry] { continue }
-      pass_on(examine(edit expander, tree, cuts, rename.entry, rename.name), handle)
+      pass_on(examine(edit reader, cuts, rename.entry, rename.name), handle)
     }
   }
 }
@@ -73,36 +73,28 @@ pub fn each_finding(tree: Tree, skips: Skips, handle: fn(Finding)) {
 // A claim can't name the calls of `handle`, so they all go through here.
 fn pass_on(finding: Finding, handle: fn(Finding)) { handle(finding) }
 
-fn examine(
-  edit expander: Expander,
-  tree: Tree,
-  cuts: Cuts,
-  entry: Id,
-  replacement: [u8],
-) -> Finding {
-  proved require expander.is_true_of(tree)
-  claim expander.is_true_of(tree)
-  proved require tree.top < entry < tree.entries.size
-  proved require are_real(tree, cuts) and are_complete(tree, cuts, tree.entries.size)
+fn examine(edit reader: Reader, cuts: Cuts, entry: Id, replacement: [u8]) -> Finding {
+  proved require reader.tree.top < entry < reader.tree.entries.size
+  proved require are_real(reader.tree, cuts)
+    and are_complete(reader.tree, cuts, reader.tree.entries.size)
   claim result.entry == entry and result.replacement == replacement
-  claim lists_only_real_harm(tree, result)
+  claim lists_only_real_harm(reader.tree, result)
   claim ranks_as_its_worst_harm(result)
-  claim plays_nothing_down(tree, result)
-  claim answers_for_its_cuts(tree, result)
-  claim if is_misread(tree.entries[entry].name) { gives_a_reason(result) }
+  claim plays_nothing_down(reader.tree, result)
+  claim answers_for_its_cuts(reader.tree, result)
+  claim if is_misread(reader.tree.entries[entry].name) { gives_a_reason(result) }
 
+  tree = reader.tree
   spoiled = spoiled_by(tree, entry)
   own_unread = spoiled.map(path => path.id).filter(id => tree.entries[id].may_hide_names())
   prove every id: Id { own_unread.has(id) == is_unread(tree, entry, id) }
   unread = cuts.with_unread(tree, entry, own_unread)
   paths = cuts.with_paths(tree, entry, spoiled)
 
-  var repeats = Repeats()
-  var readings =
-    readings_of(edit expander, edit repeats, tree, entry, entry, :in_folder, Mishandling.all)
+  var readings = reader.readings_of(entry, entry, :in_folder, Mishandling.all)
   proof readings_cover(tree, entry, entry, :in_folder, Mishandling.all, readings)
-  add_path_readings(edit readings, edit expander, edit repeats, tree, entry, paths)
-  add_other_reads(edit readings, edit expander, tree, entry)
+  add_path_readings(edit readings, edit reader, entry, paths)
+  add_other_reads(edit readings, edit reader, entry)
   spec unsorted = readings
   readings.sort_by_int(reading => -Int(reading.rank()))
 

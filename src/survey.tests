@@ -410,9 +410,8 @@ fn plain_path_readings(sample: Tree, finding: Finding) -> List<Reading> {
   }
 
   for path in find_cuts(sample).with_paths(sample, entry, spoiled_by(sample, entry)) {
-    var expander = Expander(), repeats = Repeats()
-    var found =
-      readings_of(edit expander, edit repeats, sample, entry, path.id, :at_top, path.mishandlings)
+    var reader = Reader { tree: sample }
+    var found = reader.readings_of(entry, path.id, :at_top, path.mishandlings)
     if path.id != entry { drop_repeats(edit found, harms) }
     readings += found.filter(reading => add_harms(edit harms, reading))
   }
