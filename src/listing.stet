@@ -1,42 +1,53 @@
-// Decides which readings a finding lists.
+// Decides which readings a finding lists. Most paths only repeat one another, so one is listed only
+// if it does some new harm.
 part of survey
 
-// Adds the readings of these paths. Most of them only repeat one another, so one is kept only if it
-// does some harm that none before it does.
-fn add_path_readings(
-  edit readings: List<Reading>,
-  edit reader: Reader,
-  entry: Id,
-  spoiled: [Spoiled],
-) {
+// What an effect does, whichever piece causes it.
+data Harm { outcome: Outcome, rank: Rank }
+
+// The readings that a finding has so far, and the harms that they do.
+type Listing { readings: List<Reading>, harms: Set<Harm> }
+  claim are_listed(@harms, @readings)
+
+// Begins with the readings of the name itself, which are listed even if they do no harm.
+fn Listing.new(take readings: List<Reading>) -> Listing {
+  claim result.readings == old readings
+
+  var harms = Set<Harm>()
+  for reading in readings { add_harms(edit harms, reading) }
+  Listing { readings, harms }
+}
+
+// Adds the readings of the paths that the entry's name answers for.
+fn Listing.add_paths(edit self, edit reader: Reader, entry: Id, paths: [Spoiled]) {
   proved require reader.tree.top < entry
-    and every path in spoiled { entry <= path.id < reader.tree.entries.size }
-  proved require every reading in readings { is_right(reader.tree, entry, reading) }
-  claim every reading in readings { is_right(reader.tree, entry, reading) }
-  claim every reading in old readings { readings.has(reading) }
-  claim every reading in readings { (old readings).has(reading) or is_of_path(spoiled, reading) }
+    and every path in paths { entry <= path.id < reader.tree.entries.size }
+  proved require every reading in @readings { is_right(reader.tree, entry, reading) }
+  claim every reading in @readings { is_right(reader.tree, entry, reading) }
+  claim every reading in old @readings { @readings.has(reading) }
+  claim every reading in @readings { (old @readings).has(reading) or is_of_path(paths, reading) }
   claim every rank: Rank {
-    if all_at_most(readings, rank) { all_covered(reader.tree, entry, spoiled, rank) }
+    if all_at_most(@readings, rank) { all_covered(reader.tree, entry, paths, rank) }
   }
 
+  // What was tried for another finding isn't in this listing.
   reader.repeats = Repeats()
-  var harms = Set<(Outcome, Rank)>()
-  for reading in readings { _ = add_harms(edit harms, reading) }
 
-  for path in spoiled {
+  tree = reader.tree
+  for path in paths {
     var found = reader.readings_of(entry, path.id, :at_top, path.mishandlings)
-    if path.id != entry { drop_repeats(edit found, harms) }
-    proof readings_cover(reader.tree, entry, path.id, :at_top, path.mishandlings, found)
-    add_new(edit readings, edit harms, found)
+    if path.id != entry { @drop_repeats(edit found) }
+    proof readings_cover(tree, entry, path.id, :at_top, path.mishandlings, found)
+    @add_new(found)
   }
 }
 
-// Adds what another shell's `read` makes of the name, if that does some new harm.
-fn add_other_reads(edit readings: List<Reading>, edit reader: Reader, entry: Id) {
+// Adds what other shells' `read` makes of the entry's name.
+fn Listing.add_other_reads(edit self, edit reader: Reader, entry: Id) {
   proved require reader.tree.top < entry < reader.tree.entries.size
-  claim every reading in old readings { readings.has(reading) }
-  claim every reading in readings {
-    (old readings).has(reading)
+  claim every reading in old @readings { @readings.has(reading) }
+  claim every reading in @readings {
+    (old @readings).has(reading)
       or (reading.meant == entry
         and reading.place is :in_folder
         and is_right(reader.tree, entry, reading))
@@ -45,64 +56,43 @@ fn add_other_reads(edit readings: List<Reading>, edit reader: Reader, entry: Id)
   for word in other_reads(reader.tree.entries[entry].name) {
     pieces: List<Piece> = [:literal(word)]
     effects = reader.name_effects(entry, pieces)
-    if effects.all(effect => readings.any(reading => reading.lists(effect))) { continue }
-    readings.push(Reading {
-      meant: entry,
-      place: :in_folder,
-      mishandlings: [:read],
-      pieces,
-      effects,
-    })
+    @add_if_new(Reading { meant: entry, place: :in_folder, mishandlings: [:read], pieces, effects })
   }
 }
 
 // Leaves each reading its worst effect, and those that are new. Otherwise all that a folder's
 // wildcard hits would be kept again for each path below it.
-fn drop_repeats(edit readings: List<Reading>, harms: Set<(Outcome, Rank)>) {
-  for edit reading in readings {
+fn Listing.drop_repeats(self, edit found: List<Reading>) {
+  for edit reading in found {
     if reading.effects.is_empty() { continue }
-    reading.effects = reading.effects[..1]
-      + reading.effects[1..].filter(effect => not harms.has((effect.outcome, effect.rank)))
+    reading.effects = reading.effects[..1] + reading.effects[1..].filter(effect => @is_new(effect))
   }
 }
 
-// Adds those of the readings that do some new harm.
-fn add_new(
-  edit readings: List<Reading>,
-  edit harms: Set<(Outcome, Rank)>,
-  take found: List<Reading>,
-) {
-  proved require are_listed(harms, readings)
-  claim are_listed(harms, readings)
-  claim every reading in old readings { readings.has(reading) }
-  claim every reading in readings { (old readings).has(reading) or (old found).has(reading) }
+fn Listing.add_new(edit self, take found: List<Reading>) {
+  claim every reading in old @readings { @readings.has(reading) }
+  claim every reading in @readings { (old @readings).has(reading) or (old found).has(reading) }
   claim every rank: Rank {
-    if all_at_most(readings, rank) { all_at_most(old found, rank) }
+    if all_at_most(@readings, rank) { all_at_most(old found, rank) }
   }
 
-  for reading in take found {
-    invariant are_listed(harms, readings)
-
-    if add_harms(edit harms, reading) { readings.push(reading) }
-  }
+  for reading in take found { @add_if_new(reading) }
 }
 
-fn Reading.lists(self, harm: Effect) -> Bool {
-  @effects.any(effect => effect.outcome == harm.outcome and effect.rank == harm.rank)
+fn Listing.add_if_new(edit self, take reading: Reading) {
+  if not reading.effects.any(effect => @is_new(effect)) { return }
+  add_harms(edit @harms, reading)
+  @readings.push(reading)
 }
 
-// Returns whether any of the reading's effects is new.
-fn add_harms(edit harms: Set<(Outcome, Rank)>, reading: Reading) -> Bool {
-  claim result
-    == any effect in reading.effects { not (old harms).has((effect.outcome, effect.rank)) }
+fn Listing.is_new(self, effect: Effect) -> Bool { not @harms.has(harm_of(effect)) }
+
+fn add_harms(edit harms: Set<Harm>, reading: Reading) {
   claim every harm in harms {
-    (old harms).has(harm) or (result and any effect in reading.effects { effect.rank == harm.1 })
+    (old harms).has(harm) or any effect in reading.effects { effect.rank == harm.rank }
   }
 
-  var has_new = false
-  for effect in reading.effects {
-    if harms.add((effect.outcome, effect.rank)) { has_new = true }
-  }
-
-  has_new
+  for effect in reading.effects { harms.add(harm_of(effect)) }
 }
+
+fn harm_of(effect: Effect) -> Harm { Harm { outcome: effect.outcome, rank: effect.rank } }

@@ -91,17 +91,18 @@ fn examine(edit reader: Reader, cuts: Cuts, entry: Id, replacement: [u8]) -> Fin
   unread = cuts.with_unread(tree, entry, own_unread)
   paths = cuts.with_paths(tree, entry, spoiled)
 
-  var readings = reader.readings_of(entry, entry, :in_folder, Mishandling.all)
-  proof readings_cover(tree, entry, entry, :in_folder, Mishandling.all, readings)
-  add_path_readings(edit readings, edit reader, entry, paths)
-  add_other_reads(edit readings, edit reader, entry)
+  of_name = reader.readings_of(entry, entry, :in_folder, Mishandling.all)
+  proof readings_cover(tree, entry, entry, :in_folder, Mishandling.all, of_name)
+  var listing = Listing(of_name)
+  listing.add_paths(edit reader, entry, paths)
+  listing.add_other_reads(edit reader, entry)
+
+  var readings = take listing.readings
   spec unsorted = readings
   readings.sort_by_int(reading => -Int(reading.rank()))
 
-  var rank = readings.first()?.rank() else :harmless
   garbling = garbling_of(tree.entries[entry].name)
-  is_unchecked = not unread.is_empty() or garbling is not none
-  if is_unchecked and Int(rank) < Int(Rank.unchecked) { rank = :unchecked }
+  rank = rank_of(readings, is_unchecked: not unread.is_empty() or garbling is not none)
   prove all_at_most(readings, rank)
   prove all_at_most(unsorted, rank)
   prove every way: Mishandling { is_covered(tree, entry, entry, :in_folder, way, rank) }
@@ -111,4 +112,10 @@ fn examine(edit reader: Reader, cuts: Cuts, entry: Id, replacement: [u8]) -> Fin
   }
 
   Finding { entry, replacement, rank, readings, unread, garbling }
+}
+
+// Ranks a finding whose readings are worst first.
+fn rank_of(readings: [Reading], is_unchecked: Bool) -> Rank {
+  worst = readings.first()?.rank() else :harmless
+  if is_unchecked and Int(worst) < Int(Rank.unchecked) { :unchecked } else { worst }
 }

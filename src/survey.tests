@@ -405,15 +405,23 @@ fn plain_path_readings(sample: Tree, finding: Finding) -> List<Reading> {
   var readings = List<Reading>(), harms = Set<(Outcome, Rank)>()
   for reading in finding.readings.filter(reading => reading.place is :in_folder) {
     if reading.pieces == reading.mishandlings[0].pieces(sample.entries[entry].name) {
-      _ = add_harms(edit harms, reading)
+      harms.extend(reading.effects.map(effect => (effect.outcome, effect.rank)))
     }
   }
 
   for path in find_cuts(sample).with_paths(sample, entry, spoiled_by(sample, entry)) {
     var reader = Reader { tree: sample }
-    var found = reader.readings_of(entry, path.id, :at_top, path.mishandlings)
-    if path.id != entry { drop_repeats(edit found, harms) }
-    readings += found.filter(reading => add_harms(edit harms, reading))
+    known = copy harms
+    for reading in reader.readings_of(entry, path.id, :at_top, path.mishandlings) {
+      var kept = List<Effect>(), has_new = false
+      for at, effect in reading.effects {
+        harm = (effect.outcome, effect.rank)
+        if path.id == entry or at == 0 or not known.has(harm) { kept.push(effect) }
+        if harms.add(harm) { has_new = true }
+      }
+
+      if has_new { readings.push(Reading { ..reading, effects: kept }) }
+    }
   }
 
   readings.sorted_by(reading => -Int(reading.rank()))

@@ -28,10 +28,10 @@ spec fn all_covered(tree: Tree, entry: Id, paths: [Spoiled], rank: Rank) -> Bool
   }
 }
 
-spec fn are_listed(harms: Set<(Outcome, Rank)>, readings: [Reading]) -> Bool {
+spec fn are_listed(harms: Set<Harm>, readings: [Reading]) -> Bool {
   every harm in harms {
     any reading in readings {
-      any effect in reading.effects { effect.rank == harm.1 }
+      any effect in reading.effects { effect.rank == harm.rank }
     }
   }
 }
