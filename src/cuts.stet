@@ -1,6 +1,7 @@
 // Finds the paths on which a piece that's cut off in a folder's name may do harm, although a later
 // name is misread too. To read every path again for each folder above it would take far too long,
 // so each is read once here, and a folder is given only those that may tell it something new.
+// listing.stet says how that fits with the other shortcuts.
 part of survey
 
 type Cuts {

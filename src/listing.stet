@@ -1,5 +1,18 @@
 // Decides which readings a finding lists. Most paths only repeat one another, so one is listed only
 // if it does some new harm.
+//
+// A folder's piece is on every path below it, and there may be 100,000 of those. Four shortcuts
+// spare them, in the order in which a path meets them:
+// 1. `admit`, in cuts.stet, spares whole paths. Of those that a later name spoils too, it passes a
+//    folder only enough to stand for the rest.
+// 2. `first_own`, in blame.stet, spares a path the pieces that its folder's path has too, as long
+//    as they can do no worse here. It can't tell that of a wildcard, so it stops at the first.
+// 3. `Repeats`, in repeats.stet, takes over there. It tries such pieces on one path, and gives
+//    each path that's like it only their worst effect.
+// 4. `drop_repeats`, below, cuts the effects that are left down to the worst and the new.
+//
+// The third relies on the fourth. It leaves out only what that would drop, so the listing is the
+// same without it, and it has to start afresh for each listing.
 part of survey
 
 // What an effect does, whichever piece causes it.
@@ -30,8 +43,7 @@ fn Listing.add_paths(edit self, edit reader: Reader, entry: Id, paths: [Spoiled]
     if all_at_most(@readings, rank) { all_covered(reader.tree, entry, paths, rank) }
   }
 
-  // What was tried for another finding isn't in this listing.
-  reader.repeats = Repeats()
+  reader.repeats = Repeats()  // What it tried for another finding isn't in this listing.
 
   tree = reader.tree
   for path in paths {
@@ -61,7 +73,8 @@ fn Listing.add_other_reads(edit self, edit reader: Reader, entry: Id) {
 }
 
 // Leaves each reading its worst effect, and those that are new. Otherwise all that a folder's
-// wildcard hits would be kept again for each path below it.
+// wildcard hits would be kept again for each path below it. `Repeats` relies on these being
+// dropped.
 fn Listing.drop_repeats(self, edit found: List<Reading>) {
   for edit reading in found {
     if reading.effects.is_empty() { continue }

@@ -112,7 +112,7 @@ fn Reader.name_effects(edit self, meant: Id, pieces: [Piece]) -> List<Effect> {
   effects_of(edit @expander, @tree, meant, @tree.entries[meant].parent, pieces, 0)
 }
 
-// Returns the effects of those pieces of the path to `meant` that have a part in the entry's name.
+// Returns the effects of those pieces of the path to `meant` that count against the entry's name.
 fn Reader.path_effects(
   edit self,
   entry: Id,
@@ -125,76 +125,12 @@ fn Reader.path_effects(
   claim every effect in result { Int(effect.rank) <= Int(result[0].rank) }
   claim do_at_most(@tree, entry, meant, :at_top, misreading.pieces, worst_rank(result))
 
-  tree = @tree
-  Misreading { mishandlings, pieces } = misreading
-  spans = spans_of(tree, meant, path, pieces)
-  first = spans.find_where(span => span.touches(entry)) else return []
-  end = (spans.find_last_where(span => span.touches(entry)) else first) + 1
-  own = first_own(tree, entry, meant, mishandlings[0], pieces[..end], spans, first)
-  shared_end = spans[..end].find_where(span => not span.ends_by(entry)) else end
-  if own < shared_end and pieces[own..shared_end].any(piece => piece is :pattern(_)) {
-    return @repeats.effects_of(edit @expander, tree, meant, pieces[..end], own, shared_end)
+  Blamed { first, shared_end, end } =
+    blamed_pieces(@tree, entry, meant, path, misreading) else return []
+  pieces = misreading.pieces[..end]
+  if pieces[first..shared_end].any(piece => piece is :pattern(_)) {
+    return @repeats.effects_of(edit @expander, @tree, meant, pieces, first, shared_end)
   }
 
-  effects_of(edit @expander, tree, meant, tree.top, pieces[..end], own)
-}
-
-// The pieces that a path shares with its folder's path are reported for that. This passes over them
-// from `first` on, as far as one that may do more harm here, or that's only cut off here.
-fn first_own(
-  tree: Tree,
-  entry: Id,
-  meant: Id,
-  mishandling: Mishandling,
-  pieces: [Piece],
-  spans: [Span],
-  first: Size,
-) -> Size {
-  proved require tree.top < entry <= meant < tree.entries.size
-    and first <= pieces.size <= spans.size
-  claim first <= result <= pieces.size
-  claim every at in first..result { is_left_to_folder(tree, entry, meant, pieces[at], spans[at]) }
-
-  folder = tree.entries[meant].parent
-  path = handed(tree, folder, :at_top)
-  shared = mishandling.pieces(path)
-  if is_intact(shared, path) or not spoils_path(mishandling, tree, entry) { return first }
-
-  shared_spans = spans_of(tree, folder, path, shared)
-  prove path_spans(tree, folder, shared) == shared_spans
-  is_folder = tree.entries[entry].kind is :folder(_)
-  for at in first..pieces.size {
-    invariant every done in first..at {
-      is_left_to_folder(tree, entry, meant, pieces[done], spans[done])
-    }
-
-    if shared.get(at) != pieces[at]
-        or may_be_worse_than_for_folder(tree, meant, pieces[at])
-        or (is_folder and spans[at].is_cut_in(entry) and not shared_spans[at].is_cut_in(entry)) {
-      return at
-    }
-  }
-
-  pieces.size
-}
-
-fn may_be_worse_than_for_folder(tree: Tree, meant: Id, piece: Piece) -> Bool {
-  proved require meant < tree.entries.size
-  claim result or is_as_bad_for_folder(tree, meant, piece)
-
-  :literal(word) = piece else return piece is :pattern(_)
-  named = tree.look_up(tree.top, word)
-  may_be_worse_hit(tree, meant, named)
-    or (named is :found(id) and may_be_worse_hit(tree, meant, tree.follow(id)))
-}
-
-// On the folder's own path, a hit on the folder is none, and one on its owner's file is mild.
-fn may_be_worse_hit(tree: Tree, meant: Id, lookup: Lookup) -> Bool {
-  :found(id) = lookup else return lookup is :unknown
-  folder = tree.entries[meant].parent
-  victim = tree.entries[id]
-  id == folder
-    or victim.kind is :unexamined
-    or Int(rank_of_hit(tree.entries[meant], victim))
-      > Int(rank_of_hit(tree.entries[folder], victim))
+  effects_of(edit @expander, @tree, meant, @tree.top, pieces, first)
 }

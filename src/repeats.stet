@@ -1,6 +1,10 @@
 // The pieces that end in a folder's name are the same on all the paths below it, and a wildcard
 // among them may hit thousands of entries. So they're tried on one path, which stands for all that
 // are like it.
+//
+// What this leaves out is only what `Listing.drop_repeats` would drop: effects that aren't a
+// reading's worst, and that the same finding has from an earlier path. If that ever keeps more, so
+// must this.
 import ./effect {
   Effect, Outcome, causes, does_at_most, due_rank, effects_of, is_sound, touched_by, touches,
   worst_rank,
@@ -25,8 +29,9 @@ data Reach { touched: Set<Id>, owners: Set<Int> }
 
 pub fn Repeats.new() -> Repeats { Repeats { heads: Map() } }
 
-// Does as `effects_of` does for a path from the top, whose pieces before `end` other paths share.
-// If they did just the same for an earlier path, only the worst of their effects is returned again.
+// Does as `effects_of` does for a path from the top, whose pieces before `shared_end` other paths
+// share. If those did just the same for an earlier path, only the worst of their effects is
+// returned again.
 pub fn Repeats.effects_of(
   edit self,
   edit expander: Expander,
@@ -34,9 +39,9 @@ pub fn Repeats.effects_of(
   meant: Id,
   pieces: [Piece],
   first: Size,
-  end: Size,
+  shared_end: Size,
 ) -> List<Effect> {
-  proved require first <= end <= pieces.size and meant < tree.entries.size
+  proved require first <= shared_end <= pieces.size and meant < tree.entries.size
   proved require expander.is_true_of(tree) and @is_true_of(tree)
   claim expander.is_true_of(tree) and @is_true_of(tree)
   claim every effect in result { is_sound(tree, meant, tree.top, pieces, effect) }
@@ -45,16 +50,16 @@ pub fn Repeats.effects_of(
     does_at_most(tree, meant, tree.top, pieces[at], worst_rank(result))
   }
 
-  edit head = @heads.get_or_insert((copy pieces[..end], first), Head {})
+  edit head = @heads.get_or_insert((copy pieces[..shared_end], first), Head {})
   if head.reach is none and head.trials.any(trial => trial.meant != meant) {
-    head.reach = reach_of(edit expander, tree, pieces[first..end])
+    head.reach = reach_of(edit expander, tree, pieces[first..shared_end])
   }
 
   if head.reach is some(reach)
       and head.trials.first_where(trial => reach.is_alike(tree, trial.meant, meant))
         is some(trial) {
-    proof holds_for_alike(tree, pieces[..end], first, reach, trial, meant)
-    later = effects_of(edit expander, tree, meant, tree.top, pieces, end)
+    proof holds_for_alike(tree, pieces[..shared_end], first, reach, trial, meant)
+    later = effects_of(edit expander, tree, meant, tree.top, pieces, shared_end)
     var effects = later.filter(effect => not reach.has_victim_of(effect))
     if trial.worst is some(worst) { effects.insert(0, worst) }
     effects.sort_by_int(effect => -Int(effect.rank))
@@ -65,8 +70,8 @@ pub fn Repeats.effects_of(
   }
 
   effects = effects_of(edit expander, tree, meant, tree.top, pieces, first)
-  trial = Trial { meant, worst: effects.first_where(effect => effect.piece < end) }
-  prove is_trial_of(tree, pieces[..end], first, trial)
+  trial = Trial { meant, worst: effects.first_where(effect => effect.piece < shared_end) }
+  prove is_trial_of(tree, pieces[..shared_end], first, trial)
   head.trials.push(trial)
   effects
 }
