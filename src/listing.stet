@@ -48,7 +48,9 @@ fn Listing.add_paths(edit self, edit reader: Reader, entry: Id, paths: [Spoiled]
   tree = reader.tree
   for path in paths {
     var found = reader.readings_of(entry, path.id, :at_top, path.mishandlings)
+    spec whole = found
     if path.id != entry { @drop_repeats(edit found) }
+    proof thinning_keeps_right(tree, entry, path.id, path.mishandlings, whole, found)
     proof readings_cover(tree, entry, path.id, :at_top, path.mishandlings, found)
     @add_new(found)
   }
@@ -76,6 +78,9 @@ fn Listing.add_other_reads(edit self, edit reader: Reader, entry: Id) {
 // wildcard hits would be kept again for each path below it. `Repeats` relies on these being
 // dropped.
 fn Listing.drop_repeats(self, edit found: List<Reading>) {
+  claim found.size == (old found).size
+  claim every at in 0..found.size { is_thinned((old found)[at], found[at]) }
+
   for edit reading in found {
     if reading.effects.is_empty() { continue }
     reading.effects = reading.effects[..1] + reading.effects[1..].filter(effect => @is_new(effect))

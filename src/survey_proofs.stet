@@ -67,6 +67,29 @@ spec fn are_readings_of(
     }
 }
 
+// The reading has lost nothing but effects, and still has its worst.
+spec fn is_thinned(whole: Reading, thin: Reading) -> Bool {
+  thin.meant == whole.meant
+    and thin.place == whole.place
+    and thin.mishandlings == whole.mishandlings
+    and thin.pieces == whole.pieces
+    and thin.rank() == whole.rank()
+    and every effect in thin.effects { whole.effects.has(effect) }
+}
+
+proof fn thinning_keeps_right(
+  tree: Tree,
+  entry: Id,
+  meant: Id,
+  ways: [Mishandling],
+  whole: [Reading],
+  thin: [Reading],
+) {
+  require are_readings_of(tree, entry, meant, :at_top, ways, whole)
+  require thin.size == whole.size and every at in 0..thin.size { is_thinned(whole[at], thin[at]) }
+  claim are_readings_of(tree, entry, meant, :at_top, ways, thin)
+}
+
 proof fn readings_cover(
   tree: Tree,
   entry: Id,
