@@ -2,18 +2,11 @@
 // no shell is involved.
 part second_shell
 
+import ./characters { ends_partway, unfinished_size }
 import ./expansion
 
-pub table Mishandling | example: Str {
-  split               | "set -f; rm $f"
-  wildcard            | "IFS=; rm $f"
-  unquoted            | "rm $f"
-  lines               | `ls | while IFS= read -r f; do rm "$f"; done`
-  read                | `ls | while read f; do rm "$f"; done`
-  xargs               | "ls | xargs rm"
-  dash                | `rm "$f"`
-  eval                | `eval "rm $f"`
-}
+// README.md shows a script that does each.
+pub type Mishandling = split | wildcard | unquoted | lines | read | xargs | dash | eval
 
 // What a command gets in place of the name.
 pub type Piece =
@@ -56,26 +49,6 @@ pub spec fn Mishandling.must_misread(self, text: [u8]) -> Bool {
   }
 }
 
-// Whether the last bytes begin a UTF-8 character, and are too few to finish it.
-pub spec fn ends_partway(text: [u8]) -> Bool {
-  any at in 0..text.size {
-    is_short(text[at], text.size - at - 1)
-      and every later in at + 1..text.size { 0x80 <= text[later] <= 0xbf }
-  }
-}
-
-// Whether a character that begins with this byte calls for more continuation bytes than `count`.
-pub spec fn is_short(first: u8, count: Int) -> Bool {
-  match first {
-    0xc2..=0xdf => count < 1
-    0xe0..=0xef => count < 2
-    0xf0..=0xf7 => count < 3
-    0xf8..=0xfb => count < 4
-    0xfc..=0xfd => count < 5
-    else => false
-  }
-}
-
 pub fn Mishandling.misreads(self, text: [u8]) -> Bool {
   claim if is_plain(text) { not result }
   claim if @must_misread(text) { result }
@@ -90,8 +63,8 @@ pub fn Mishandling.pieces(self, text: [u8]) -> List<Piece> {
 
   match self {
     :split => words(text, " \t\n").map(word => Piece.literal(word))
-    :wildcard => [expanded(text)]
-    :unquoted => words(text, " \t\n").map(word => expanded(word))
+    :wildcard => [unquoted_piece(text)]
+    :unquoted => words(text, " \t\n").map(word => unquoted_piece(word))
     :lines => with_unfinished(words(text, "\n").map(line => Piece.literal(line)), text)
     :read => with_unfinished(read_pieces(text), text)
     :xargs => xargs_pieces(text)
@@ -108,27 +81,6 @@ fn with_unfinished(take pieces: List<Piece>, text: [u8]) -> List<Piece> {
   if is_intact(pieces, text) { pieces.clear() }
   pieces.push(:unfinished(text.last_items(size)))
   pieces
-}
-
-// How many of the last bytes are a UTF-8 character that isn't finished. Bash still allows the
-// characters of five and six bytes, which UTF-8 once had.
-pub fn unfinished_size(text: [u8]) -> Size {
-  claim (result > 0) == ends_partway(text)
-  claim if result > 0 {
-    result <= min(text.size, 5) and text[text.size - result] >= 0xc2
-  }
-
-  start = text.find_last_where(byte => byte is not 0x80..=0xbf) else return 0
-  full_size = match text[start] {
-    0xc2..=0xdf => 2
-    0xe0..=0xef => 3
-    0xf0..=0xf7 => 4
-    0xf8..=0xfb => 5
-    0xfc..=0xfd => 6
-    else => 1
-  }
-
-  if text.size - start < full_size { text.size - start } else { 0 }
 }
 
 // What makes bash's `read` turn a name into some other. The survey makes no guess at which, so the
@@ -172,7 +124,7 @@ fn words(text: [u8], separators: [u8]) -> List<List<u8>> {
   found
 }
 
-fn expanded(word: [u8]) -> Piece {
+fn unquoted_piece(word: [u8]) -> Piece {
   if expansion.has_wildcard(word) { :pattern(word) } else { :literal(word) }
 }
 

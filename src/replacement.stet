@@ -1,9 +1,7 @@
 // Suggests safe names in place of those that a script would misread.
+import ./characters { ends_partway, has_whole_chars, unfinished_size }
 import ./escape
-import ./mishandling {
-  Mishandling, ends_partway, garbling_of, is_plain, is_plain_byte, is_short, may_be_garbled,
-  unfinished_size,
-}
+import ./mishandling { Mishandling, garbling_of, is_plain, is_plain_byte, may_be_garbled }
 import ./tree { Id, Tree, max_name_bytes }
 
 const max_extension_bytes = 10  // A longer ending is taken for a part of the name.
@@ -29,15 +27,6 @@ spec fn is_plain_name(name: [u8]) -> Bool {
 
 spec fn is_safe_name(name: [u8]) -> Bool {
   is_plain_name(name) and name.size <= 255 and not ends_partway(name)
-}
-
-// Each byte that begins a character has all the continuation bytes that it calls for.
-spec fn has_whole_chars(name: [u8]) -> Bool {
-  every at in 0..name.size {
-    every next in at + 1..=name.size {
-      if is_short(name[at], next - at - 1) { next < name.size and 0x80 <= name[next] <= 0xbf }
-    }
-  }
 }
 
 pub data Rename { entry: Id, name: List<u8> }

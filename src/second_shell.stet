@@ -128,5 +128,5 @@ fn ShellWord.push_quoted(edit self, byte: u8) {
 fn ShellWord.finish(take self, as_literal: Bool) -> Piece {
   if as_literal { return :literal(@bytes) }
   wildcard = @wildcard else return :literal(@bytes)
-  if @has_quoted_sign { :code(wildcard) } else { expanded(@bytes) }
+  if @has_quoted_sign { :code(wildcard) } else { unquoted_piece(@bytes) }
 }

@@ -7,14 +7,14 @@
 part blame, cuts, listing, reading
 part cuts_proofs, finding_rules, survey_proofs
 
+import ./characters { ends_partway }
 import ./effect {
   Effect, Outcome, Rank, causes, does_at_most, due_rank, effects_of, is_sound, may_do_harm,
   rank_of_hit, worst_rank,
 }
 import ./expansion { Expander }
 import ./mishandling {
-  Garbling, Mishandling, Piece, ends_partway, garbling_of, is_intact, is_plain, may_be_garbled,
-  other_reads,
+  Garbling, Mishandling, Piece, garbling_of, is_intact, is_plain, may_be_garbled, other_reads,
 }
 import ./repeats { Repeats }
 import ./replacement { is_misread, renames_in }
