@@ -1,6 +1,6 @@
 // The ways in which a careless script misreads a name or a path. They're all worked out here, and
 // no shell is involved.
-part second_shell
+part line_reading, second_shell
 
 import ./characters { ends_partway, unfinished_size }
 import ./expansion
@@ -65,43 +65,12 @@ pub fn Mishandling.pieces(self, text: [u8]) -> List<Piece> {
     :split => words(text, " \t\n").map(word => Piece.literal(word))
     :wildcard => [unquoted_piece(text)]
     :unquoted => words(text, " \t\n").map(word => unquoted_piece(word))
-    :lines => with_unfinished(words(text, "\n").map(line => Piece.literal(line)), text)
-    :read => with_unfinished(read_pieces(text), text)
+    :lines => lines_pieces(text)
+    :read => read_pieces(text)
     :xargs => xargs_pieces(text)
     :dash => [if text.starts_with("-") { :option(text) } else { :literal(text) }]
     :eval => eval_pieces(text)
   }
-}
-
-// In a UTF-8 locale, bash's `read` takes the line's end for the rest of an unfinished character.
-// Other shells don't, so what they would get wrong is kept too.
-fn with_unfinished(take pieces: List<Piece>, text: [u8]) -> List<Piece> {
-  size = unfinished_size(text)
-  if size == 0 { return pieces }
-  if is_intact(pieces, text) { pieces.clear() }
-  pieces.push(:unfinished(text.last_items(size)))
-  pieces
-}
-
-// What makes bash's `read` turn a name into some other. The survey makes no guess at which, so the
-// pieces are still those that other shells would get.
-pub type Garbling =
-  | escape_byte      // \x01, with which bash marks its own quoting
-  | unfinished_char  // directly before a backslash or a line break
-
-pub spec fn may_be_garbled(name: [u8]) -> Bool {
-  name.has(0x01) or any at in 0..name.size { name[at] is '\\' | '\n' and ends_partway(name[..at]) }
-}
-
-pub fn garbling_of(name: [u8]) -> Garbling? {
-  claim (result is not none) == may_be_garbled(name)
-
-  if name.has(0x01) { return :escape_byte }
-  for at, byte in name {
-    if byte is '\\' | '\n' and unfinished_size(name[..at]) > 0 { return :unfinished_char }
-  }
-
-  none
 }
 
 // The parts between the separators, apart from empty ones.
@@ -126,92 +95,6 @@ fn words(text: [u8], separators: [u8]) -> List<List<u8>> {
 
 fn unquoted_piece(word: [u8]) -> Piece {
   if expansion.has_wildcard(word) { :pattern(word) } else { :literal(word) }
-}
-
-// `read` takes a line at a time, drops the blanks at its ends and removes backslashes. One before a
-// line break joins the two lines.
-fn read_pieces(text: [u8]) -> List<Piece> {
-  claim if is_plain(text) { is_intact(result, text) }
-
-  var pieces = List<Piece>(), line = Line {}, is_quoted = false
-  for at, byte in text {
-    invariant if is_plain(text) {
-      pieces.is_empty() and not is_quoted and line.bytes == text[..at] and line.first_gap is none
-    }
-
-    if is_quoted {
-      is_quoted = false
-      if byte != '\n' { line.push(byte) }
-    } else if byte == '\\' {
-      is_quoted = true
-    } else if byte == '\n' {
-      replace(edit line, Line {}).finish(edit pieces)
-    } else if byte is ' ' | '\t' {
-      line.push_blank(byte)
-    } else {
-      line.push(byte)
-    }
-  }
-
-  if is_quoted { pieces.push(:joined) } else { line.finish(edit pieces) }
-  pieces
-}
-
-type Line {
-  bytes: List<u8> = [],
-  first_gap: Size? = none,  // where the first blank that isn't quoted is
-  has_second_word: Bool = false,
-}
-
-fn Line.push(edit self, byte: u8) {
-  @has_second_word = @first_gap is not none
-  @bytes.push(byte)
-}
-
-fn Line.push_blank(edit self, blank: u8) {
-  if @bytes.is_empty() { return }
-  @first_gap = @first_gap else @bytes.size
-  @bytes.push(blank)
-}
-
-// A quoted blank at the end is kept only in a line of one word.
-fn Line.finish(take self, edit pieces: List<Piece>) {
-  var end = @first_gap else @bytes.size
-  if @has_second_word {
-    end = (@bytes.find_last_where(byte => byte is not ' ' | '\t') else -1) + 1
-  }
-
-  if end > 0 { pieces.push(:literal(@bytes[..end])) }
-}
-
-// Shells differ on a line that ends in quoted characters. These are the words that some `read` may
-// make of a name of one line, in place of its pieces.
-pub fn other_reads(name: [u8]) -> List<List<u8>> {
-  if not name.has('\\') or name.has('\n') { return [] }
-
-  // dash cuts it at the first blank after the last character that isn't quoted.
-  var line = List<u8>(), cut: Size? = none, is_quoted = false
-  for byte in name {
-    if is_quoted {
-      is_quoted = false
-      line.push(byte)
-    } else if byte == '\\' {
-      is_quoted = true
-    } else if byte is not ' ' | '\t' {
-      cut = none
-      line.push(byte)
-    } else if not line.is_empty() {
-      cut = cut else line.size
-      line.push(byte)
-    }
-  }
-
-  if is_quoted { return [] }
-  var others: List<List<u8>> = [line[..cut else line.size]]
-
-  // If bash drops a whole line of quoted blanks, it leaves the mark of its own quoting behind.
-  if read_pieces(name).is_empty() { others.push([0x01]) }
-  others
 }
 
 // xargs splits at blanks and line breaks, and removes quotes and backslashes. It gives up at a line

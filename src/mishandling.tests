@@ -32,6 +32,13 @@ test "reading by lines" {
   expect shown(:read, "a\nb\\") == "<a>joined"
 }
 
+test "the other words that some shell's read makes of a name" {
+  expect other_reads(`a b \x`) == [copy "a b".bytes]
+  expect other_reads(`a b\ `) == [copy "a b ".bytes]
+  expect other_reads(`\  \ `) == [copy " ".bytes, [0x01]]
+  expect other_reads(each("a b ", `a b\`, "a\nb \\x")).is_empty()
+}
+
 test "a name that ends partway through a character" {
   way: Mishandling = each(:lines, :read)
   expect shown(way, ['a', 0xe9]) == "unfinished<e9>"
