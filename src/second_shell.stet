@@ -3,16 +3,33 @@ part of mishandling
 
 const blanks = ascii_set(" \t")
 
+// What the shell makes of the text, before it expands any wildcard.
+type Command = code(u8) | broken | words(list: List<ShellWord>, is_joined: Bool)
+
 fn eval_pieces(text: [u8]) -> List<Piece> {
   claim if is_plain(text) { is_intact(result, text) }
   claim if Mishandling.eval.must_misread(text) { result is [:code(_)] }
 
-  if first_code(text) is some(byte) { [:code(byte)] } else { shell_words(text) }
+  match command_of(text) {
+    :code(byte) => [:code(byte)]
+    :broken => [:broken]
+    :words(list, is_joined) => {
+      var pieces = List<Piece>()
+      for word in take list { pieces.push(word.into_piece()) }
+      if is_joined { pieces.push(:joined) }
+      pieces
+    }
+  }
 }
 
-// Like `eval`'s pieces, but each word is given as a literal, even one that counts as code.
-pub fn eval_words(text: [u8]) -> List<Piece> {
-  if first_code(text) is some(byte) { [:code(byte)] } else { shell_words(text, as_literals: true) }
+// The words that `eval`'s pieces are made of, even those that count as code. There are none if the
+// whole text is code, or is broken.
+pub fn eval_words(text: [u8]) -> List<List<u8>> {
+  if command_of(text) is :words(list, _) { list.map(word => word.bytes) } else { [] }
+}
+
+fn command_of(text: [u8]) -> Command {
+  if first_code(text) is some(byte) { :code(byte) } else { shell_words(text) }
 }
 
 // Returns the first character that may make a shell run or expand something. Quotes around it don't
@@ -50,13 +67,15 @@ fn ends_with_idle_brace(text: [u8]) -> Bool {
 }
 
 // Splits at blanks, removes quotes and backslashes, and stops at a comment.
-fn shell_words(text: [u8], as_literals: Bool = false) -> List<Piece> {
-  claim if is_plain(text) { is_intact(result, text) }
+fn shell_words(text: [u8]) -> Command {
+  claim if is_plain(text) {
+    result is :words([only], false) and only.bytes == text and only.wildcard is none
+  }
 
-  var pieces = List<Piece>(), word = ShellWord {}, state = ShellState.between_words
+  var list = List<ShellWord>(), word = ShellWord {}, state = ShellState.between_words
   for at, byte in text {
     invariant if is_plain(text) {
-      pieces.is_empty()
+      list.is_empty()
         and word.bytes == text[..at]
         and word.wildcard is none
         and if at == 0 { state is :between_words } else { state is :in_word }
@@ -66,9 +85,9 @@ fn shell_words(text: [u8], as_literals: Bool = false) -> List<Piece> {
       :between_words if byte is ' ' | '\t' => {}
       :between_words if byte == '#' => break
       :between_words | :in_word => match byte {
-        '(' | ')' => return [:broken]
+        '(' | ')' => return :broken
         ' ' | '\t' => {
-          pieces.push(replace(edit word, ShellWord {}).finish(as_literals))
+          list.push(replace(edit word, ShellWord {}))
           state = :between_words
         }
         '\'' | '"' => state = :in_quotes(byte)
@@ -94,16 +113,16 @@ fn shell_words(text: [u8], as_literals: Bool = false) -> List<Piece> {
 
   match state {
     :between_words => {}
-    :in_word => pieces.push(word.finish(as_literals))
-    :in_quotes(_) | :after_quoted_backslash => return [:broken]
+    :in_word => list.push(word)
+    :in_quotes(_) | :after_quoted_backslash => return :broken
     // It stands for itself at the command's end, and otherwise quotes what follows the name.
     :after_backslash => {
       word.push_quoted('\\')
-      pieces += [word.finish(as_literals), :joined]
+      list.push(word)
     }
   }
 
-  pieces
+  :words(list, is_joined: state is :after_backslash)
 }
 
 type ShellState = between_words | in_word | in_quotes(u8) | after_backslash | after_quoted_backslash
@@ -125,8 +144,7 @@ fn ShellWord.push_quoted(edit self, byte: u8) {
 }
 
 // A pattern can't say which of its signs were quoted, so a word with both kinds counts as code.
-fn ShellWord.finish(take self, as_literal: Bool) -> Piece {
-  if as_literal { return :literal(@bytes) }
+fn ShellWord.into_piece(take self) -> Piece {
   wildcard = @wildcard else return :literal(@bytes)
   if @has_quoted_sign { :code(wildcard) } else { unquoted_piece(@bytes) }
 }

@@ -27,24 +27,28 @@ pub fn spans_of(tree: Tree, id: Id, path: [u8], pieces: [Piece]) -> List<Span> {
 
   // Code doesn't keep its word, so that's read again. The slash shows whether it reaches the end.
   has_code = pieces.any(piece => piece is :code(_))
-  reread = if has_code { eval_words(concat([path, "/"])) } else { List<Piece>() }
-  words = if has_code { reread[..] } else { pieces }
+  reread = if has_code { eval_words(concat([path, "/"])) } else { List<List<u8>>() }
 
   names = lineage(tree, id)
   var spans = List<Span>(), level = 0
-  for at in 0..pieces.size {
-    spans.push(match words.get(at) {
-      some(:literal(word) | :pattern(word)) => {
-        start = names[level]
-        level += word.count(byte => byte == '/')
-        Span { start, end: names.get(level) }
-      }
-      some(:code(_)) => Span { start: tree.top, end: none }  // It stands for the whole path.
-      else => Span { start: id, end: id }                    // It comes of how the path ends.
-    })
+  for at, piece in pieces {
+    word: [u8]? = if has_code { reread.get(at) } else { word_of(piece) }
+    if word is some(bytes) {
+      start = names[level]
+      level += bytes.count(byte => byte == '/')
+      spans.push(Span { start, end: names.get(level) })
+    } else if piece is :code(_) {
+      spans.push(Span { start: tree.top, end: none })  // It stands for the whole path.
+    } else {
+      spans.push(Span { start: id, end: id })  // It comes of how the path ends.
+    }
   }
 
   spans
+}
+
+fn word_of(piece: Piece) -> [u8]? {
+  if piece is :literal(word) | :pattern(word) { word } else { none }
 }
 
 // Whether the entry is this folder, or is below it.
