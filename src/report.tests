@@ -1,5 +1,5 @@
 import random
-import ./samples { id_of, partly_seen, path_of, random_tree, skips_of, tree_of }
+import ./samples { findings_of, id_of, partly_seen, path_of, random_tree, skips_of, tree_of }
 
 fn text_of(
   sample: Tree,
@@ -97,8 +97,8 @@ test "each finding of the rank asked for is printed once, after all that are wor
 ) {
   var rng = random.new(seed)
   sample = partly_seen(random_tree(edit rng), edit rng)
-  var findings = List<Finding>(), expected = List<Text>()
-  survey.each_finding(sample, Skips(), finding => findings.push(finding))
+  findings = findings_of(sample)
+  var expected = List<Text>()
   for rank in reverse Rank.all[Int(lowest)..] {
     for finding in findings.filter(finding => finding.rank == rank) {
       expected.push("[{rank.name}] {quoted(sample.path(finding.entry))}")
@@ -124,11 +124,11 @@ test "however little was seen, a replacement is free in the whole tree or has a 
     }
 
     seen = partly_seen(whole, edit rng)
-    survey.each_finding(seen, Skips(), finding => {
+    for finding in findings_of(seen) {
       folder = id_of(whole, seen.path(seen.entries[finding.entry].parent))
       expect whole.step(folder, finding.replacement) is :missing
         or finding_lines(seen, finding, is_short: true)[2].contains("may be taken")
-    })
+    }
   }
 }
 

@@ -1,9 +1,10 @@
-// Builds trees for tests.
+// Builds trees for tests, and surveys them.
 import random
 import ./effect { Effect, effects_of }
 import ./expansion { Expander }
 import ./mishandling { Piece }
 import ./skipping { Skips }
+import ./survey { Finding, each_finding }
 import ./tree { Id, Kind, Lookup, Tree }
 
 // Returns a tree at /srv/top that has these entries, each after its folder. "a/" is a folder,
@@ -140,4 +141,15 @@ pub fn has_skipped_part(path: [u8], skips: Skips) -> Bool {
 pub fn fresh_effects(sample: Tree, meant: Id, start: Id, pieces: [Piece]) -> List<Effect> {
   var expander = Expander()
   effects_of(edit expander, sample, meant, start, pieces, 0)
+}
+
+pub fn findings_of(sample: Tree, skips: Skips = Skips()) -> List<Finding> {
+  var all = List<Finding>()
+  each_finding(sample, skips, finding => all.push(finding))
+  all
+}
+
+// The effects of all of a finding's readings.
+pub fn listed_effects(finding: Finding) -> List<Effect> {
+  finding.readings.flat_map(reading => reading.effects)
 }

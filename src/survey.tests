@@ -1,14 +1,13 @@
 import random
 import ./samples {
-  fresh_effects, has_skipped_part, id_of, partly_seen, path_of, random_skips, random_tree, tree_of,
+  findings_of, fresh_effects, has_skipped_part, id_of, listed_effects, partly_seen, path_of,
+  random_skips, random_tree, tree_of,
 }
 
 fn victims(sample: Tree, finding: Finding) -> List<Text> {
   var paths = List<Text>()
-  for reading in finding.readings {
-    for effect in reading.effects {
-      if effect.outcome is :hit(id) | :hit_through(_, id) { paths.push_unique(path_of(sample, id)) }
-    }
+  for effect in listed_effects(finding) {
+    if effect.outcome is :hit(id) | :hit_through(_, id) { paths.push_unique(path_of(sample, id)) }
   }
 
   paths
@@ -19,14 +18,9 @@ fn findings(lines: [Str]) -> List<Text> {
   var all: List<Str> = ["ann/", "ann/notes", "bob/", "bob/thesis"]
   all.extend(lines)
   sample = tree_of(all)
-  var found = List<Text>()
-  each_finding(sample, Skips(), finding => {
-    found.push(
-      "{path_of(sample, finding.entry)}: {finding.rank.name} [{victims(sample, finding).join(", ")}]"
-    )
+  findings_of(sample).map(finding => {
+    "{path_of(sample, finding.entry)}: {finding.rank.name} [{victims(sample, finding).join(", ")}]"
   })
-
-  found
 }
 
 expect findings([]).is_empty()
@@ -156,8 +150,7 @@ test "a folder that ends partway through a character spoils no path below it" {
     _ = sample.add(cafe, "menu", :file, 1)
   }
 
-  var all = List<Finding>()
-  each_finding(sample, Skips(), finding => all.push(finding))
+  all = findings_of(sample)
   expect all.size == 3 and victims(sample, all[0]) == ["ab", "ab/c\u{fffd}", "ab/c\u{fffd}/menu"]
   for cafe in all[1..] {
     expect cafe.rank == :unchecked and cafe.unread.is_empty() and cafe.readings.size == 1
@@ -234,23 +227,15 @@ fn every_victim(sample: Tree) -> Set<Id> {
 test "leaving out repeats loses no victim" (paths: List<List<Name>>) {
   sample = sample_of(paths)
   var reported = Set<Id>()
-  each_finding(
-    sample,
-    Skips(),
-    finding => for reading in finding.readings {
-      for effect in reading.effects {
-        if effect.outcome is :hit(victim) { reported.add(victim) }
-      }
-    },
-  )
+  for effect in findings_of(sample).flat_map(listed_effects) {
+    if effect.outcome is :hit(victim) { reported.add(victim) }
+  }
 
   expect reported == every_victim(sample)
 }
 
 fn ranks_by_path(sample: Tree) -> Map<Text, Rank> {
-  var ranks = Map<Text, Rank>()
-  each_finding(sample, Skips(), finding => ranks[path_of(sample, finding.entry)] = finding.rank)
-  ranks
+  Map.of(findings_of(sample), finding => (path_of(sample, finding.entry), finding.rank))
 }
 
 test "seeing less of a tree never lowers a name's rank, except to unchecked" (seed: Int) {
@@ -269,10 +254,8 @@ test "skipping leaves out just the skipped names' findings, and changes no other
   whole = random_tree(edit rng, 30)
   for sample in [partly_seen(whole, edit rng), whole] {
     skips = random_skips(sample, edit rng)
-    var all = List<Finding>(), rest = List<Finding>()
-    each_finding(sample, Skips(), finding => all.push(finding))
-    each_finding(sample, skips, finding => rest.push(finding))
-    expect rest == all.filter(finding => not has_skipped_part(sample.path(finding.entry), skips))
+    expect findings_of(sample, skips) == findings_of(sample)
+      .filter(finding => not has_skipped_part(sample.path(finding.entry), skips))
   }
 }
 
@@ -297,7 +280,7 @@ fn listed_ranks(sample: Tree, all: [Finding], entry: Id, victim: Id) -> List<Ran
   var ranks = List<Rank>()
   for finding in all {
     if not "{path_of(sample, entry)}/".starts_with("{path_of(sample, finding.entry)}/") { continue }
-    for effect in finding.readings.flat_map(reading => reading.effects) {
+    for effect in listed_effects(finding) {
       if effect.outcome is :hit(id) | :hit_through(_, id) and id == victim {
         ranks.push(effect.rank)
       }
@@ -309,8 +292,7 @@ fn listed_ranks(sample: Tree, all: [Finding], entry: Id, victim: Id) -> List<Ran
 
 // This takes every name and every path through every mishandling, and leaves out no piece.
 fn expect_no_hit_played_down(sample: Tree) {
-  var all = List<Finding>()
-  each_finding(sample, Skips(), finding => all.push(finding))
+  all = findings_of(sample)
   for id in sample.top + 1..sample.entries.size {
     meant = sample.entries[id]
     for (start, text) in [
@@ -366,20 +348,10 @@ test "a path is only misread if some name in it is blamed" (
   }
 }
 
-fn effect_count(sample: Tree) -> Int {
-  var count = 0
-  each_finding(
-    sample,
-    Skips(),
-    finding => count += finding.readings.sum(reading => reading.effects.size),
-  )
-  count
-}
-
 test "what a folder's wildcard hits isn't kept again for each path below it" {
   var lines: List<Text> = ["* [d]/", "d/"]
   for i in 0..100 { lines += ["* [d]/{i}", "d/{i}", "f{i}"] }
-  expect effect_count(tree_of(lines.map(line => line[..]))) < 1000
+  expect findings_of(tree_of(lines.map(line => line[..]))).flat_map(listed_effects).size < 1000
 }
 
 test "the paths below a folder don't repeat one another's harm, but for each one's worst" (
@@ -387,7 +359,7 @@ test "the paths below a folder don't repeat one another's harm, but for each one
 ) {
   var rng = random.new(seed)
   for _ in 0..20 {
-    each_finding(random_tree(edit rng), Skips(), finding => {
+    for finding in findings_of(random_tree(edit rng)) {
       var listed_for = Map<(Outcome, Rank), Id>()
       for reading in finding.readings.filter(reading => reading.meant != finding.entry) {
         for effect in reading.effects[1..] {
@@ -395,7 +367,7 @@ test "the paths below a folder don't repeat one another's harm, but for each one
           expect first_path == reading.meant
         }
       }
-    })
+    }
   }
 }
 
@@ -428,10 +400,10 @@ fn plain_path_readings(sample: Tree, finding: Finding) -> List<Reading> {
 }
 
 fn expect_plain_readings(sample: Tree) {
-  each_finding(sample, Skips(), finding => {
+  for finding in findings_of(sample) {
     expect finding.readings.filter(reading => reading.place is :at_top)
       == plain_path_readings(sample, finding)
-  })
+  }
 }
 
 const wild_names: List<Text> = [
@@ -544,10 +516,9 @@ fn model_harms(sample: Tree) -> Map<Id, Map<Outcome, Rank>> {
 
 fn expect_model_harms(sample: Tree) {
   var listed = Map<Id, Map<Outcome, Rank>>()
-  each_finding(sample, Skips(), finding => {
-    edit harms = listed.get_or_insert(finding.entry, Map())
-    for reading in finding.readings { note_harms(edit harms, reading.effects) }
-  })
+  for finding in findings_of(sample) {
+    note_harms(edit listed.get_or_insert(finding.entry, Map()), listed_effects(finding))
+  }
 
   expect listed == model_harms(sample)
 }
