@@ -30,21 +30,21 @@ fn shown(word: Str) -> Text {
 expect has_wildcard("a/b?") and has_wildcard("[a]")
 expect not has_wildcard(each("a", "[a/b]", `a\*`))
 
-test "in one folder" {
+test "a wildcard matches the names in one folder" {
   expect shown("*") == "ann/a ann/ab ann/b ann/broken ann/friend"
   expect shown("a*") == "ann/a ann/ab"
   expect shown("c*") == ""
   expect shown(".*") == "ann . ann/.hidden"
 }
 
-test "across folders and links" {
+test "a wildcard matches across folders and links" {
   expect shown("*/") == "bob"
   expect shown("*/thesis") == "bob/thesis"
   expect shown(`../b?b\/th\esis`) == "bob/thesis"
   expect shown("/srv/top/*/a") == "ann/a"
 }
 
-test "where the snapshot can't see" {
+test "an expansion is partial where the snapshot can't see" {
   expect shown("friend/*/*") == "(partial)"
   expect shown("/etc/*") == "(partial)"
   expect shown(each("/*", `\/*`)) == "/srv (partial)"

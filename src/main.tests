@@ -8,13 +8,13 @@ fn with_files(paths: [Str], scene: fn()) {
   scenarios.run(main, autostart: false, files: paths.map(path => (path, "".bytes)), scene)
 }
 
-test "a tree of safe names" with scenarios {
+test "a tree of safe names has no finding, and exits with 0" with scenarios {
   with_files(["t/ann/notes.txt"], () => {
     expect run_command("t") == CommandResult { stdout: "2 names surveyed, none misread.\n" }
   })
 }
 
-test "a name that would hit another student's folder" with scenarios {
+test "a name that would hit another student's folder ranks as folder" with scenarios {
   with_files(["t/ann/notes for bob", "t/bob/thesis"], () => {
     summary = "4 names surveyed, 1 misread: 1 folder.\n"
     expect run_command("t") == CommandResult {
@@ -48,7 +48,7 @@ test "a wrong argument isn't printed raw" with scenarios {
   })
 }
 
-test "a folder that can't be surveyed at all" with scenarios {
+test "a FOLDER that can't be surveyed at all exits with 2" with scenarios {
   with_files(["file"], () => {
     expect run_command("'gone\u{1b}'") == CommandResult {
       exit_code: 2,
@@ -258,7 +258,7 @@ fn listing(folder: Path = "t") -> List<Text> {
   })
 }
 
-fn with_ticket_tree(scene: fn()) {
+fn with_two_students(scene: fn()) {
   with_files([], () => {
     write_file("t/ann/My Docs/a -rf", "one")
     write_file("t/ann/My Docs/thesis v2.tar.gz", "two")
@@ -268,7 +268,7 @@ fn with_ticket_tree(scene: fn()) {
   })
 }
 
-const ticket_renames = """
+const two_students_renames = """
   renamed "bob/x\\ny" to "x_y"
   renamed "ann/My Docs/a -rf" to "a-rf"
   renamed "ann/My Docs" to "My_Docs"
@@ -278,8 +278,8 @@ const ticket_renames = """
   """
 
 test "each finding gets its suggested name, and the log is private" with scenarios {
-  with_ticket_tree(() => {
-    expect run_command("--rename first.log t") == CommandResult { stdout: ticket_renames }
+  with_two_students(() => {
+    expect run_command("--rename first.log t") == CommandResult { stdout: two_students_renames }
     expect run_command("t") == CommandResult { stdout: "7 names surveyed, none misread.\n" }
     expect listing() == [
       "ann/",
@@ -363,11 +363,11 @@ test "a log that exists, is inside the folder or can't be saved is refused" with
 
 const dry_run_line = "Dry run: nothing was changed.\n"
 
-test "a dry run prints the same, and changes nothing" with scenarios {
-  with_ticket_tree(() => {
+test "a dry run prints what a real one would, and changes nothing" with scenarios {
+  with_two_students(() => {
     before = listing(".")
     expect run_command("--rename first.log --dry-run t")
-      == CommandResult { stdout: ticket_renames + dry_run_line }
+      == CommandResult { stdout: two_students_renames + dry_run_line }
     expect listing(".") == before
   })
 }
@@ -404,8 +404,9 @@ test "options that don't go together are refused" with scenarios {
   })
 }
 
-test "the ticket's renames are taken back, and undoing twice does no harm" with scenarios {
-  with_ticket_tree(() => {
+test "undoing takes back a log's renames, does no harm twice, and keeps a name that's taken"
+    with scenarios {
+  with_two_students(() => {
     before = listing()
     expect run_command("--rename first.log t").exit_code == 0
     log = io.read("first.log")
@@ -482,7 +483,7 @@ test "the names inside a kept folder are restored where they are" with scenarios
   })
 }
 
-test "they're also found in a folder that never got its new name" with scenarios {
+test "the names inside a folder that never got its new name are restored too" with scenarios {
   with_files(["t/a 1/b 1"], () => {
     expect run_command("--rename log t").exit_code == 0
     io.rename("t/a_1", "t/a 1")
@@ -798,7 +799,7 @@ test "a name that makes eval define a function ranks as code" with scenarios {
   })
 }
 
-test "other names with parentheses don't" with scenarios {
+test "a name with parentheses ranks as code only if it begins with an empty pair" with scenarios {
   with_files(["t/() sh y", "t/( )(sh z)", "t/essay (1)", "t/(1) essay", "t/f()"], () => {
     expect run_command("--rename a.log --at-least code t") == CommandResult {
       stdout: """
@@ -818,7 +819,7 @@ test "a name that bash's read turns into another's ranks as unchecked" with scen
   })
 }
 
-test "such a name is a finding by itself, and the names below it aren't" with scenarios {
+test "a name that bash may garble is a finding, and the names below it aren't" with scenarios {
   with_files(
     ["t/d\u{1}/notes", "t/x\u{1}y", "t/x\u{2}y", "t/x\u{7f}y", "t/Icon\r", `t/é\z`],
     () => {

@@ -160,7 +160,7 @@ fn tree_with_ways_back(edit rng: random.Rng) -> Tree {
   seen
 }
 
-test "so does each link that leaves the tree, and comes back by the top's last name" (seed: Int) {
+test "a link that leaves the tree and comes back by the top's last name keeps working" (seed: Int) {
   var rng = random.new(seed)
   for _ in 0..30 {
     seen = tree_with_ways_back(edit rng)

@@ -174,7 +174,7 @@ test "a name that bash may garble says why, beside the hits that other shells wo
     """
 }
 
-test "that takes no hit's place in a short report, and lowers no rank" {
+test "the line on garbling takes no hit's place in a short report, and lowers no rank" {
   short = text_of(tree_of(["* \u{1}", "a", "b", "c", "d", "e/"]))
   expect short.starts_with(`[folder] "* \x01"`) and short.count(" hits ") == 5
 }

@@ -21,13 +21,15 @@ test "a quoted blank or slash changes nothing" {
   expect shown(each(:xargs, :eval), `a' /b' c\/d\ e`) == "0-2 2-3"
 }
 
-test "a word that counts as code has its place too" {
+test "a word that counts as code lies between the names that cut it off" {
   expect shown(:eval, "a '*'?/b/c d") == "0-1 1-3 3-"
   expect shown(:eval, "'*'?/a") == "0-"
   expect shown(:eval, "'*'?/a #b") == "0-2"
 }
 
-test "other code isn't cut off anywhere" { expect shown(:eval, "a b/c;d/e f") == "0-" }
+test "code that stands for a whole path isn't cut off anywhere" {
+  expect shown(:eval, "a b/c;d/e f") == "0-"
+}
 
 test "what comes of a path's end is in its last name" {
   expect shown(:xargs, `a b/c\`) == "0-1 1-2 2-2"

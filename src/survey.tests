@@ -99,7 +99,7 @@ test "a folder's piece may hit a file that's somebody else's only to a path belo
   expect ranks_by_path(sample)["notes 2"] == :other
 }
 
-test "that hit is the folder's fault, even if the path's own name is misread too" {
+test "a folder's piece that hits another's file counts against it, and not a later name" {
   var sample = tree_of(["My", "My Docs/"])
   _ = sample.add(id_of(sample, "My Docs"), "a b", :file, 0)
   expect ranks_by_path(sample)["My Docs"] == :other
@@ -431,7 +431,7 @@ test "sparing the paths below a wildcard changes no reading" (seed: Int) {
   expect_plain_readings(sample)
 }
 
-test "nor does it when a path is read twice, or the wildcard leads to the path itself" {
+test "no trial stands for a path that's read twice, or that the wildcard leads to" {
   var twice = tree_of(["f", "g", "bb/", "bb/y", "a * 'b'?/", "a * 'b'?/x"])
   _ = twice.add(id_of(twice, "a * 'b'?"), "y", :file, 2)
   expect_plain_readings(twice)

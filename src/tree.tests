@@ -130,7 +130,7 @@ test "a link that may come back to itself is only followed so far" {
   expect needed_with("x -> /alias/top/x") == ["x"]
 }
 
-test "a wrong guess at where it comes back doesn't hide the right one" {
+test "a wrong guess at where a link comes back doesn't hide the right one" {
   decoy = each("top/", "top -> top", "top -> ann", "top -> /etc")
   tree = tree_of(["a b", decoy, "way -> /alias/top/top", "x -> way/a b", "y -> /alias/top/top/a b"])
   expect tree.needed_names([copy "top".bytes]).get(id_of(tree, "a b")) == id_of(tree, "x")

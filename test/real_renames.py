@@ -135,7 +135,7 @@ def kill_once(is_partway, *arguments):
 
 
 def check_campus():
-    """It's as large as the ticket's, and each run has a minute. Links to one file are quick to make."""
+    """It has 300,000 names, and each run has a minute. Links to one file are quick to make."""
     for student in range(1000):
         home = f"campus/s{student}"
         os.makedirs(f"{home}/My Work")

@@ -34,7 +34,8 @@ def time_allowed(home):
     return 3 + 10 * (time.monotonic() - start)
 
 
-def check_ticket():
+def check_large_folder():
+    """A folder of 100,000 files is surveyed and skipped under three names that people really use."""
     make_files("campus/s0/large/data", [f"{i}.jpg" for i in range(100000)])
     seconds = time_allowed("campus/s0")
     for name, rank, new_name in [("MNIST 28 * 28", "folder", "MNIST_28_28"), ("*** OLD ***", "folder", "OLD"),
@@ -45,7 +46,7 @@ def check_ticket():
     shutil.rmtree("campus/s0/large")
 
 
-def check_kind():
+def check_other_layouts():
     """Wherever the wildcard is, however the files are laid out and owned, and whatever else they hit."""
     for student in range(20000):
         os.mkdir(f"campus/s{student}/data")
@@ -69,6 +70,6 @@ def check_kind():
 
 for student in range(20000):
     os.makedirs(f"campus/s{student}")
-check_ticket()
-check_kind()
+check_large_folder()
+check_other_layouts()
 shutil.rmtree("campus")
