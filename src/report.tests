@@ -1,5 +1,5 @@
 import random
-import ./samples { findings_of, id_of, partly_seen, path_of, random_tree, skips_of, tree_of }
+import ./samples { findings_of, id_of, partly_seen, random_tree, skips_of, tree_of }
 
 fn text_of(
   sample: Tree,
