@@ -1,6 +1,6 @@
 // Expands a word's wildcards in a tree, as a shell does.
 import ./tree { Id, Lookup, Tree, is_name, max_path_bytes }
-import ./wildcard { Pattern }
+import ./wildcard { Pattern, may_have_wildcard }
 
 pub data Expansion {
   matches: List<Id>,
@@ -9,8 +9,6 @@ pub data Expansion {
 
 // An Expansion while it's being worked out.
 type Reached { ids: Set<Id> = Set(), is_partial: Bool = false }
-
-pub fn may_have_wildcard(text: [u8]) -> Bool { text.any(byte => byte is '*' | '?' | '[') }
 
 pub fn has_wildcard(word: [u8]) -> Bool {
   may_have_wildcard(word) and word.split('/').any(part => Pattern(part).has_wildcard)

@@ -93,7 +93,7 @@ test "neither the index nor what's remembered changes a word's matches, or their
   whole = random_tree(edit rng, 60)
   for sample in [partly_seen(whole, edit rng), whole] {
     var expander = Expander(), indexed = copy sample
-    indexed.index_names()
+    tree.index_fully(edit indexed)
     for _ in 0..50 {
       start = sample.entries[sample.top + rng.below(sample.entries.size - sample.top)].parent
       word = random_word(edit rng)
@@ -106,7 +106,7 @@ test "neither the index nor what's remembered changes a word's matches, or their
 
 test "a name that's looked up by the index keeps the folders' order, and may be hidden" {
   var sample = tree_of(["z/", "z/x", "a/", "a/x", "b/", "c/", "d -> z", "locked/"])
-  sample.index_names()
+  tree.index_fully(edit sample)
   found = expand(sample, sample.top, "*/x")
   expect found.matches.map(id => path_of(sample, id)) == ["a/x", "z/x"] and found.is_partial
   expect not expand(sample, sample.top, "?/x").is_partial

@@ -143,7 +143,7 @@ test "sparing the paths below a wildcard changes no reading" (seed: Int) {
     }
   }
 
-  sample.index_names()
+  tree.index_fully(edit sample)
   expect_plain_readings(sample)
 }
 

@@ -3,7 +3,6 @@ import file_details
 import file_trees { WalkEntry }
 import io
 import system { FsError }
-import ./expansion { may_have_wildcard }
 import ./tree { Id, Kind, Tree }
 
 // An entry that couldn't be examined, or a folder that couldn't be listed in full.
@@ -28,6 +27,8 @@ pub fn real_path(top: Path) -> List<u8> { system.raw_name_bytes(io.real_path(top
 
 // Reads the folder that's open, even if its path leads somewhere else by now.
 pub fn read_open(folder: io.Folder, top_path: [u8]) -> Scan {
+  claim if succeeds { result.tree.is_finished() }
+
   tree = Tree.new(top_path, file_details.metadata_of(folder).user)
   var scan = Scan { trail: [tree.top], tree }
   file_trees.walk_in(folder, entry => {
@@ -44,13 +45,7 @@ pub fn read_open(folder: io.Folder, top_path: [u8]) -> Scan {
 
   // The walk says nothing when it gives up on a folder that has moved, or on those inside it.
   for id in scan.unfinished.keys().sorted() { scan.add_gap_at(id, :changed) }
-  scan.tree.follow_links()
-
-  // Only a folder's wildcard can make a path look for one name in many folders.
-  if scan.tree.entries.any(entry => entry.kind is :folder(_) and may_have_wildcard(entry.name)) {
-    scan.tree.index_names()
-  }
-
+  scan.tree.finish()
   scan
 }
 

@@ -2,9 +2,10 @@
 //
 // It also has the folders from / down to the tree's top, since a path can pass through them, but it
 // doesn't know what else is in those.
-part tree_links
+part tree_index, tree_links
 
 import fnv
+import ./wildcard { may_have_wildcard }
 
 // These limits are Linux's.
 pub const max_name_bytes = 255
@@ -31,8 +32,7 @@ pub type Tree {
   pub readonly entries: List<Entry>,  // Each comes after its parent, and / is its own parent.
   pub readonly top: Id,
   contents: List<List<Id>>,  // for each entry, the entries in it, sorted by name
-  followed_links: Map<Id, Lookup> = Map(),  // what `follow` gives, since `follow_links` was called
-  by_hash: List<(u32, Id)> = [],  // each name's hash and entry, as `index_names` sorted them
+  index: Index? = none,      // `finish` makes it, and any change drops it.
 }
   claim @top < @entries.size and @contents.size == @entries.size
   claim @entries[root].parent == root and @entries[root].name.is_empty()
@@ -59,7 +59,9 @@ pub type Tree {
   }
 
   // A link that has been followed still leads there.
-  claim every id, target in @followed_links { target == followed_in(@entries, id) }
+  claim if @index is some(index) {
+    every id, target in index.followed_links { target == followed_in(@entries, id) }
+  }
 
 pub fn is_name(name: [u8]) -> Bool {
   not name.is_empty() and not name.has('/') and name != ".".bytes and name != "..".bytes
@@ -98,7 +100,7 @@ pub fn Tree.add(edit self, parent: Id, name: [u8], take kind: Kind, owner: Int?)
 
   id = @entries.size
   position = @position_in(parent, name)
-  @followed_links.clear()
+  @index = none
   @contents[parent].insert(position, id)
   @contents.push([])
   @entries.push(Entry { name, parent, kind, owner })
@@ -106,39 +108,8 @@ pub fn Tree.add(edit self, parent: Id, name: [u8], take kind: Kind, owner: Int?)
 }
 
 pub fn Tree.mark_unlisted(edit self, folder: Id) {
-  @followed_links.clear()
+  @index = none
   @entries[folder].kind = :folder(false)
-}
-
-// Follows each link once, for when the tree is complete. One link can take 80,000 steps, and every
-// wildcard in its folder may hit it.
-pub fn Tree.follow_links(edit self) {
-  claim @entries == old @entries and @top == old @top
-
-  var targets = Map<Id, Lookup>()
-  for id, entry in @entries {
-    if entry.kind is :link(_) { targets[id] = @follow(id) }
-  }
-
-  @followed_links = targets
-}
-
-// Makes `folders_with` work, for when the tree is complete.
-pub fn Tree.index_names(edit self) {
-  claim @entries == old @entries and @top == old @top
-
-  @by_hash = List.filled_by(@entries.size, id => (fnv.hash_32(@entries[id].name), Id(id)))
-  @by_hash.sort_by_int(pair => Int(pair.0))
-}
-
-// Returns the folders that may have this name in them, which are all that do and seldom any other.
-// It's none unless they're known, and fewer than `limit`.
-pub fn Tree.folders_with(self, name: [u8], limit: Size) -> List<Id>? {
-  if @by_hash.size != @entries.size { return none }
-  hash = fnv.hash_32(name)
-  later = @by_hash[@by_hash.partition_point(pair => pair.0 < hash)..]
-  count = later.first_items(limit).partition_point(pair => pair.0 == hash)
-  if count < limit { later[..count].map(pair => @entries[pair.1].parent) } else { none }
 }
 
 // Returns each entry in the folder once.
@@ -256,7 +227,7 @@ pub fn Tree.follow(self, id: Id) -> Lookup {
 
   entry = @entries[id]
   if entry.kind is not :link(_) { return :found(id) }
-  @followed_links.get(id) else @resolve(entry.parent, entry.name, true)
+  @index?.followed_links.get(id) else @resolve(entry.parent, entry.name, true)
 }
 
 fn Tree.resolve(self, start: Id, path: [u8], follows_last_link: Bool) -> Lookup {
@@ -306,7 +277,7 @@ pub fn Tree.step(self, folder: Id, name: [u8]) -> Lookup {
 }
 
 // The rest is what the lookups are proved to do. It follows path_resolution(7), and it's given only
-// the entries, so it doesn't rely on `contents` or `followed_links`.
+// the entries, so it doesn't rely on `contents` or `index`.
 pub spec fn Tree.resolved(self, start: Id, path: [u8], follows_last_link: Bool) -> Lookup {
   resolved_in(@entries, start, path, follows_last_link)
 }

@@ -165,3 +165,31 @@ test "a working link needs just the names whose change would break it" (seed: In
 fn ids_below_top(tree: Tree) -> List<Id> {
   List.filled_by(tree.entries.size - tree.top - 1, i => Id(tree.top + 1 + i))
 }
+
+// Indexes the names too, even if no folder has a wildcard.
+pub fn index_fully(edit tree: Tree) {
+  tree.finish()
+  by_hash = tree.sorted_hashes()
+  if edit tree.index is some(index) { index.by_hash = by_hash }
+}
+
+test "names are indexed only in a finished tree that has a folder with a wildcard" {
+  (line, is_indexed) = each(("a*/", true), ("a*", false), ("a/", false))
+  var tree = tree_of([line, "b/", "b/x"])
+  expect tree.folders_with("x", 9) is none
+  tree.finish()
+  expect tree.folders_with("x", 9) == if is_indexed { [id_of(tree, "b")] } else { none }
+}
+
+test "a change drops the whole index" {
+  var tree = tree_of(["*/", "link -> new"])
+  tree.finish()
+  expect tree.follow(id_of(tree, "link")) == :missing
+  if each(true, false) {
+    _ = tree.add(tree.top, "new", :file, 1)
+  } else {
+    tree.mark_unlisted(tree.top)
+  }
+
+  expect tree.follow(id_of(tree, "link")) != :missing and tree.folders_with("new", 9) is none
+}

@@ -36,6 +36,8 @@ table Class | ranges: Str {
   xdigit    | "09AFaf"
 }
 
+pub fn may_have_wildcard(text: [u8]) -> Bool { text.any(byte => byte is '*' | '?' | '[') }
+
 // Reads a pattern for one name, so it has no slash.
 pub fn Pattern.new(text: [u8]) -> Pattern {
   by_byte = tokens_of(text, :byte)
