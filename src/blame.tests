@@ -37,7 +37,7 @@ test "a path is only misread if some name in it is blamed" (
 fn model_victims(sample: Tree, meant: Id, start: Id, piece: Piece) -> List<Id> {
   (:literal(word) | :pattern(word)) = piece else return []
   var named = List<Id>(), expander = Expander()
-  if piece is :pattern(_) { named = expander.expand(sample, start, word).matches }
+  if piece is :pattern(_) { named = expander.expand(sample, start, word).matches.keys() }
   if named.is_empty() and sample.look_up(start, word) is :found(id) { named.push(id) }
 
   var found = List<Id>()

@@ -1,5 +1,5 @@
 // What the pieces of a misread name would do in the tree, and how bad that is.
-import ./expansion { Expander, Expansion, expanded }
+import ./expansion { Expander, Expansion, expanded, is_expansion_of }
 import ./mishandling { Piece }
 import ./tree { Entry, Id, Lookup, Tree }
 
@@ -312,7 +312,7 @@ fn add_pattern(
   word: [u8],
   found: Expansion,
 ) {
-  proved require expanded(tree, start, word) == found
+  proved require is_expansion_of(tree, start, word, found)
   claim every outcome: Outcome {
     outcomes.has(outcome)
       == ((old outcomes).has(outcome) or causes(tree, meant, start, :pattern(word), outcome))
@@ -323,7 +323,7 @@ fn add_pattern(
   // The shell passes on a pattern that matches nothing as it is.
   if found.matches.is_empty() { add_word(edit outcomes, tree, meant, start, word) }
   spec before = outcomes
-  for at, id in found.matches {
+  for id in found.matches {
     invariant every outcome: Outcome {
       if outcomes.has(outcome) {
         (old outcomes).has(outcome) or causes(tree, meant, start, :pattern(word), outcome)
@@ -331,10 +331,11 @@ fn add_pattern(
     }
 
     invariant every outcome in before { outcomes.has(outcome) }
-    invariant every done in found.matches[..at] {
-      has_hit(outcomes, tree, meant, done)
-        and (outcomes.has(:expands_to_option(done))
-          or not causes(tree, meant, start, :pattern(word), :expands_to_option(done)))
+    invariant every done in found.matches {
+      _rest.has(done)
+        or (has_hit(outcomes, tree, meant, done)
+          and (outcomes.has(:expands_to_option(done))
+            or not causes(tree, meant, start, :pattern(word), :expands_to_option(done))))
     }
 
     add_hit(edit outcomes, tree, meant, id)

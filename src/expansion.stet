@@ -3,12 +3,9 @@ import ./tree { Id, Lookup, Tree, is_name, max_path_bytes }
 import ./wildcard { Pattern, may_have_wildcard }
 
 pub data Expansion {
-  matches: List<Id>,
-  is_partial: Bool,  // It couldn't try every name or every shell, so more may match.
+  matches: Set<Id> = Set(),  // in the order in which they were found
+  is_partial: Bool = false,  // It couldn't try every name or every shell, so more may match.
 }
-
-// An Expansion while it's being worked out.
-type Reached { ids: Set<Id> = Set(), is_partial: Bool = false }
 
 pub fn has_wildcard(word: [u8]) -> Bool {
   may_have_wildcard(word) and word.split('/').any(part => Pattern(part).has_wildcard)
@@ -40,13 +37,13 @@ pub fn Expander.new() -> Expander { Expander {} }
 pub fn Expander.expand(edit self, tree: Tree, start: Id, word: [u8]) -> Expansion {
   proved require @is_true_of(tree)
   claim @is_true_of(tree)
-  claim expanded(tree, start, word) == result
+  claim is_expansion_of(tree, start, word, result)
   claim every id in result.matches {
     reaches(tree, tree.resolved(start, origin_of(word), false), word, id)
   }
 
   // A shell expands even a word that's too long for a path, and its matches may be short enough.
-  if word.size > max_path_bytes { return Expansion { matches: [], is_partial: true } }
+  if word.size > max_path_bytes { return Expansion { is_partial: true } }
 
   if @load > 4 * tree.entries.size + spare_load { self = Expander() }
   (stem, last) = split_last(word)
@@ -76,10 +73,9 @@ fn Expander.learn(edit self, tree: Tree, origin: Lookup, stem: [u8]) -> Int {
 }
 
 fn Folders.of_origin(tree: Tree, origin: Lookup) -> Folders {
-  Folders.of(tree, Expansion {
-    matches: if origin is :found(id) { [id] } else { [] },
-    is_partial: origin is :unknown,
-  })
+  var found = Expansion {}
+  found.add(origin)
+  Folders.of(tree, found)
 }
 
 fn Folders.of(tree: Tree, found: Expansion) -> Folders {
@@ -87,9 +83,9 @@ fn Folders.of(tree: Tree, found: Expansion) -> Folders {
     any id in found.matches { tree.followed(id) == :found(folder) }
   }
 
-  var reached = Reached { is_partial: found.is_partial }
+  var reached = Expansion { is_partial: found.is_partial }
   for id in found.matches { reached.add(tree.follow(id)) }
-  Reached { ids, is_partial } = take reached
+  Expansion { matches: ids, is_partial } = take reached
   unread = ids.keys().filter(id => tree.entries[id].may_hide_names())
   Folders { ids, unread, is_partial }
 }
@@ -100,9 +96,9 @@ fn Folders.matches(self, tree: Tree, part: [u8]) -> Expansion {
   }
 
   pattern = Pattern(part)
-  var reached = Reached { is_partial: @is_partial }
+  var reached = Expansion { is_partial: @is_partial }
   for at in @worth_trying(tree, pattern) { reached.add_matches(tree, @ids.key_at(at), pattern) }
-  Expansion { matches: reached.ids.keys(), is_partial: reached.is_partial }
+  reached
 }
 
 // Returns the positions of the folders that can make a difference. A plain name is seldom in many
@@ -130,13 +126,17 @@ pub spec fn expanded(tree: Tree, start: Id, word: [u8]) -> Expansion? {
     every id in found.matches { id < tree.entries.size }
   }
 
-  if word.size > max_path_bytes { return Expansion { matches: [], is_partial: true } }
+  if word.size > max_path_bytes { return Expansion { is_partial: true } }
   (stem, last) = split_last(word)
   known_matches(
     tree,
     try folders_at(tree, tree.resolved(start, origin_of(word), false), stem),
     last,
   )
+}
+
+pub spec fn is_expansion_of(tree: Tree, start: Id, word: [u8], found: Expansion) -> Bool {
+  expanded(tree, start, word) is some(same) and identical(same, found)
 }
 
 spec fn folders_at(tree: Tree, origin: Lookup, stem: [u8]) -> Folders? {
@@ -221,16 +221,16 @@ fn without_slash(stem: [u8]) -> [u8] {
   word[..word.size - (word.size - plain_size) % 2]
 }
 
-fn Reached.add(edit self, lookup: Lookup) {
+fn Expansion.add(edit self, lookup: Lookup) {
   match lookup {
-    :found(id) => _ = @ids.add(id)
+    :found(id) => _ = @matches.add(id)
     :missing => {}
     :unknown => @is_partial = true
   }
 }
 
-fn Reached.add_matches(edit self, tree: Tree, folder: Id, pattern: Pattern) {
-  claim every id in @ids { (old @ids).has(id) or selects(tree, folder, pattern, id) }
+fn Expansion.add_matches(edit self, tree: Tree, folder: Id, pattern: Pattern) {
+  claim every id in @matches { (old @matches).has(id) or selects(tree, folder, pattern, id) }
 
   if not pattern.has_wildcard { return @add(tree.step(folder, pattern.prefix)) }
   if tree.entries[folder].may_hide_names() or pattern.is_disputed { @is_partial = true }

@@ -62,7 +62,7 @@ test "a pattern that's too long to try isn't taken to match nothing" {
 test "links that lead back don't multiply the work" {
   sample = tree_of(["a -> .", "b -> .", "c -> .", "file"])
   expansion = expand(sample, sample.top, "*/".repeat(35) + "f*")
-  expect expansion.matches == [id_of(sample, "file")]
+  expect expansion.matches.keys() == [id_of(sample, "file")]
 }
 
 const parts: List<Text> = [
@@ -99,7 +99,7 @@ test "neither the index nor what's remembered changes a word's matches, or their
       word = random_word(edit rng)
       found = expander.expand(indexed, start, word)
       plain = expand(sample, start, word)
-      expect found.matches == plain.matches and found.is_partial == plain.is_partial
+      expect found.matches.keys() == plain.matches.keys() and found.is_partial == plain.is_partial
     }
   }
 }
@@ -117,7 +117,7 @@ test "an expander doesn't keep every stem that it has seen" {
   var expander = Expander()
   for i in 0..5000 {
     _ = expander.expand(sample, sample.top, "*/{"x".repeat(4000)}{i}/b")
-    expect expander.expand(sample, sample.top, "*/b").matches == [id_of(sample, "a/b")]
+    expect expander.expand(sample, sample.top, "*/b").matches.keys() == [id_of(sample, "a/b")]
   }
 
   expect expander.folders.size < 2500
