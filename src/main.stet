@@ -9,6 +9,7 @@ import system
 import unix { FileControl }
 import ./effect { Rank }
 import ./escape
+import ./output { Output }
 import ./plan
 import ./receipt { Receipt }
 import ./rename_log { RenameLog }
@@ -34,17 +35,9 @@ claim before refuse(_, _) { io.Folder.rename_new never called }
 
 // Nothing prints but these, so a name can't get past their quoting. Saving the log may say that
 // it's waiting for another run, and knows only the log's own path.
-claim never uses Stdout except [print_report, print_receipt, complain, refuse, cli.read, cli.report]
+claim never uses Stdout except [print, complain, refuse, cli.read, cli.report]
 
-claim never uses Log except [
-  print_report,
-  print_receipt,
-  complain,
-  refuse,
-  cli.read,
-  cli.report,
-  io.save_new_private,
-]
+claim never uses Log except [print, complain, refuse, cli.read, cli.report, io.save_new_private]
 
 // Shows how careless scripts would misread the names below FOLDER, and what they would hit instead.
 // It changes nothing, unless it's given --rename or --undo.
@@ -142,19 +135,9 @@ fn refuse(log: [u8], refusal: Refusal) -> Exit {
 }
 
 // Returns whether all of it was printed.
-fn print_report(report: Report) -> Bool {
-  io.with_stdout(add => report.write(add)) catch e {
-    io.print_error("misread: the report is incomplete: {e.reason}")
-    return false
-  }
-
-  true
-}
-
-// Returns whether all of it was printed.
-fn print_receipt(receipt: Receipt) -> Bool {
-  io.with_stdout(add => receipt.write(add)) catch e {
-    io.print_error("misread: the run is over, but its output is incomplete: {e.reason}")
+fn print<T: Output>(lines: T) -> Bool {
+  io.with_stdout(add => output.write(lines, add)) catch e {
+    io.print_error("misread: {lines.loss_message()}: {e.reason}")
     return false
   }
 
@@ -167,7 +150,7 @@ fn run_survey(options: Options) -> Exit {
   scanned = scan.read(options.folder.path())
   complain_of_gaps(scanned)
   report = Report(scanned.tree, options.skips(), options.lowest(), is_short: not options.all)
-  if not print_report(report) { return :failed }
+  if not print(report) { return :failed }
 
   if not scanned.gaps.is_empty() {
     :incomplete
@@ -222,7 +205,7 @@ fn run_rename(options: Options, log_file: cli.File) -> Exit {
   }
 
   receipt = Receipt.of_renaming(scanned.tree, skips, steps, failures, options.dry_run)
-  if not print_receipt(receipt) { return :failed }
+  if not print(receipt) { return :failed }
   if not scanned.gaps.is_empty() { :incomplete } else if receipt.kept > 0 { :kept } else { :clean }
 }
 
@@ -244,7 +227,7 @@ fn run_undo(folder: cli.File, log_file: cli.File) -> Exit {
   }
 
   receipt = Receipt.of_undoing(log.changes, renaming.undo(top, log.changes))
-  if not print_receipt(receipt) { return :failed }
+  if not print(receipt) { return :failed }
   if receipt.kept > 0 { :kept } else { :clean }
 }
 

@@ -1,5 +1,6 @@
 import random
 import ./escape { quoted }
+import ./output
 import ./report { Report }
 import ./samples {
   has_skipped_part, partly_seen, path_of, random_skips, random_tree, skips_of, tree_of,
@@ -71,7 +72,7 @@ test "the steps are the report's findings, with its names and in its order" (
 ) {
   sample = sample_for(seed)
   var report = List<u8>()
-  Report(sample, Skips(), lowest, is_short: true).write(bytes => report.extend(bytes))
+  output.write(Report(sample, Skips(), lowest, is_short: true), bytes => report.extend(bytes))
   listed = report.utf8_lossy()
     .lines()
     .filter(line => line.starts_with("[") or line.starts_with("  rename to "))

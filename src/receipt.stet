@@ -2,14 +2,18 @@
 import io
 import system { FsError }
 import ./escape { quoted }
+import ./output { Line, Output }
 import ./plan { Obstacle, Step }
 import ./rename_log { Change }
 import ./renaming { Failures, Undoing }
-import ./report { Line }
 import ./skipping { Skips }
 import ./tree { Tree }
 
-pub type Receipt { lines: List<Line> = [], pub readonly kept: Int = 0 }
+pub type Receipt {
+  lines: List<Line> = [],
+  changed: Int = 0,  // how many names were renamed or restored
+  pub readonly kept: Int = 0,
+}
 
 pub fn Receipt.of_renaming(
   tree: Tree,
@@ -26,7 +30,7 @@ pub fn Receipt.of_renaming(
     } else if failures.get(path) is some(reason) {
       receipt.add_kept(path, failure_text(reason))
     } else {
-      receipt.lines.push("renamed {quoted(path)} to {quoted(step.new_name)}")
+      receipt.add_changed("renamed {quoted(path)} to {quoted(step.new_name)}")
     }
   }
 
@@ -40,7 +44,7 @@ pub fn Receipt.of_undoing(changes: [Change], undoings: [Undoing]) -> Receipt {
   var receipt = Receipt {}
   for at, change in changes {
     match undoings[at] {
-      :restored => receipt.lines.push("restored {quoted(change.path)}")
+      :restored => receipt.add_changed("restored {quoted(change.path)}")
       :had_old_name => {}
       :has_both_names => receipt.add_kept(change.path, "its old name is taken")
       :has_neither_name =>
@@ -69,6 +73,11 @@ fn failure_text(reason: FsError) -> Text {
   }
 }
 
+fn Receipt.add_changed(edit self, take line: Line) {
+  @lines.push(line)
+  @changed += 1
+}
+
 fn Receipt.add_kept(edit self, path: [u8], reason: Str) {
   // allow(slow-guard): It only reads the one line.
   @lines.push("kept {quoted(path)}: {reason}")
@@ -77,9 +86,13 @@ fn Receipt.add_kept(edit self, path: [u8], reason: Str) {
 
 fn Receipt.add_totals(edit self, verb: Str) {
   // allow(slow-guard): It only reads the one line.
-  @lines.push("{(@lines.size - @kept).with_commas()} {verb}, {@kept.with_commas()} kept.")
+  @lines.push("{@changed.with_commas()} {verb}, {@kept.with_commas()} kept.")
 }
 
-pub fn Receipt.write(self, add: fn([u8]) fails io.Error) {
-  for line in @lines { add("{line}\n") }
+pub Receipt is Output {
+  fn each_line(self, handle: fn(Line) fails io.Error) {
+    for line in @lines { handle(line) }
+  }
+
+  fn loss_message(self) -> Str { "the run is over, but its output is incomplete" }
 }

@@ -3,6 +3,7 @@ import io
 import ./effect { Effect, Rank }
 import ./escape { quoted }
 import ./mishandling { Garbling, Piece }
+import ./output { Line, Output }
 import ./skipping { Skips }
 import ./survey { Finding, Reading }
 import ./tree { Id, Tree }
@@ -11,9 +12,6 @@ import ./tree { Id, Tree }
 const short_list_size = 5
 
 const may_be_taken = "  that name may be taken, since its folder wasn't listed in full"
-
-// Only Lines are printed, so a name that wasn't quoted can't get a control character past this.
-pub type Line = Text where it.chars.all(c => not c.is_unsafe_to_print())
 
 data Section { rank: Rank, lines: List<Line> }
 
@@ -40,14 +38,18 @@ pub fn Report.new(tree: Tree, skips: Skips, lowest: Rank, is_short: Bool) -> Rep
 
 pub fn Report.has_findings(self) -> Bool { not @sections.is_empty() }
 
-pub fn Report.write(self, add: fn([u8]) fails io.Error) {
-  for section in @sections {
-    for line in section.lines { add("{line}\n") }
-    add("\n")
+pub Report is Output {
+  fn each_line(self, handle: fn(Line) fails io.Error) {
+    for section in @sections {
+      for line in section.lines { handle(line) }
+      handle("")
+    }
+
+    handle(@summary)
+    if @skipped is some(line) { handle(line) }
   }
 
-  add("{@summary}\n")
-  if @skipped is some(line) { add("{line}\n") }
+  fn loss_message(self) -> Str { "the report is incomplete" }
 }
 
 fn summary(names: Int, counts: Map<Rank, Int>) -> Line {

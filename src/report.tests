@@ -8,7 +8,7 @@ fn text_of(
   skip: [Str] = [],
 ) -> Text {
   var out = List<u8>()
-  Report(sample, skips_of(skip), lowest, is_short).write(bytes => out.extend(bytes))
+  output.write(Report(sample, skips_of(skip), lowest, is_short), bytes => out.extend(bytes))
   out.into_text() else panic("a report is UTF-8")
 }
 

@@ -35,6 +35,13 @@ test ! -e ran
 test ! -e tree/ran
 test "$(LC_ALL=C tr -d '\n -~' < out | wc -c)" = 0
 
+# Output that's lost is an error, which says whether names may have changed.
+to_full_disk() { "$@" > /dev/full; }
+expect_exit 2 to_full_disk "$PROGRAM" tree
+expect_text err 'misread: the report is incomplete: '
+expect_exit 2 to_full_disk "$PROGRAM" --rename log tree
+expect_text err 'misread: the run is over, but its output is incomplete: '
+
 expect_exit 2 "$PROGRAM" missing
 expect_text err 'no such file or folder'
 
