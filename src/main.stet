@@ -16,7 +16,7 @@ import ./rename_log { RenameLog }
 import ./renaming
 import ./report { Report }
 import ./scan { Scan }
-import ./skipping { Skips, is_skipped }
+import ./skipping { Skipped, Skips, is_skipped }
 import ./tree { is_name }
 
 claim never uses programs
@@ -149,7 +149,8 @@ fn run_survey(options: Options) -> Exit {
 
   scanned = scan.read(options.folder.path())
   complain_of_gaps(scanned)
-  report = Report(scanned.tree, options.skips(), options.lowest(), is_short: not options.all)
+  skipped = Skipped(scanned.tree, options.skips())
+  report = Report(scanned.tree, skipped, options.lowest(), is_short: not options.all)
   if not print(report) { return :failed }
 
   if not scanned.gaps.is_empty() {
@@ -193,8 +194,8 @@ fn run_rename(options: Options, log_file: cli.File) -> Exit {
 
   scanned = scan.read_open(top, top_path)
   complain_of_gaps(scanned)
-  skips = options.skips()
-  steps = plan.steps(scanned.tree, skips, options.lowest(), typed(options.folder))
+  skipped = Skipped(scanned.tree, options.skips())
+  steps = plan.steps(scanned.tree, skipped, options.lowest(), typed(options.folder))
   log = RenameLog { top: top_path, changes: plan.changes(scanned.tree, steps) }
   failures = if options.dry_run {
     renaming.foresee(top, log.changes)
@@ -204,7 +205,7 @@ fn run_rename(options: Options, log_file: cli.File) -> Exit {
     }
   }
 
-  receipt = Receipt.of_renaming(scanned.tree, skips, steps, failures, options.dry_run)
+  receipt = Receipt.of_renaming(scanned.tree, skipped, steps, failures, options.dry_run)
   if not print(receipt) { return :failed }
   if not scanned.gaps.is_empty() { :incomplete } else if receipt.kept > 0 { :kept } else { :clean }
 }

@@ -15,3 +15,6 @@ pub trait Output {
 pub fn write<T: Output>(output: T, add: fn([u8]) fails io.Error) {
   output.each_line(line => add("{line}\n"))
 }
+
+// Follows the totals, if the user gave names to skip.
+pub fn skipped_line(count: Int) -> Line { "{count.with_commas()} skipped." }

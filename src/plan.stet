@@ -2,7 +2,7 @@
 import ./effect { Rank }
 import ./rename_log { Change }
 import ./replacement { is_suggested }
-import ./skipping { Skips, is_skipped }
+import ./skipping { Skipped, is_skipped }
 import ./survey { Finding }
 import ./tree { Id, Tree, is_name, is_renamed, link_survives }
 
@@ -15,15 +15,16 @@ pub data Step { entry: Id, rank: Rank, new_name: List<u8>, obstacle: Obstacle? }
 
 // Returns a step for each finding that a report would list, in the report's order. `given_path` is
 // the top's path as the user typed it, which the links in the tree may use too.
-pub fn steps(tree: Tree, skips: Skips, lowest: Rank, given_path: [u8]) -> List<Step> {
+pub fn steps(tree: Tree, skipped: Skipped, lowest: Rank, given_path: [u8]) -> List<Step> {
+  proved require skipped.is_true_of(tree)
   claim every step in result { is_sound(tree, step) }
-  claim every step in result { not is_skipped(tree, skips, step.entry) }
+  claim every step in result { not is_skipped(tree, skipped.names, step.entry) }
 
   needed = tree.needed_names([tree.entries[tree.top].name, last_name(given_path)])
   var planned = List<Step>()
-  survey.each_finding(tree, skips, finding => {
+  survey.each_finding(tree, skipped, finding => {
     invariant every step in planned { is_sound(tree, step) }
-    invariant every step in planned { not is_skipped(tree, skips, step.entry) }
+    invariant every step in planned { not is_skipped(tree, skipped.names, step.entry) }
 
     Finding { entry, rank, replacement, .. } = finding
     if Int(rank) >= Int(lowest) {

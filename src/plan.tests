@@ -3,12 +3,12 @@ import ./escape { quoted }
 import ./output
 import ./report { Report }
 import ./samples {
-  has_skipped_part, partly_seen, path_of, random_skips, random_tree, skips_of, tree_of,
+  has_skipped_part, partly_seen, path_of, random_skips, random_tree, skipped_in, tree_of,
 }
 import ./tree { Entry }
 
 fn described(sample: Tree, given_path: Str = "top", skip: [Str] = []) -> List<Text> {
-  steps(sample, skips_of(skip), :harmless, given_path).map(step => {
+  steps(sample, skipped_in(sample, skip), :harmless, given_path).map(step => {
     "{path_of(sample, step.entry)}: " + match step.obstacle {
       none => step.new_name.utf8_lossy()
       some(:link(link)) => "needed by {path_of(sample, link)}"
@@ -72,11 +72,14 @@ test "the steps are the report's findings, with its names and in its order" (
 ) {
   sample = sample_for(seed)
   var report = List<u8>()
-  output.write(Report(sample, Skips(), lowest, is_short: true), bytes => report.extend(bytes))
+  output.write(
+    Report(sample, skipped_in(sample), lowest, is_short: true),
+    bytes => report.extend(bytes),
+  )
   listed = report.utf8_lossy()
     .lines()
     .filter(line => line.starts_with("[") or line.starts_with("  rename to "))
-  planned = steps(sample, Skips(), lowest, "top")
+  planned = steps(sample, skipped_in(sample), lowest, "top")
   expect listed.size == 2 * planned.size
   for at, step in planned {
     expect listed[2 * at] == "[{step.rank.name}] {quoted(sample.path(step.entry))}"
@@ -91,15 +94,15 @@ test "skipping leaves out just the skipped names' steps, and changes no other" (
   sample = sample_for(seed)
   var rng = random.new(seed)
   skips = random_skips(sample, edit rng)
-  all = steps(sample, Skips(), lowest, "top")
-  expect steps(sample, skips, lowest, "top")
+  all = steps(sample, skipped_in(sample), lowest, "top")
+  expect steps(sample, Skipped(sample, skips), lowest, "top")
     == all.filter(step => not has_skipped_part(sample.path(step.entry), skips))
 }
 
 // Returns the tree as it is after all the planned changes.
 fn renamed(sample: Tree, top_path: Str) -> Tree {
   new_names = Map.of(
-    changes(sample, steps(sample, Skips(), :harmless, top_path)),
+    changes(sample, steps(sample, skipped_in(sample), :harmless, top_path)),
     change => (copy change.path[..], copy change.new_name[..]),
   )
   var after = Tree.new(top_path, 1)

@@ -2,11 +2,11 @@
 import io
 import system { FsError }
 import ./escape { quoted }
-import ./output { Line, Output }
+import ./output { Line, Output, skipped_line }
 import ./plan { Obstacle, Step }
 import ./rename_log { Change }
 import ./renaming { Failures, Undoing }
-import ./skipping { Skips }
+import ./skipping { Skipped }
 import ./tree { Tree }
 
 pub type Receipt {
@@ -17,7 +17,7 @@ pub type Receipt {
 
 pub fn Receipt.of_renaming(
   tree: Tree,
-  skips: Skips,
+  skipped: Skipped,
   steps: [Step],
   failures: Failures,
   is_dry_run: Bool,
@@ -35,7 +35,7 @@ pub fn Receipt.of_renaming(
   }
 
   receipt.add_totals("renamed")
-  if skipping.count_line(tree, skips) is some(line) { receipt.lines.push(line) }
+  if skipped.count(tree) is some(count) { receipt.lines.push(skipped_line(count)) }
   if is_dry_run { receipt.lines.push("Dry run: nothing was changed.") }
   receipt
 }

@@ -3,8 +3,8 @@ import io
 import ./effect { Effect, Rank }
 import ./escape { quoted }
 import ./mishandling { Garbling, Piece }
-import ./output { Line, Output }
-import ./skipping { Skips }
+import ./output { Line, Output, skipped_line }
+import ./skipping { Skipped }
 import ./survey { Finding, Reading }
 import ./tree { Id, Tree }
 
@@ -19,9 +19,11 @@ pub type Report { sections: List<Section>, summary: Line, skipped: Line? }
   claim every i in 1..@sections.size { Int(@sections[i - 1].rank) >= Int(@sections[i].rank) }
 
 // Surveys the tree. Findings below `lowest` are only counted.
-pub fn Report.new(tree: Tree, skips: Skips, lowest: Rank, is_short: Bool) -> Report {
+pub fn Report.new(tree: Tree, skipped: Skipped, lowest: Rank, is_short: Bool) -> Report {
+  proved require skipped.is_true_of(tree)
+
   var sections = List<Section>(), counts = Map<Rank, Int>()
-  survey.each_finding(tree, skips, finding => {
+  survey.each_finding(tree, skipped, finding => {
     counts.increment(finding.rank)
     if Int(finding.rank) >= Int(lowest) {
       sections.push(Section { rank: finding.rank, lines: finding_lines(tree, finding, is_short) })
@@ -31,8 +33,8 @@ pub fn Report.new(tree: Tree, skips: Skips, lowest: Rank, is_short: Bool) -> Rep
   sections.sort_by_int(section => -Int(section.rank))
   Report {
     sections,
-    summary: summary(skipping.surveyed_count(tree, skips), counts),
-    skipped: skipping.count_line(tree, skips),
+    summary: summary(skipped.surveyed_count(tree), counts),
+    skipped: skipped.count(tree).map(skipped_line),
   }
 }
 

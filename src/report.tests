@@ -1,5 +1,5 @@
 import random
-import ./samples { findings_of, id_of, partly_seen, random_tree, skips_of, tree_of }
+import ./samples { findings_of, id_of, partly_seen, random_tree, skipped_in, tree_of }
 
 fn text_of(
   sample: Tree,
@@ -8,7 +8,10 @@ fn text_of(
   skip: [Str] = [],
 ) -> Text {
   var out = List<u8>()
-  output.write(Report(sample, skips_of(skip), lowest, is_short), bytes => out.extend(bytes))
+  output.write(
+    Report(sample, skipped_in(sample, skip), lowest, is_short),
+    bytes => out.extend(bytes),
+  )
   out.into_text() else panic("a report is UTF-8")
 }
 

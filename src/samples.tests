@@ -3,7 +3,7 @@ import random
 import ./effect { Effect, effects_of }
 import ./expansion { Expander }
 import ./mishandling { Piece }
-import ./skipping { Skips }
+import ./skipping { Skipped, Skips }
 import ./survey { Finding, each_finding }
 import ./tree { Id, Kind, Lookup, Tree }
 
@@ -124,7 +124,9 @@ pub fn partly_seen(whole: Tree, edit rng: random.Rng) -> Tree {
   seen
 }
 
-pub fn skips_of(given: [Str]) -> Skips { Set.of(given.map(name => copy name.bytes)) }
+pub fn skipped_in(sample: Tree, given: [Str] = []) -> Skipped {
+  Skipped(sample, Set.of(given.map(name => copy name.bytes)))
+}
 
 // Returns up to three of the names in a tree, which may be the top's own.
 pub fn random_skips(sample: Tree, edit rng: random.Rng) -> Skips {
@@ -145,7 +147,7 @@ pub fn fresh_effects(sample: Tree, meant: Id, start: Id, pieces: [Piece]) -> Lis
 
 pub fn findings_of(sample: Tree, skips: Skips = Skips()) -> List<Finding> {
   var all = List<Finding>()
-  each_finding(sample, skips, finding => all.push(finding))
+  each_finding(sample, Skipped(sample, skips), finding => all.push(finding))
   all
 }
 

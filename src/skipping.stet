@@ -16,17 +16,26 @@ pub spec fn is_skipped(tree: Tree, skips: Skips, id: Id) -> Bool {
     and (skips.has(tree.entries[id].name) or is_skipped(tree, skips, tree.entries[id].parent))
 }
 
-// For each entry, whether it's skipped.
-pub fn marks(tree: Tree, skips: Skips) -> List<Bool> {
-  claim result.size == tree.entries.size
-  claim every id in 0..result.size { result[id] == is_skipped(tree, skips, id) }
+// What the names skip in one tree.
+pub type Skipped {
+  pub readonly names: Skips,
+  pub readonly marks: List<Bool>,  // for each entry, whether it's skipped
+}
 
-  var skipped = List.filled(tree.entries.size, false)
+pub spec fn Skipped.is_true_of(self, tree: Tree) -> Bool {
+  @marks.size == tree.entries.size
+    and every id in 0..@marks.size { @marks[id] == is_skipped(tree, @names, id) }
+}
+
+pub fn Skipped.new(tree: Tree, names: Skips) -> Skipped {
+  claim result.is_true_of(tree) and identical(result.names, names)
+
+  var marks = List.filled(tree.entries.size, false)
   for id in tree.top + 1..tree.entries.size {
-    skipped[id] = skipped[tree.entries[id].parent] or skips.has(tree.entries[id].name)
+    marks[id] = marks[tree.entries[id].parent] or names.has(tree.entries[id].name)
   }
 
-  skipped
+  Skipped { names, marks }
 }
 
 // Nothing is skipped but an entry with one of the names, and all that's inside it.
@@ -44,19 +53,18 @@ pub proof fn skips_just_what_is_named(tree: Tree, skips: Skips, id: Id) {
 }
 
 // How many of the entries below the top aren't skipped.
-pub fn surveyed_count(tree: Tree, skips: Skips) -> Int {
-  marks(tree, skips)[tree.top + 1..].count(skipped => not skipped)
+pub fn Skipped.surveyed_count(self, tree: Tree) -> Int {
+  @marks[tree.top + 1..].count(is_marked => not is_marked)
 }
 
-// The line that follows the totals, if there are skips. It doesn't count what's in a skipped
-// folder.
-pub fn count_line(tree: Tree, skips: Skips) -> Text? {
-  if skips.is_empty() { return none }
-  skipped = marks(tree, skips)
+// How many entries are skipped, apart from those in a skipped folder. It's none if no name was
+// given.
+pub fn Skipped.count(self, tree: Tree) -> Int? {
+  if @names.is_empty() { return none }
   var count = 0
   for id, entry in tree.entries {
-    if skipped[id] and not skipped[entry.parent] { count += 1 }
+    if @marks[id] and not @marks[entry.parent] { count += 1 }
   }
 
-  "{count.with_commas()} skipped."
+  count
 }

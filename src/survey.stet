@@ -18,7 +18,7 @@ import ./mishandling {
 }
 import ./repeats { Repeats }
 import ./replacement { is_misread, renames_in }
-import ./skipping { Skips, is_skipped }
+import ./skipping { Skipped, is_skipped }
 import ./span { Span, is_within, spans_of }
 import ./tree { Id, Lookup, Tree }
 
@@ -34,18 +34,18 @@ pub data Finding {
 
 // Findings are passed on one at a time, since together they can be far larger than the tree: each
 // of n names may hit all the others.
-pub fn each_finding(tree: Tree, skips: Skips, handle: fn(Finding)) {
+pub fn each_finding(tree: Tree, skipped: Skipped, handle: fn(Finding)) {
+  proved require skipped.is_true_of(tree)
   claim before pass_on(finding, _) { is_finding(tree, finding) }
-  claim before pass_on(finding, _) { not is_skipped(tree, skips, finding.entry) }
+  claim before pass_on(finding, _) { not is_skipped(tree, skipped.names, finding.entry) }
 
   // No misread name is left out, unless it's skipped.
   claim every id in tree.top + 1..tree.entries.size {
-    if is_misread(tree.entries[id].name) and not is_skipped(tree, skips, id) {
+    if is_misread(tree.entries[id].name) and not is_skipped(tree, skipped.names, id) {
       any pass_on(finding, _) returned _ { finding.entry == id }
     }
   }
 
-  skipped = skipping.marks(tree, skips)
   cuts = find_cuts(tree)
   var reader = Reader { tree }
   for folder in tree.top..tree.entries.size {
@@ -53,7 +53,7 @@ pub fn each_finding(tree: Tree, skips: Skips, handle: fn(Finding)) {
     invariant every id in tree.top + 1..tree.entries.size {
       if tree.entries[id].parent < folder
           and is_misread(tree.entries[id].name)
-          and not skipped[id] {
+          and not skipped.marks[id] {
         any pass_on(finding, _) returned _ { finding.entry == id }
       }
     }
@@ -61,10 +61,11 @@ pub fn each_finding(tree: Tree, skips: Skips, handle: fn(Finding)) {
     renames = renames_in(tree, folder)
     for at, rename in renames {
       invariant every done in renames[..at] {
-        skipped[done.entry] or any pass_on(finding, _) returned _ { finding.entry == done.entry }
+        skipped.marks[done.entry]
+          or any pass_on(finding, _) returned _ { finding.entry == done.entry }
       }
 
-      if skipped[rename.entry] { continue }
+      if skipped.marks[rename.entry] { continue }
       pass_on(examine(edit reader, cuts, rename.entry, rename.name), handle)
     }
   }
