@@ -40,7 +40,7 @@ pub fn parse(text: [u8]) -> RenameLog? {
 
   lines = body.split('\n').list()
   if lines.size < 2 or lines[0] != heading.bytes { return none }
-  top = try last_name(lines[1], "in ")
+  top = try quoted_name_after(lines[1], "in ")
   var changes = List<Change>()
   for line in lines[2..] { changes.push(try parse_change(line)) }
   RenameLog { top, changes }
@@ -48,11 +48,14 @@ pub fn parse(text: [u8]) -> RenameLog? {
 
 fn parse_change(line: [u8]) -> Change? {
   (path, rest) = try read_quoted(line)
-  Change { path: try PathBelow.of(path), new_name: try Name.of(try last_name(rest, " to ")) }
+  Change {
+    path: try PathBelow.of(path),
+    new_name: try Name.of(try quoted_name_after(rest, " to ")),
+  }
 }
 
 // Reads text that has only these words, and then a quoted name.
-fn last_name(text: [u8], words: Str) -> List<u8>? {
+fn quoted_name_after(text: [u8], words: Str) -> List<u8>? {
   (name, rest) = try read_quoted(try text.strip_prefix(words))
   if rest.is_empty() { name } else { none }
 }
