@@ -64,8 +64,6 @@ fn spoiler_counts(tree: Tree, mishandling: Mishandling) -> List<u8> {
 
   var counts = List.filled(tree.entries.size, u8(0))
   for id in tree.top + 1..tree.entries.size {
-    invariant every done in 0..id { counts[done] == spoiler_count(tree, done, mishandling) }
-
     above = counts[tree.entries[id].parent]
     counts[id] = if above < 2 and spoils_path(mishandling, tree, id) { above + 1 } else { above }
   }
@@ -148,11 +146,6 @@ fn folders_to_tell(
   prove path_spans(tree, id, pieces) == spans
   var folders = Set<Id>()
   for at, span in spans {
-    invariant are_tried(tree, tried, id)
-    invariant every folder in folders {
-      folder < id and any piece: Piece { is_cut(tree, folder, id, pieces, piece) }
-    }
-
     invariant every done in 0..at {
       every folder in tree.top + 1..id {
         if spans[done].is_cut_in(folder) {

@@ -41,11 +41,8 @@ fn misreadings(text: [u8], mishandlings: [Mishandling]) -> List<Misreading> {
   claim are_misreadings(text, mishandlings, result)
 
   var found = List<Misreading>()
-  for at, mishandling in mishandlings {
-    invariant are_misreadings(text, mishandlings[..at], found)
-
+  for mishandling in mishandlings {
     pieces = mishandling.pieces(text)
-    prove misread_text(text, mishandling) == if is_intact(pieces, text) { none } else { pieces }
     if is_intact(pieces, text) { continue }
     if found.find_where(other => other.pieces == pieces) is some(same) {
       found[same].mishandlings.push(mishandling)

@@ -49,6 +49,7 @@ pub fn each_finding(tree: Tree, skipped: Skipped, handle: fn(Finding)) {
   cuts = find_cuts(tree)
   var reader = Reader { tree }
   for folder in tree.top..tree.entries.size {
+    // What `examine` claims of the reader's tree is true of this one.
     invariant identical(reader.tree, tree)
     invariant every id in tree.top + 1..tree.entries.size {
       if tree.entries[id].parent < folder
