@@ -204,7 +204,7 @@ fn admit(edit tried: Tried, tree: Tree, folder: Id, piece: Piece, id: Id) -> Boo
       }
     }
 
-    prove has_witnesses(tree, folder, id, piece)
+    proof witnesses_suffice(tree, folder, id, piece)
     return false
   }
 

@@ -107,6 +107,12 @@ spec fn has_same_owner(tree: Tree, a: Id, b: Id) -> Bool {
     and one.owner == other.owner
 }
 
+// This only keeps the proof of `admit` quick.
+proof fn witnesses_suffice(tree: Tree, folder: Id, id: Id, piece: Piece) {
+  require has_witnesses(tree, folder, id, piece)
+  claim is_nothing_new(tree, folder, id, piece)
+}
+
 proof fn three_are_enough(tree: Tree, id: Id, piece: Piece, rank: Rank, a: Id, b: Id, c: Id) {
   require a < b < c < id < tree.entries.size and are_enough(tree, a, b, c, id)
   require does_at_most(tree, a, tree.top, piece, rank)

@@ -166,6 +166,16 @@ proof fn holds_for_alike(
     }
   }
 
+  // This step keeps the proof quick.
+  prove every at in first..pieces.size {
+    every outcome: Outcome {
+      if causes(tree, meant, tree.top, pieces[at], outcome)
+          and outcome is :hit(id) | :hit_through(_, id) {
+        reach.touched.has(id)
+      }
+    }
+  }
+
   prove every at in first..pieces.size {
     every outcome: Outcome {
       causes(tree, meant, tree.top, pieces[at], outcome)
