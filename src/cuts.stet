@@ -194,6 +194,7 @@ fn admit(edit tried: Tried, tree: Tree, folder: Id, piece: Piece, id: Id) -> Boo
   edit ids = tried.get_or_insert((folder, piece), [])
   if ids.last() == id { return true }
   if stand_for(tree, ids, id) {
+    // Any three of the earlier paths that are enough are the witnesses.
     prove every k in 0..ids.size {
       every j in 0..k {
         every i in 0..j {
